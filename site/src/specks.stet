@@ -1,0 +1,52 @@
+// What the pastry is made of, and how its layers are counted. A column is a stack of specks, which
+// is listed from the counter upward.
+
+// A `mixed` speck is butter that has been worked into the dough. It still counts as butter on the
+// scales, but it's no longer part of any sheet.
+pub type Speck = dough | butter | mixed
+
+// An unbroken run of butter in one column, from row `from` up to the row before `to`.
+pub data Band { from: Size, to: Size }
+
+pub fn Band.thickness(self) -> Int { @to - @from }
+
+// Bands in neighboring columns are bonded into one sheet if they touch, even at a corner.
+pub fn Band.touches(self, other: Band) -> Bool { @from <= other.to and other.from <= @to }
+
+// How often a needle that's pushed up through the first `rows` specks goes into butter.
+pub spec fn crossings(column: [Speck], rows: Int) -> Int {
+  range_list(0, rows)
+    .count(row => column[row] == :butter and (row == 0 or column[row - 1] != :butter))
+}
+
+// The separate bands of butter in a column, from the lowest to the highest.
+pub fn bands_in(column: [Speck]) -> List<Band> {
+  claim result.size == crossings(column, column.size)
+
+  // A band is pure butter all the way through, and goes as far as the butter does.
+  claim every band in result { is_whole_band(column, band) }
+
+  var bands = List<Band>(), from = 0
+  for row, speck in column {
+    invariant 0 <= from <= row and (from == 0 or column[from - 1] != :butter)
+    invariant every below in from..row { column[below] == :butter }
+    invariant bands.size + Int(from < row < column.size and column[row] == :butter)
+      == crossings(column, row)
+    invariant every band in bands { is_whole_band(column, band) }
+
+    if speck != :butter {
+      from = row + 1
+    } else if row + 1 == column.size or column[row + 1] != :butter {
+      bands.push(Band { from, to: row + 1 })
+    }
+  }
+
+  bands
+}
+
+pub spec fn is_whole_band(column: [Speck], band: Band) -> Bool {
+  band.from < band.to <= column.size
+    and (every row in band.from..band.to { column[row] == :butter })
+    and (band.from == 0 or column[band.from - 1] != :butter)
+    and (band.to == column.size or column[band.to] != :butter)
+}
