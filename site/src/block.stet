@@ -1,0 +1,73 @@
+// All the specks of one pastry. Other modules can only change a Block through these methods, so its
+// rules hold whatever the pin, the folds and the temperature do to it.
+import ./folds { Fold, tally }
+import ./specks { Band, Speck }
+
+// Both numbers divide by 2, 3 and 4, so that every fold comes out even.
+pub const column_count = 144
+pub const row_count = 216
+
+// A quarter of the pastry is butter, as in most recipes for croissants.
+const butter_rows = 54
+const dough_rows = row_count - butter_rows
+
+pub const butter_specks = column_count * butter_rows
+pub const dough_specks = column_count * dough_rows
+
+pub data Place { column: Int, row: Int }
+
+// No speck of butter or of dough is ever made or lost.
+pub type Block { pub readonly columns: List<List<Speck>> }
+  claim @columns.size == column_count
+  claim tally(@columns, :butter) + tally(@columns, :mixed) == butter_specks
+  claim tally(@columns, :dough) == dough_specks
+
+// One slab of butter, between two of dough.
+pub fn Block.new() -> Block {
+  dough = List.filled(dough_rows / 2, Speck.dough)
+  butter = List.filled(butter_rows, Speck.butter)
+  Block { columns: List.filled(column_count, dough + butter + dough) }
+}
+
+pub fn Block.at(self, place: Place) -> Speck { @columns[place.column][place.row] }
+
+pub fn Block.count(self, kind: Speck) -> Int {
+  claim result == tally(@columns, kind)
+
+  var total = 0
+  for column in @columns { total += column.count(speck => speck == kind) }
+  total
+}
+
+pub fn Block.bands(self, column: Int) -> List<Band> { specks.bands_in(@columns[column]) }
+
+pub fn Block.layers(self, column: Int) -> Int {
+  claim result == specks.crossings(@columns[column], @columns[column].size)
+
+  @bands(column).size
+}
+
+pub fn Block.fold(edit self, fold: Fold) {
+  claim every kind: Speck { tally(@columns, kind) == tally(old @columns, kind) }
+
+  @columns = folds.folded(@columns, fold)
+}
+
+// Two specks trade places.
+pub fn Block.trade(edit self, here: Place, there: Place) {
+  claim @at(here) == old @at(there) and @at(there) == old @at(here)
+  claim every kind: Speck { tally(@columns, kind) == tally(old @columns, kind) }
+
+  (first, second) = (@at(here), @at(there))
+  @columns[here.column][here.row] = second
+  @columns[there.column][there.row] = first
+}
+
+// A speck of butter loses its bonds to the sheet, and there's no way to make them again.
+pub fn Block.mix_in(edit self, place: Place) {
+  spec was_butter = old @at(place) == :butter
+  claim @at(place) == (if was_butter { Speck.mixed } else { old @at(place) })
+  claim tally(@columns, :mixed) == tally(old @columns, :mixed) + Int(was_butter)
+
+  if @at(place) == :butter { @columns[place.column][place.row] = :mixed }
+}
