@@ -1,0 +1,81 @@
+// What lifts the pastry in the oven. A sheet of butter holds the steam under the dough above it,
+// and the steam leaks out wherever the sheet has an edge.
+import ./specks { Band, Speck }
+
+// A band holds all of its steam if its sheet goes on for this many columns to both sides.
+pub const full_seal = 6
+
+pub type Seal = Int where 0 <= it <= full_seal
+
+// A band of butter in the oven. `seal` counts the columns to the nearer edge of its sheet.
+pub data Puff { band: Band, seal: Seal }
+
+// A thick band lifts only a little more than a thin one, which is why it pays to fold.
+pub fn Puff.lift(self) -> Int { @seal * min(@band.thickness() + 2, 12) }
+
+pub fn lift(puffs: [Puff]) -> Int { puffs.sum(puff => puff.lift()) }
+
+// The puffs in each column of a pastry.
+pub fn puffs_in(columns: [List<Speck>]) -> List<List<Puff>> {
+  claim result.size == columns.size
+  claim every at, puffs in result {
+    puffs.size == specks.crossings(columns[at], columns[at].size)
+  }
+
+  claim every at, puffs in result {
+    every puff in puffs { specks.is_whole_band(columns[at], puff.band) }
+  }
+
+  bands = columns.map(column => specks.bands_in(column))
+  List.filled_by(columns.size, column => puffs_at(bands, column))
+}
+
+fn puffs_at(bands: [List<Band>], column: Size) -> List<Puff> {
+  claim result.size == bands[column].size
+  claim every at, puff in result { puff.band == bands[column][at] }
+
+  // A band holds some steam exactly when its sheet has survived on both sides of it.
+  claim every puff in result {
+    (puff.seal > 0)
+      == (goes_on(bands, column - 1, puff.band) and goes_on(bands, column + 1, puff.band))
+  }
+
+  bands[column].map(band => Puff {
+    band,
+    seal: min(reach(bands, column, band, -1), reach(bands, column, band, 1)),
+  })
+}
+
+spec fn goes_on(bands: [List<Band>], column: Int, band: Band) -> Bool {
+  0 <= column < bands.size and bands[column].any(other => other.touches(band))
+}
+
+// For how many columns a band's sheet can be followed, going `step` columns at a time.
+fn reach(bands: [List<Band>], column: Size, band: Band, step: Int) -> Seal {
+  claim (result > 0) == goes_on(bands, column + step, band)
+
+  var edge = band
+  for distance in 0..full_seal {
+    neighbors = bands.get(column + step * (distance + 1)) else return distance
+    edge = neighbors.first_where(other => other.touches(edge)) else return distance
+  }
+
+  full_seal
+}
+
+pub proof fn mixed_butter_gives_no_lift(columns: [List<Speck>], at: Size) {
+  require at < columns.size
+
+  // No speck of mixed butter is ever part of a puff.
+  claim every puff in puffs_in(columns)[at] {
+    every row in puff.band.from..puff.band.to { columns[at][row] != :mixed }
+  }
+
+  // So a column whose butter has all been mixed in has no lift, however much butter that is.
+  claim if not columns[at].has(:butter) { lift(puffs_in(columns)[at]) == 0 }
+}
+
+pub proof fn sealed_sheets_give_lift(columns: [List<Speck>], at: Size) {
+  require at < columns.size
+  claim every puff in puffs_in(columns)[at] { (puff.lift() > 0) == (puff.seal > 0) }
+}

@@ -1,0 +1,30 @@
+import ./specks { column_of }
+
+fn lifts(columns: [List<Speck>]) -> List<Int> { puffs_in(columns).map(puffs => lift(puffs)) }
+
+test "a sheet lifts most in its middle, and not at all at its edges" {
+  sheet = List.filled(15, column_of(".B."))
+  expect lifts(sheet) == [0, 3, 6, 9, 12, 15, 18, 18, 18, 15, 12, 9, 6, 3, 0]
+}
+
+test "a crack lets the steam out, and so does a smear" {
+  var sheet = List.filled(9, column_of(".B."))
+  sheet[3] = column_of(each("...", ".m."))
+  expect lifts(sheet) == [0, 3, 0, 0, 0, 3, 6, 3, 0]
+}
+
+test "a sheet may slope, but it can't jump" {
+  expect lifts(["B...", ".B..", "..B."].map(column_of)) == [0, 3, 0]
+  expect lifts(["B...", ".B..", "...B"].map(column_of)) == [0, 0, 0]
+}
+
+test "the same butter lifts more in two sheets than in one" {
+  expect lifts(List.filled(3, column_of("BB.BB")))[1] == 8
+  expect lifts(List.filled(3, column_of("BBBB.")))[1] == 6
+}
+
+test "mixed butter lifts exactly as dough does" (columns: List<List<Speck>>) {
+  plain =
+    columns.map(column => column.map(speck => if speck == :mixed { Speck.dough } else { speck }))
+  expect lifts(columns) == lifts(plain)
+}
