@@ -17,6 +17,9 @@ pub fn Slab.new(thickness: F32 = first_thickness) -> Slab {
   }
 }
 
+// The shape that this one is patted into, once it has been folded into a stack of panels.
+pub fn Slab.stacked(self, panels: Int) -> Slab { Slab(@mean_thickness() * F32(panels)) }
+
 pub fn Slab.width(self, column: Int) -> F32 { column_area / @thicknesses[column] }
 
 // The x of each column's left edge, and then that of the last one's right edge.

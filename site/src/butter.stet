@@ -1,0 +1,17 @@
+// How butter behaves at each temperature, in degrees Celsius.
+import shading { saturate }
+
+pub const coldest_pliable: F32 = 10
+pub const warmest_pliable: F32 = 18
+
+pub type Temper = brittle | pliable | soft
+
+pub fn temper(celsius: F32) -> Temper {
+  if celsius < coldest_pliable { return :brittle }
+  if celsius > warmest_pliable { :soft } else { :pliable }
+}
+
+// These two are 0 for pliable butter, and grow to 1 as it gets colder or warmer than that.
+pub fn brittleness(celsius: F32) -> F32 { saturate((coldest_pliable - celsius) / 4) }
+
+pub fn softness(celsius: F32) -> F32 { saturate((celsius - warmest_pliable) / 7) }

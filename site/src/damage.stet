@@ -1,0 +1,88 @@
+// The two ways in which a sheet is spoiled as it's stretched. In both, `strain` is how far a column
+// has just been stretched, scaled by how unfit its butter was for that.
+import random { Rng }
+import ./block { Block, Place, column_count, row_count }
+import ./specks { Band }
+
+// A crack widens far more readily than a new one starts.
+const crack_rate: F32 = 0.4
+const widening_rate: F32 = 1.6
+
+// Butter that draws back from a crack spreads over this many columns to each side.
+const plate_reach = 10
+
+// A plate that's shorter than this drifts along with the dough, and doesn't break again.
+const shortest_plate = 5
+
+// Cold butter won't stretch. It parts at this column, and dough fills the gap.
+pub fn crack(edit block: Block, column: Int, strain: F32, edit rng: Rng) {
+  for band in block.bands(column) {
+    luck = F32(rng.float())
+    if luck >= strain * widening_rate { continue }
+
+    (left, right) = (sheet_beside(block, column, band, -1), sheet_beside(block, column, band, 1))
+    is_at_edge = left.is_empty() or right.is_empty()
+    breaks = if is_at_edge {
+      left.size + right.size >= shortest_plate
+    } else {
+      luck < strain * crack_rate and min(left.size, right.size) >= shortest_plate
+    }
+
+    if breaks { draw_back(edit block, column, band, left + right, edit rng) }
+  }
+}
+
+// One column's part of a sheet.
+data Piece { column: Int, band: Band }
+
+fn sheet_beside(block: Block, from: Int, band: Band, step: Int) -> List<Piece> {
+  var pieces = List<Piece>(), edge = band, column = from + step
+  while pieces.size < plate_reach and 0 <= column < column_count {
+    edge = block.bands(column).first_where(other => other.touches(edge)) else break
+    pieces.push(Piece { column, band: edge })
+    column += step
+  }
+
+  pieces
+}
+
+// Each speck of the band trades places with one that lies against the plates, which so stay thick.
+fn draw_back(edit block: Block, column: Int, band: Band, take plates: List<Piece>, edit rng: Rng) {
+  plates.sort_by(piece => piece.band.thickness())
+  for row in band.from..band.to {
+    piece = plates[(row - band.from) % plates.size]
+    step = if rng.below(2) == 0 { 1 } else { -1 }
+    var beside = Place { column: piece.column, row: piece.band.from }
+    while is_inside(beside) and block.at(beside) == :butter { beside.row += step }
+    if is_inside(beside) { block.trade(Place { column, row }, beside) }
+  }
+}
+
+// Warm butter rubs off both faces of each band, and is carried into the dough.
+pub fn smear(edit block: Block, column: Int, strain: F32, edit rng: Rng) {
+  for band in block.bands(column) {
+    wear = strain * (0.7 + F32(band.thickness()) * 0.12)
+    for depth in 0..min(round_by_chance(wear, edit rng), band.thickness()) {
+      rub_off(edit block, Place { column, row: band.from + depth }, -drift(band, edit rng))
+    }
+
+    for depth in 0..min(round_by_chance(wear, edit rng), band.thickness()) {
+      rub_off(edit block, Place { column, row: band.to - 1 - depth }, drift(band, edit rng))
+    }
+  }
+}
+
+fn drift(band: Band, edit rng: Rng) -> Int { rng.below(3 + band.thickness() / 2) }
+
+fn rub_off(edit block: Block, place: Place, rows: Int) {
+  block.mix_in(place)
+  away = Place { column: place.column, row: place.row + rows }
+  if is_inside(away) and block.at(away) == :dough { block.trade(place, away) }
+}
+
+// Rounds up or down at random, so that many small amounts add up to the right total.
+fn round_by_chance(amount: F32, edit rng: Rng) -> Int {
+  (amount + F32(rng.float())).floor().to_int_clamped(0, row_count)
+}
+
+fn is_inside(place: Place) -> Bool { 0 <= place.row < row_count }

@@ -1,0 +1,89 @@
+// A raw pastry: its specks, its shape and its temperature, and all that a baker can do to it.
+import random { Rng }
+import shading { Vec2, noise, sqrt, vec2 }
+import ./block { Block, column_count }
+import ./butter
+import ./damage
+import ./folds { Fold }
+import ./slab { Slab }
+
+// `pull` is the share of the difference in temperature that a pastry takes up in a second.
+pub table Air | celsius: F32 | pull: F32 {
+  kitchen     | 26           | 0.007
+  fridge      | 1            | 0.11
+}
+
+// Working the dough warms it by this many degrees, for each unit of stretch.
+const rolling_heat: F32 = 2.8
+
+pub type Pastry {
+  pub readonly block: Block,
+  pub readonly slab: Slab,
+  pub readonly celsius: F32,
+  pub readonly folds: List<Fold> = [],
+  rng: Rng,
+}
+
+pub fn Pastry.new(seed: Int, celsius: F32 = 12) -> Pastry {
+  Pastry { block: Block(), slab: Slab(), celsius, rng: random.new(seed) }
+}
+
+// Presses the pastry under a pin, and returns how much that stretched it as a whole.
+pub fn Pastry.press(edit self, center: Vec2, radius: F32) -> F32 {
+  var whole: F32 = 0
+  for column, stretch in @slab.press(center, radius) {
+    if stretch > 0 { @strain(column, stretch) }
+    whole += stretch / F32(column_count)
+  }
+
+  @celsius += whole * rolling_heat
+  whole
+}
+
+fn Pastry.strain(edit self, column: Int, stretch: F32) {
+  claim if butter.temper(old @celsius) == :pliable { identical(@block, old @block) }
+
+  match butter.temper(@celsius) {
+    :brittle => damage.crack(edit @block, column, stretch * butter.brittleness(@celsius), edit @rng)
+    :soft => {
+      // Butter never warms evenly, so it gives way in patches.
+      patch = 0.3 + 1.4 * noise(vec2(F32(column) / 14, F32(@folds.size) * 3))
+      damage.smear(edit @block, column, stretch * butter.softness(@celsius) * patch, edit @rng)
+    }
+    :pliable => {}
+  }
+}
+
+// Whether it has been rolled thin enough for this fold.
+pub fn Pastry.can_fold(self, fold: Fold) -> Bool {
+  @slab.mean_thickness() <= thickest_to_fold(fold)
+}
+
+table thickest_to_fold(fold: Fold) -> F32 {
+  :half   => 15.5
+  :letter => 11.5
+  :book   => 9.6
+}
+
+pub fn Pastry.fold(edit self, fold: Fold) {
+  @block.fold(fold)
+  @slab = @slab.stacked(fold.panels)
+  @folds.push(fold)
+}
+
+pub fn Pastry.rest(edit self, air: Air, seconds: F32) {
+  // A thin slab warms and cools sooner than a thick one.
+  @celsius += (air.celsius - @celsius) * air.pull * sqrt(20 / @slab.mean_thickness()) * seconds
+}
+
+pub fn Pastry.recenter(edit self, share: F32) { @slab.recenter(share) }
+
+// The layers that its folds would have made, had nothing gone wrong.
+pub fn Pastry.hoped_layers(self) -> Int {
+  var layers = 1
+  for fold in @folds {
+    layers = layers.checked_mul(fold.panels) else Int.max_value()
+  }
+
+  layers
+}
