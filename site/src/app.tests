@@ -1,0 +1,56 @@
+import test_tabs { BrowserTab, TestColor, css, open_blank_tab, open_tab, wait }
+
+with test_tabs
+
+// Drawing in software is slow, so the tab only draws when a test calls `look`.
+fn open_kitchen() -> BrowserTab {
+  tab = open_blank_tab()
+  tab.add_gpu()
+  tab.resize(900, 560)
+  tab.set_frame_rate(10)
+  tab.visit("/")
+  tab.set_gpu_drawing(false)
+  wait(200ms)
+  tab
+}
+
+fn look(tab: BrowserTab) {
+  tab.set_gpu_drawing(true)
+  wait(200ms)
+  tab.set_gpu_drawing(false)
+}
+
+// In these helpers, x and y are percentages of the picture's width and height.
+fn point(tab: BrowserTab, x: F64, y: F64) {
+  box = tab.bounding_box(css("canvas"))
+  tab.point_at(css("canvas"), box.width * x / 100, box.height * y / 100)
+}
+
+fn color(tab: BrowserTab, x: F64, y: F64) -> TestColor {
+  box = tab.bounding_box(css("canvas"))
+  tab.color_at(css("canvas"), box.width * x / 100, box.height * y / 100)
+}
+
+fn is_butter(color: TestColor) -> Bool { color.r > 210 and color.g > 150 and color.b < 120 }
+
+fn is_dough(color: TestColor) -> Bool { color.r > 200 and color.b > 150 and color.r > color.b + 15 }
+
+fn is_tile(color: TestColor) -> Bool { color.g > color.r and color.g < 150 and color.b < 150 }
+
+fn is_wood(color: TestColor) -> Bool {
+  120 < color.r < 215 and color.r > color.g + 30 and color.g > color.b
+}
+
+test "the first picture has butter between dough, on a counter, beside a pin" {
+  set_time_limit(120s)
+  tab = open_kitchen()
+  look(tab)
+  expect is_tile(color(tab, 50, 40))
+  expect is_dough(color(tab, 50, 53)) and is_dough(color(tab, 50, 72))
+  expect is_butter(color(tab, 50, 63))
+  expect is_wood(color(tab, 15, 54))
+}
+
+test "a browser that has no GPU is told so" {
+  expect open_tab("/").is_visible("This page needs a browser that has WebGPU.")
+}
