@@ -24,3 +24,6 @@ h1 {
   font: italic 500 clamp(1.1rem, 4.6cqmin, 2.6rem) / 1.1 var(--font-heading);
   color: #fbeccb;
 }
+
+footer { display: grid; gap: 0.7rem; padding: 0.7rem 1rem 0.9rem; }
+.controls { display: flex; flex-wrap: wrap; justify-content: center; gap: 0.4rem; }

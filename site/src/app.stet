@@ -3,13 +3,14 @@ import browser
 import gpu
 import graphics
 import shading { vec2 }
+import widgets/shortcuts
+import widgets/tooltips
+import ./controls { Controls }
 import ./draw/scene
-import ./world { World }
+import ./kitchen
 
 const step_seconds = 1.0 / 60.0
 
-// The world holds nothing on the GPU, so a pastry outlasts the loss of one.
-var kitchen = World()
 var screen: HTMLCanvasElement? = none
 var has_gpu: Bool? = none
 
@@ -37,19 +38,28 @@ task play {
     unspent = min(unspent + (now - last_frame) / 1000.0, 6.25 * step_seconds)
     last_frame = now
     graphics.resize_to_display(canvas)
-    @kitchen.resize(F32(max(canvas.width, 1)) / F32(max(canvas.height, 1)))
+    kitchen.resize(F32(max(canvas.width, 1)) / F32(max(canvas.height, 1)))
     while unspent >= step_seconds {
-      @kitchen.step(F32(step_seconds))
+      kitchen.step(F32(step_seconds))
       unspent -= step_seconds
     }
 
-    scene.draw(@kitchen, canvas)
+    scene.draw(kitchen.now, canvas)
   }
 }
 
 view Page() {
-  <main class="dark">
+  var keys = shortcuts.Listener()
+
+  <main
+    class="dark"
+    on.keydown={if @keys.press(event, controls.commands) is some(move) { kitchen.make(move) }}
+  >
     <Stage/>
+    <footer>
+      <Controls/>
+    </footer>
+    <tooltips.Tooltips/>
   </main>
 }
 
@@ -59,7 +69,7 @@ view Stage() {
   fn follow(event: PointerEvent, is_down: Bool) {
     @is_pressing = is_down
     uv = vec2(F32(event.x / max(event.width, 1.0)), F32(event.y / max(event.height, 1.0)))
-    @kitchen.point(uv, is_down)
+    kitchen.point(uv, is_down)
   }
 
   <div class="stage">

@@ -51,6 +51,43 @@ test "the first picture has butter between dough, on a counter, beside a pin" {
   expect is_wood(color(tab, 15, 54))
 }
 
+fn press_keys(tab: BrowserTab, keys: [Str]) {
+  for key in keys {
+    tab.press(key)
+    wait(3s)
+  }
+}
+
+test "a letter fold swings a flap up, and leaves three bands of butter" {
+  set_time_limit(120s)
+  tab = open_kitchen()
+  expect tab.is_disabled("Letter fold")
+  press_keys(tab, ["r", "r"])
+  look(tab)
+  expect is_tile(color(tab, 50, 60)) and is_tile(color(tab, 35, 50))
+
+  tab.click("Letter fold")
+  wait(300ms)
+  look(tab)
+  expect [31.0, 33.0, 35.0].any(x => not is_tile(color(tab, x, 50)))
+
+  wait(6s)
+  look(tab)
+  expect bands_seen(tab, 50) == 3
+}
+
+// Counts the separate bands of butter that are drawn above one place on the counter.
+fn bands_seen(tab: BrowserTab, x: F64) -> Int {
+  var bands = 0, was_butter = false
+  for y in 44..78 {
+    is_in_band = is_butter(color(tab, x, F64(y)))
+    if is_in_band and not was_butter { bands += 1 }
+    was_butter = is_in_band
+  }
+
+  bands
+}
+
 test "a browser that has no GPU is told so" {
   expect open_tab("/").is_visible("This page needs a browser that has WebGPU.")
 }

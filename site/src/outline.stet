@@ -18,7 +18,7 @@ pub fn of_slab(slab: Slab) -> List<Rib> {
   List.filled_by(edges.size, edge => {
     (x, height) = (edges[edge], mean_around(slab.thicknesses, edge, 5))
     end = if x - slab.left < right - x { slab.left } else { right }
-    rounded_rib(x, height, vec2(end, height * 0.45), min(height, right - slab.left) * 0.45)
+    rounded_rib(x, height, vec2(end, height * 0.45), min(height * 0.45, 6.5))
   })
 }
 

@@ -41,6 +41,12 @@ pub fn Pin.follow(edit self, hand: Hand, slab: Slab, seconds: F32) {
   }
 }
 
+// Rolls the pin off the nearer end of the slab, out of the way of a fold.
+pub fn Pin.set_aside(edit self, slab: Slab, seconds: F32) {
+  beyond = if @center.x < 0 { slab.left - 2 * radius } else { slab.right() + 2 * radius }
+  @follow(Hand { at: vec2(beyond, 0) }, slab, seconds)
+}
+
 // A new stroke begins each time that the pin is pressed down or turns back.
 fn Pin.bear_down(edit self, slab: Slab, heading: F32, seconds: F32) {
   fresh = Stroke { gap: max(slab.mean_thickness() * stroke_share, least_gap), heading }

@@ -4,13 +4,13 @@ import shading { Vec2 }
 import ./block { column_count }
 
 const column_area: F32 = 8.75
-const first_thickness: F32 = 22
+const block_thickness: F32 = 22
 
 // `left` is the x of the first column's outer edge.
 pub type Slab { pub readonly thicknesses: List<F32>, pub readonly left: F32 }
 
 // An even slab in the middle of the counter.
-pub fn Slab.new(thickness: F32 = first_thickness) -> Slab {
+pub fn Slab.new(thickness: F32 = block_thickness) -> Slab {
   Slab {
     thicknesses: List.filled(column_count, thickness),
     left: -column_area * F32(column_count) / thickness / 2,
@@ -18,7 +18,9 @@ pub fn Slab.new(thickness: F32 = first_thickness) -> Slab {
 }
 
 // The shape that this one is patted into, once it has been folded into a stack of panels.
-pub fn Slab.stacked(self, panels: Int) -> Slab { Slab(@mean_thickness() * F32(panels)) }
+pub fn Slab.stacked(self, panels: Int) -> Slab {
+  Slab(min(@mean_thickness() * F32(panels), block_thickness))
+}
 
 pub fn Slab.width(self, column: Int) -> F32 { column_area / @thicknesses[column] }
 

@@ -1,40 +1,101 @@
 // The kitchen, and what's going on in it. It's all plain values, which the files in draw/ show.
 import shading { Vec2, vec2 }
 import ./camera { Camera }
+import ./folding { Folding }
+import ./folds { Fold }
 import ./outline { Rib }
 import ./pastry { Pastry }
 import ./pin { Hand, Pin }
+import ./sweep { Sweep }
+
+pub type Move = roll | fold(Fold) | start_over
+
+// While the pastry is `resting` on the counter, the pin follows the pointer.
+pub type Activity = resting | rolling(Sweep) | folding(Folding)
 
 pub type World {
   pub readonly pastry: Pastry,
+  pub readonly activity: Activity = :resting,
   pub readonly pin: Pin,
   pub readonly camera: Camera,
   pub readonly time: F64 = 0,
-  hand: Hand,
+  hand: Hand? = none,
+  pastries_begun: Int = 1,
 }
 
-pub fn World.new() -> World {
-  World { pastry: Pastry(1), pin: Pin(-40), camera: Camera(), hand: Hand { at: vec2(-40, 0) } }
-}
+pub fn World.new() -> World { World { pastry: Pastry(1), pin: Pin(-40), camera: Camera() } }
+
+// ## Input
 
 pub fn World.resize(edit self, aspect: F32) { @camera.aspect = aspect }
 
 // `uv` runs from (0, 0) to (1, 1) across the picture.
 pub fn World.point(edit self, uv: Vec2, is_pressing: Bool) {
   @hand = Hand { at: @camera.place_at(uv), is_pressing }
+  if is_pressing and @activity is :rolling(_) { @activity = :resting }
 }
+
+pub fn World.allows(self, move: Move) -> Bool {
+  match move {
+    :roll => @activity is :resting
+    :fold(fold) => @activity is :resting and @pastry.can_fold(fold)
+    :start_over => true
+  }
+}
+
+// A move that isn't allowed does nothing.
+pub fn World.make(edit self, move: Move) {
+  if not @allows(move) { return }
+  @hand = none
+  match move {
+    :roll => @activity = :rolling(Sweep(@pin))
+    :fold(fold) => @activity = :folding(Folding(fold, @pastry.slab))
+    :start_over => {
+      @pastries_begun += 1
+      @pastry = Pastry(@pastries_begun)
+      @activity = :resting
+    }
+  }
+}
+
+// ## Moving
 
 pub fn World.step(edit self, seconds: F32) {
   @time += seconds
-  @work(seconds)
+  @pastry.rest(:kitchen, seconds)
+  match edit @activity {
+    :resting => @use_pin(@hand else Hand { at: @pin.center }, seconds)
+    :rolling(sweep) => {
+      if sweep.guide(@pin, @pastry.slab) is some(hand) {
+        @use_pin(hand, seconds)
+      } else {
+        @activity = :resting
+      }
+    }
+    :folding(folding) => {
+      folding.step(seconds)
+      if folding.is_done() {
+        @pastry.fold(folding.fold)
+        @activity = :resting
+      }
+    }
+  }
+
+  if @activity is not :resting | :rolling(_) { @pin.set_aside(@pastry.slab, seconds) }
+  @pastry.recenter(seconds * 1.5)
   @camera.follow(@ribs(), seconds)
 }
 
-fn World.work(edit self, seconds: F32) {
-  @pin.follow(@hand, @pastry.slab, seconds)
+fn World.use_pin(edit self, hand: Hand, seconds: F32) {
+  @pin.follow(hand, @pastry.slab, seconds)
   if @pin.is_pressing() { _ = @pastry.press(@pin.center, pin.radius) }
-  @pastry.recenter(seconds * 1.5)
-  @pastry.rest(:kitchen, seconds)
 }
 
-pub fn World.ribs(self) -> List<Rib> { outline.of_slab(@pastry.slab) }
+// ## What there is to see
+
+pub fn World.ribs(self) -> List<Rib> {
+  match @activity {
+    :folding(folding) => folding.ribs()
+    else => outline.of_slab(@pastry.slab)
+  }
+}

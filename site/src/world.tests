@@ -12,3 +12,22 @@ test "the pin only rolls the pastry out while it's pressed" {
   pass_time(edit world, 2)
   expect world.pastry.slab.thicknesses.all(thickness => 14.9 < thickness < 15.1)
 }
+
+// Makes each move, and waits for a stroke or a fold to finish.
+pub fn play(edit world: World, moves: [Move]) {
+  for move in moves {
+    expect world.allows(move)
+    world.make(move)
+    while world.activity is :rolling(_) | :folding(_) { world.step(1.0 / 60.0) }
+  }
+}
+
+test "a block has to be rolled out before it's folded" {
+  var world = World()
+  world.make(:fold(:letter))
+  expect world.activity is :resting
+
+  play(edit world, [:roll, :roll, :fold(:letter)])
+  expect world.pastry.folds == [:letter] and world.pastry.block.layers(70) == 3
+  expect world.pastry.slab.thicknesses.all(thickness => thickness == 22)
+}

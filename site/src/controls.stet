@@ -1,0 +1,40 @@
+// The buttons under the picture, and their keys.
+import icons { Icon }
+import widgets/shortcuts { Command }
+import ./folds { Fold }
+import ./kitchen
+import ./world { Move }
+
+pub const commands: List<Command<Move>> = [
+  Command { id: :roll, label: "Roll the pin once from end to end", keys: "r" },
+  Command { id: :fold(:half), label: "Fold it in two", keys: "2" },
+  Command { id: :fold(:letter), label: "Fold it in three", keys: "3" },
+  Command { id: :fold(:book), label: "Fold it in four", keys: "4" },
+  Command { id: :start_over, label: "Start again with a new block", keys: "n" },
+]
+
+pub view Controls() {
+  <div class="controls">
+    <MoveButton move={:roll}><Icon name={icons.move_horizontal}/>"Roll"</MoveButton>
+    for fold in Fold.all {
+      <MoveButton move={:fold(fold)}>{fold.label}</MoveButton>
+    }
+    <MoveButton move={:start_over} class="ghost">
+      <Icon name={icons.rotate_ccw}/>"New block"
+    </MoveButton>
+  </div>
+}
+
+view MoveButton(move: Move, children: view(), ...button) {
+  live command = commands.first_where(listed => listed.id == move)
+
+  <button
+    disabled={not kitchen.now.allows(move)}
+    data-tip={@command?.label}
+    data-tip-keys={@command?.keys}
+    on.click={kitchen.make(move)}
+    ...
+  >
+    children()
+  </button>
+}

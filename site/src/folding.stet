@@ -1,0 +1,94 @@
+// A fold as it's seen: each flap swings over, and then the stack is patted into a neat block. The
+// specks stay in their old columns until that's done, and only the ribs move.
+import math { pi }
+import shading { Vec2, direction, saturate, sin, smoothstep, vec2 }
+import ./block { column_count }
+import ./folds { Fold }
+import ./outline { Rib }
+import ./slab { Slab }
+
+const swing_seconds: F32 = 1.1
+const patting_seconds: F32 = 0.7
+
+// A flap bends over this many columns on each side of its crease.
+const bend_reach: F32 = 7
+
+// `edge` is the rib that a flap turns about, and `level` is the height of its pivot, counted in
+// panels. `outward` is 1 if the flap is on the right, and -1 if it's on the left.
+data Hinge { edge: Int, outward: Int, level: F32 }
+
+pub type Folding { pub readonly fold: Fold, flat: List<Rib>, stacked: List<Rib>, age: F32 = 0 }
+
+pub fn Folding.new(fold: Fold, slab: Slab) -> Folding {
+  Folding { fold, flat: outline.of_slab(slab), stacked: outline.of_slab(slab.stacked(fold.panels)) }
+}
+
+pub fn Folding.step(edit self, seconds: F32) { @age += seconds }
+
+pub fn Folding.is_done(self) -> Bool { @patting() >= 1 }
+
+// This is negative until the last flap has landed, and then rises to 1.
+fn Folding.patting(self) -> F32 {
+  (@age - F32(@fold.panels - 1) * swing_seconds) / patting_seconds
+}
+
+pub fn Folding.ribs(self) -> List<Rib> {
+  hinges = hinges_of(@fold)
+  List.filled_by(@flat.size, edge => {
+    @swung(edge, hinges).mix(@landed(edge, hinges), smoothstep(0, 1, @patting()))
+  })
+}
+
+fn hinges_of(fold: Fold) -> List<Hinge> {
+  var hinges = List<Hinge>(), left = 0, right = column_count
+  for side in fold.creases() {
+    // The last crease closes the whole stack, and any before it only double one panel.
+    level = if hinges.size == fold.panels - 2 { F32(fold.panels) / 2 } else { 1 }
+    if side == :left {
+      left += column_count / fold.panels
+      hinges.push(Hinge { edge: left, outward: -1, level })
+    } else {
+      right -= column_count / fold.panels
+      hinges.push(Hinge { edge: right, outward: 1, level })
+    }
+  }
+
+  hinges
+}
+
+fn Folding.swung(self, edge: Int, hinges: [Hinge]) -> Rib {
+  var rib = @flat[edge]
+  for turn, hinge in hinges {
+    swing = smoothstep(0, 1, @age / swing_seconds - F32(turn)) * pi
+    beyond = F32((edge - hinge.edge) * hinge.outward)
+
+    // The flap's tip droops behind on the way up, and falls ahead on the way down.
+    droop = sin(swing * 2) * max(beyond, 0) * 0.006
+    angle = (swing - droop) * saturate(0.5 + beyond / bend_reach / 2) * F32(hinge.outward)
+    pivot = @flat[hinge.edge].at(hinge.level)
+    rib = Rib { foot: turned(rib.foot, pivot, angle), head: turned(rib.head, pivot, angle) }
+  }
+
+  rib
+}
+
+fn turned(point: Vec2, pivot: Vec2, angle: F32) -> Vec2 {
+  moved = pivot + (point - pivot).rotate(direction(angle))
+  vec2(moved.x, max(moved.y, 0))
+}
+
+// Where a rib's specks will be in the finished block.
+fn Folding.landed(self, edge: Int, hinges: [Hinge]) -> Rib {
+  var place = edge, left = 0
+  var foot: F32 = 0, head: F32 = 1
+  for hinge in hinges {
+    if hinge.outward < 0 { left = hinge.edge }
+    if (edge - hinge.edge) * hinge.outward > 0 {
+      place = 2 * hinge.edge - place
+      (foot, head) = (2 * hinge.level - foot, 2 * hinge.level - head)
+    }
+  }
+
+  stack = @stacked[(place - left) * @fold.panels]
+  Rib { foot: stack.at(foot / F32(@fold.panels)), head: stack.at(head / F32(@fold.panels)) }
+}
