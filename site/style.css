@@ -27,3 +27,23 @@ h1 {
 
 footer { display: grid; gap: 0.7rem; padding: 0.7rem 1rem 0.9rem; }
 .controls { display: flex; flex-wrap: wrap; justify-content: center; gap: 0.4rem; }
+.controls .fridge { min-width: 6.8rem; }
+
+.gauges { display: flex; justify-content: center; gap: 0 1.5rem; margin: 0; font-size: 0.78rem; color: #bfa98e; }
+.gauges dt, .gauges dd { margin: 0; white-space: nowrap; }
+.gauges dt { font-size: 0.66rem; letter-spacing: 0.1em; text-transform: uppercase; }
+.gauges .figure { font-size: 1rem; font-variant-numeric: tabular-nums; color: #fbeccb; }
+.gauges .brittle { color: #9fd0ff; }
+.gauges .soft { color: #ff9c6b; }
+
+/* The scale runs from 0 to 28 °C, and the middle band is where butter is pliable. */
+.gauges .thermometer {
+  position: relative;
+  width: 8.5rem;
+  height: 0.4rem;
+  margin-top: 0.35rem;
+  border-radius: 1rem;
+  background: linear-gradient(90deg, #5b9bd8 35.7%, #f4c443 0 64.3%, #d9602e 0);
+}
+
+.thermometer span { position: absolute; top: -0.2rem; width: 3px; height: 0.8rem; background: white; outline: 2px solid #1c120d; }

@@ -7,6 +7,7 @@ import widgets/shortcuts
 import widgets/tooltips
 import ./controls { Controls }
 import ./draw/scene
+import ./gauges { Gauges }
 import ./kitchen
 
 const step_seconds = 1.0 / 60.0
@@ -53,10 +54,13 @@ view Page() {
 
   <main
     class="dark"
-    on.keydown={if @keys.press(event, controls.commands) is some(move) { kitchen.make(move) }}
+    on.keydown={
+      if @keys.press(event, controls.allowed_commands) is some(move) { kitchen.make(move) }
+    }
   >
     <Stage/>
     <footer>
+      <Gauges/>
       <Controls/>
     </footer>
     <tooltips.Tooltips/>

@@ -10,6 +10,9 @@ fn open_kitchen() -> BrowserTab {
   tab.set_frame_rate(10)
   tab.visit("/")
   tab.set_gpu_drawing(false)
+
+  // The picture is 900 by 480, however much room the controls take.
+  tab.resize(900, 480 + tab.bounding_box(css("footer")).height.to_int_clamped(0, 500))
   wait(200ms)
   tab
 }
@@ -86,6 +89,24 @@ fn bands_seen(tab: BrowserTab, x: F64) -> Int {
   }
 
   bands
+}
+
+test "the fridge makes the butter brittle, and rolling then opens gaps in it" {
+  set_time_limit(120s)
+  tab = open_kitchen()
+  expect tab.texts(css("#butter .figure")) == ["12.0 °C, pliable"]
+  tab.click("Chill")
+  wait(12s)
+  look(tab)
+  expect color(tab, 30, 20).b > color(tab, 30, 20).g + 20
+  expect tab.texts(css("#butter .figure")) == ["4.1 °C, brittle"]
+
+  tab.click("Take out")
+  press_keys(tab, ["r", "r"])
+  look(tab)
+  along_sheet = List.filled_by(40, step => color(tab, 20 + F64(step) * 1.5, 71.5))
+  expect along_sheet.count(is_butter) > 20 and along_sheet.count(is_dough) > 3
+  expect tab.texts(css("#specks dd")) == ["7,776 butter, 23,328 dough", "0 of the butter mixed in"]
 }
 
 test "a browser that has no GPU is told so" {

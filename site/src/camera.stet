@@ -6,18 +6,23 @@ import ./outline { Rib }
 pub const horizon: F32 = 0.78
 
 // `size` is the width, and the height above the counter, that have to fit in the picture. `aspect`
-// is the picture's width over its height.
-pub type Camera { size: Vec2 = vec2(96, 56), pub aspect: F32 = 1.9 }
+// is the picture's width over its height. `slide` is how many rooms to the right the pastry has
+// been carried.
+pub type Camera { size: Vec2 = vec2(105, 56), pub aspect: F32 = 1.9, pub readonly slide: F32 = 0 }
 
 pub fn Camera.new() -> Camera { Camera {} }
 
 pub fn Camera.follow(edit self, ribs: [Rib], seconds: F32) {
   var wanted = vec2(84, 56)
   for rib in ribs {
-    wanted = wanted.max(vec2(rib.head.x.abs() * 2 + 40, rib.head.y + 16))
+    wanted = wanted.max(vec2(rib.head.x.abs() * 2 + 48, rib.head.y + 16))
   }
 
   @size = @size.mix(wanted, min(seconds * 2.5, 1))
+}
+
+pub fn Camera.slide_to(edit self, room: F32, seconds: F32) {
+  @slide = mix(@slide, room, min(seconds * 7, 1))
 }
 
 pub fn Camera.view(self) -> Camera2d { view_of(max(@size.x / @aspect, @size.y / horizon), @aspect) }

@@ -5,20 +5,30 @@ import ./folds { Fold }
 import ./kitchen
 import ./world { Move }
 
-pub const commands: List<Command<Move>> = [
+const commands: List<Command<Move>> = [
   Command { id: :roll, label: "Roll the pin once from end to end", keys: "r" },
   Command { id: :fold(:half), label: "Fold it in two", keys: "2" },
   Command { id: :fold(:letter), label: "Fold it in three", keys: "3" },
   Command { id: :fold(:book), label: "Fold it in four", keys: "4" },
+  Command { id: :chill, label: "Put it in the fridge", keys: "c" },
+  Command { id: :take_out, label: "Take it out of the fridge", keys: "c" },
   Command { id: :start_over, label: "Start again with a new block", keys: "n" },
 ]
 
+pub live allowed_commands = commands.filter(command => kitchen.now.allows(command.id))
+
 pub view Controls() {
+  live is_chilling = kitchen.now.activity is :chilling
+
   <div class="controls">
     <MoveButton move={:roll}><Icon name={icons.move_horizontal}/>"Roll"</MoveButton>
     for fold in Fold.all {
       <MoveButton move={:fold(fold)}>{fold.label}</MoveButton>
     }
+    <MoveButton move={if @is_chilling { :take_out } else { :chill }} class="fridge">
+      <Icon name={icons.snowflake}/>
+      if @is_chilling { "Take out" } else { "Chill" }
+    </MoveButton>
     <MoveButton move={:start_over} class="ghost">
       <Icon name={icons.rotate_ccw}/>"New block"
     </MoveButton>

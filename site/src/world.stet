@@ -8,10 +8,10 @@ import ./pastry { Pastry }
 import ./pin { Hand, Pin }
 import ./sweep { Sweep }
 
-pub type Move = roll | fold(Fold) | start_over
+pub type Move = roll | fold(Fold) | chill | take_out | start_over
 
 // While the pastry is `resting` on the counter, the pin follows the pointer.
-pub type Activity = resting | rolling(Sweep) | folding(Folding)
+pub type Activity = resting | rolling(Sweep) | folding(Folding) | chilling
 
 pub type World {
   pub readonly pastry: Pastry,
@@ -39,6 +39,8 @@ pub fn World.allows(self, move: Move) -> Bool {
   match move {
     :roll => @activity is :resting
     :fold(fold) => @activity is :resting and @pastry.can_fold(fold)
+    :chill => @activity is :resting
+    :take_out => @activity is :chilling
     :start_over => true
   }
 }
@@ -50,6 +52,8 @@ pub fn World.make(edit self, move: Move) {
   match move {
     :roll => @activity = :rolling(Sweep(@pin))
     :fold(fold) => @activity = :folding(Folding(fold, @pastry.slab))
+    :chill => @activity = :chilling
+    :take_out => @activity = :resting
     :start_over => {
       @pastries_begun += 1
       @pastry = Pastry(@pastries_begun)
@@ -62,7 +66,7 @@ pub fn World.make(edit self, move: Move) {
 
 pub fn World.step(edit self, seconds: F32) {
   @time += seconds
-  @pastry.rest(:kitchen, seconds)
+  @pastry.rest(if @activity is :chilling { :fridge } else { :kitchen }, seconds)
   match edit @activity {
     :resting => @use_pin(@hand else Hand { at: @pin.center }, seconds)
     :rolling(sweep) => {
@@ -79,11 +83,19 @@ pub fn World.step(edit self, seconds: F32) {
         @activity = :resting
       }
     }
+    :chilling => {}
   }
 
   if @activity is not :resting | :rolling(_) { @pin.set_aside(@pastry.slab, seconds) }
   @pastry.recenter(seconds * 1.5)
+  @camera.slide_to(room_of(@activity), seconds)
   @camera.follow(@ribs(), seconds)
+}
+
+// The fridge is to the left of the counter.
+table room_of(activity: Activity) -> F32 {
+  :chilling => -1
+  else      => 0
 }
 
 fn World.use_pin(edit self, hand: Hand, seconds: F32) {

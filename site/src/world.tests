@@ -31,3 +31,13 @@ test "a block has to be rolled out before it's folded" {
   expect world.pastry.folds == [:letter] and world.pastry.block.layers(70) == 3
   expect world.pastry.slab.thicknesses.all(thickness => thickness == 22)
 }
+
+test "in the fridge the pastry cools, and is out of the pin's reach" {
+  var world = World()
+  world.make(:chill)
+  world.point(vec2(0.5, 0.5), true)
+  pass_time(edit world, 10)
+  expect world.pastry.celsius < 6
+    and world.pastry.slab.thicknesses.all(thickness => thickness == 22)
+  expect world.allows(:take_out) and not world.allows(:roll)
+}

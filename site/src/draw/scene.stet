@@ -1,7 +1,7 @@
 // Draws the whole picture, from the back to the front.
 import browser
-import graphics { Frame }
-import shading { black }
+import graphics { Frame, RenderPass }
+import shading { Camera2d, black, vec2 }
 import ../camera
 import ../world { World }
 import ./rolling_pin
@@ -12,15 +12,26 @@ pub fn draw(world: World, canvas: HTMLCanvasElement) {
   var frame = Frame.new(canvas)
   view = world.camera.view()
   pixel_size = view.size.x / F32(frame.width)
-  time = F32(world.time)
   section = Section(edit frame, world.pastry, world.ribs())
 
   frame.render_to_screen(black, (edit pass) => {
-    pass.camera = camera.view_of(rooms.height, world.camera.aspect)
-    pass.fill(pixel => rooms.kitchen(pixel.position_2d(), time))
-
+    draw_rooms(edit pass, world)
     pass.camera = view
     section.draw(edit pass)
+
+    // The pin stays behind on the counter.
+    pass.camera = slid(view, world.camera.slide)
     rolling_pin.draw(edit pass, world.pin, pixel_size)
   })
+}
+
+fn draw_rooms(edit pass: RenderPass, world: World) {
+  view = camera.view_of(rooms.height, world.camera.aspect)
+  time = F32(world.time)
+  pass.camera = slid(view, world.camera.slide)
+  pass.fill(pixel => rooms.color_at(pixel.position_2d(), view.size.x, time))
+}
+
+fn slid(view: Camera2d, widths: F32) -> Camera2d {
+  Camera2d { ..view, top_left: view.top_left + vec2(view.size.x * widths, 0) }
 }

@@ -1,0 +1,39 @@
+// The figures under the picture.
+import ./butter
+import ./kitchen
+
+const thermometer_top: F32 = 28
+
+pub view Gauges() {
+  <dl class="gauges">
+    <Thermometer/>
+    <Scales/>
+  </dl>
+}
+
+view Thermometer() {
+  live celsius = kitchen.now.pastry.celsius
+  live temper = butter.temper(@celsius)
+  live percent = (@celsius / thermometer_top * 100).to_int_clamped(0, 100)
+
+  <div id="butter">
+    <dt>"Butter"</dt>
+    <dd class="figure {@temper.name}">"{@celsius.to_fixed(1)} °C, {@temper.name}"</dd>
+    <dd class="thermometer" aria-hidden="true"><span style.left="{@percent}%"></span></dd>
+  </div>
+}
+
+// These are counted afresh, so that anyone can watch the totals hold.
+view Scales() {
+  live in_sheets = kitchen.now.pastry.block.count(:butter)
+  live mixed = kitchen.now.pastry.block.count(:mixed)
+  live dough = kitchen.now.pastry.block.count(:dough)
+
+  <div id="specks">
+    <dt>"Specks"</dt>
+    <dd class="figure">
+      "{(@in_sheets + @mixed).with_commas()} butter, {@dough.with_commas()} dough"
+    </dd>
+    <dd>"{@mixed.with_commas()} of the butter mixed in"</dd>
+  </div>
+}
