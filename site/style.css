@@ -17,6 +17,8 @@ main {
 .stage canvas:active { cursor: grabbing; }
 .stage .alert { inset: 40% 1rem auto; }
 
+#layers { top: 93.6%; translate: -50%; white-space: nowrap; font-size: clamp(0.8rem, 2.8cqh, 1.1rem); color: #fbeccb; }
+
 h1 {
   top: 3.5cqmin;
   left: 4.5cqmin;

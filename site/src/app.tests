@@ -54,6 +54,26 @@ test "the first picture has butter between dough, on a counter, beside a pin" {
   expect is_wood(color(tab, 15, 54))
 }
 
+test "the loupe shows the specks under the pointer, and the chart marks their column" {
+  set_time_limit(120s)
+  tab = open_kitchen()
+  point(tab, 40, 63)
+  look(tab)
+  expect loupe_colors(tab).all(seen => seen.b < 90) and loupe_colors(tab).any(is_butter)
+  expect tab.texts(css("#layers")) == ["1 layer here"]
+  label = tab.bounding_box(css("#layers"))
+  expect (label.x + label.width / 2 - 360).abs() < 4
+  expect color(tab, 60, 86).r > 90 and color(tab, 85, 86).r < 70
+
+  point(tab, 40, 72)
+  look(tab)
+  expect loupe_colors(tab).any(is_dough) and not loupe_colors(tab).any(is_butter)
+}
+
+fn loupe_colors(tab: BrowserTab) -> List<TestColor> {
+  List.filled_by(8, step => color(tab, 86 + F64(step) * 0.8, 18 + F64(step) * 0.7))
+}
+
 fn press_keys(tab: BrowserTab, keys: [Str]) {
   for key in keys {
     tab.press(key)
@@ -76,7 +96,7 @@ test "a letter fold swings a flap up, and leaves three bands of butter" {
 
   wait(6s)
   look(tab)
-  expect bands_seen(tab, 50) == 3
+  expect bands_seen(tab, 50) == 3 and tab.texts(css("#layers")) == ["3 layers here"]
 }
 
 // Counts the separate bands of butter that are drawn above one place on the counter.

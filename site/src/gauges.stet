@@ -37,3 +37,11 @@ view Scales() {
     <dd>"{@mixed.with_commas()} of the butter mixed in"</dd>
   </div>
 }
+
+// This label stands in the picture, under the probe's bar of the chart.
+pub view LayerCount() {
+  live layers = kitchen.now.layers_at_probe()
+  live percent = kitchen.now.probe_across() * 100
+
+  <p id="layers" style.left="{@percent}%">"{@layers.with_noun("layer", "layers")} here"</p>
+}

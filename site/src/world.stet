@@ -6,6 +6,8 @@ import ./folds { Fold }
 import ./outline { Rib }
 import ./pastry { Pastry }
 import ./pin { Hand, Pin }
+import ./probe { Probe }
+import ./specks
 import ./sweep { Sweep }
 
 pub type Move = roll | fold(Fold) | chill | take_out | start_over
@@ -17,6 +19,7 @@ pub type World {
   pub readonly pastry: Pastry,
   pub readonly activity: Activity = :resting,
   pub readonly pin: Pin,
+  pub readonly probe: Probe = Probe {},
   pub readonly camera: Camera,
   pub readonly time: F64 = 0,
   hand: Hand? = none,
@@ -31,7 +34,9 @@ pub fn World.resize(edit self, aspect: F32) { @camera.aspect = aspect }
 
 // `uv` runs from (0, 0) to (1, 1) across the picture.
 pub fn World.point(edit self, uv: Vec2, is_pressing: Bool) {
-  @hand = Hand { at: @camera.place_at(uv), is_pressing }
+  at = @camera.place_at(uv)
+  @hand = Hand { at, is_pressing }
+  @probe = Probe.near(at, @upright_ribs()) else @probe
   if is_pressing and @activity is :rolling(_) { @activity = :resting }
 }
 
@@ -108,6 +113,21 @@ fn World.use_pin(edit self, hand: Hand, seconds: F32) {
 pub fn World.ribs(self) -> List<Rib> {
   match @activity {
     :folding(folding) => folding.ribs()
-    else => outline.of_slab(@pastry.slab)
+    else => @upright_ribs()
   }
+}
+
+// The same, except that during a fold they stay where they were before it.
+pub fn World.upright_ribs(self) -> List<Rib> { outline.of_slab(@pastry.slab) }
+
+pub fn World.layers_at_probe(self) -> Int {
+  spec column = @pastry.block.columns[@probe.column]
+  claim result == specks.crossings(column, column.size)
+
+  @pastry.block.layers(@probe.column)
+}
+
+// How far across the picture the probe's column stands, from 0 to 1.
+pub fn World.probe_across(self) -> F32 {
+  0.5 + @probe.place(@upright_ribs()).x / @camera.view().size.x
 }

@@ -4,6 +4,8 @@ import graphics { Frame, RenderPass }
 import shading { Camera2d, black, vec2 }
 import ../camera
 import ../world { World }
+import ./loupe
+import ./marks
 import ./rolling_pin
 import ./rooms
 import ./section { Section }
@@ -12,16 +14,22 @@ pub fn draw(world: World, canvas: HTMLCanvasElement) {
   var frame = Frame.new(canvas)
   view = world.camera.view()
   pixel_size = view.size.x / F32(frame.width)
-  section = Section(edit frame, world.pastry, world.ribs())
+  ribs = world.ribs()
+  section = Section(edit frame, world.pastry, ribs)
+  close_up = loupe.magnify(edit frame, section, world.probe.column, world.probe.place(ribs))
+  size = vec2(F32(frame.width), F32(frame.height))
 
   frame.render_to_screen(black, (edit pass) => {
     draw_rooms(edit pass, world)
     pass.camera = view
     section.draw(edit pass)
+    marks.draw_probe(edit pass, world.probe, world.pastry, ribs, pixel_size)
+    marks.draw_chart(edit pass, world.probe, world.pastry, world.upright_ribs())
 
     // The pin stays behind on the counter.
     pass.camera = slid(view, world.camera.slide)
     rolling_pin.draw(edit pass, world.pin, pixel_size)
+    loupe.draw(edit pass, close_up, size)
   })
 }
 

@@ -8,8 +8,8 @@ import ../outline { Rib }
 import ../pastry { Pastry }
 import ../specks { Speck }
 
-pub const dough_color = rgb(0.86, 0.75, 0.56)
-pub const mixed_color = rgb(0.72, 0.43, 0.13)
+pub const dough_color = rgb(0.85, 0.74, 0.55)
+pub const mixed_color = rgb(0.66, 0.35, 0.055)
 
 // Each column is cut into this many pieces, so that its layers stay straight where it tapers.
 const strip_count = 8
@@ -36,14 +36,18 @@ pub fn Section.new(edit frame: Frame, pastry: Pastry, ribs: [Rib]) -> Section {
 
 // Butter pales as it hardens, and turns a greasy orange as it softens.
 fn butter_color(celsius: F32) -> Rgb {
-  rgb(0.98, 0.55, 0.025)
+  rgb(0.96, 0.5, 0.018)
     .mix(rgb(0.9, 0.66, 0.09), butter.brittleness(celsius))
     .mix(rgb(0.95, 0.42, 0.01), butter.softness(celsius))
 }
 
+pub fn has_speck(column: Int, row: Int) -> Bool {
+  0 <= column < column_count and 0 <= row < row_count
+}
+
 // Outside the pastry, this is dough.
 pub fn speck_at(specks: gpu.Buffer<Speck>, column: Int, row: Int) -> Speck {
-  if not (0 <= column < column_count and 0 <= row < row_count) { return :dough }
+  if not has_speck(column, row) { return :dough }
   specks.items()[column * row_count + row]
 }
 
@@ -93,7 +97,7 @@ fn Section.color_at(self, uv: Vec2, pixel_height: F32) -> Rgb {
   }
 
   greasy = saturate(@map.sample(uv).g * 1.7)
-  mottle = 0.95 + 0.07 * noise(uv * vec2(30, 14))
+  mottle = 0.9 + 0.06 * noise(uv * vec2(30, 14)) + 0.13 * noise(uv * vec2(330, 84))
   skin = smoothstep(0.04, 0, min(uv.y, 1 - uv.y))
   (dough_color * mottle).mix(mixed_color, greasy).mix(@butter_color, buttery)
     * rgb(0.8, 0.74, 0.68)

@@ -1,5 +1,5 @@
 // Small formulas that several shaders use.
-import shading { Vec2, random, saturate, vec2 }
+import shading { Vec2, saturate, vec2 }
 
 // How far a point is outside a rounded box around the origin. It's negative inside.
 pub fn box_distance(at: Vec2, half_size: Vec2, corner: F32) -> F32 {
@@ -9,6 +9,3 @@ pub fn box_distance(at: Vec2, half_size: Vec2, corner: F32) -> F32 {
 
 // How much of a pixel a shape covers, where its edge is `distance` away and is `blur` wide.
 pub fn coverage(distance: F32, blur: F32) -> F32 { saturate(0.5 - distance / blur) }
-
-// The corners of a square from (-1, -1) to (1, 1), in the order of a triangle strip.
-pub fn corner_of(number: Size) -> Vec2 { vec2(F32(number % 2), F32(number / 2 % 2)) * 2 - 1 }

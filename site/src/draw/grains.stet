@@ -1,0 +1,99 @@
+// Every speck as a bead, and the bonds between them.
+import graphics { RenderPass }
+import shading { Rgb, Vec2, fract, random, smoothstep, vec2 }
+import ../block { column_count, row_count }
+import ../specks { Speck }
+import ./section { Section, place_of, speck_at }
+
+const radius: F32 = 0.072
+const bond_half_width: F32 = 0.016
+const longest_bond: F32 = 0.3
+
+// Each row is shifted along by this much of a column from the one below. With the golden ratio,
+// the specks stay evenly spaced however far they're rolled, and slide past each other as they go.
+const stagger: F32 = 0.618034
+
+// For the same reason, a speck's nearest neighbors are always a Fibonacci number of rows away.
+const rows_to_neighbors: [Int; 4] = [1, 2, 3, 5]
+
+// The columns to draw.
+pub data Span { first: Int, count: Size }
+
+fn uv_of(column: Int, row: Int) -> Vec2 {
+  vec2(F32(column) + fract(F32(row) * stagger), F32(row) + 0.5) / vec2(column_count, row_count)
+}
+
+// A little jitter keeps the specks from looking like a crystal.
+fn center_of(cut: Section, column: Int, row: Int) -> Vec2 {
+  seed = (column * row_count + row) * 2
+  place_of(cut.ribs, uv_of(column, row)) + (vec2(random(seed), random(seed + 1)) - 0.5) * 0.045
+}
+
+fn color_of(cut: Section, speck: Speck) -> Rgb {
+  match speck {
+    :dough => section.dough_color
+    :butter => cut.butter_color
+    :mixed => section.mixed_color
+  }
+}
+
+pub fn draw_beads(edit pass: RenderPass, cut: Section, span: Span) {
+  camera = pass.camera
+  pass.draw(
+    :triangles,
+    span.count * row_count * 6,
+    1,
+    :alpha,
+    (vertex, _) => {
+      (number, corner) = (vertex / 6, corner_of(vertex))
+      (column, row) = (span.first + number / row_count, number % row_count)
+      shade = 0.88 + 0.24 * random(column * row_count + row)
+      color = color_of(cut, speck_at(cut.specks, column, row)) * shade
+      at = center_of(cut, column, row) + corner * radius
+      (camera.project(at), (corner, color))
+    },
+    (_, (offset, color), _) => {
+      light = 0.8 + 0.4 * smoothstep(1.3, 0, (offset - vec2(-0.3, 0.4)).length())
+      (color * light).with_alpha(smoothstep(1, 0.8, offset.length()))
+    },
+  )
+}
+
+// Dough bonds to dough and butter to butter, but a mixed speck holds on to nothing.
+pub fn draw_bonds(edit pass: RenderPass, cut: Section, span: Span) {
+  camera = pass.camera
+  pass.draw(
+    :triangles,
+    span.count * row_count * 4 * 6,
+    1,
+    :alpha,
+    (vertex, _) => {
+      (number, corner) = (vertex / 6, corner_of(vertex))
+      (column, row) = (span.first + number / 4 / row_count, number / 4 % row_count)
+      (other_column, other_row) = neighbor(column, row, rows_to_neighbors[number % 4])
+      speck = speck_at(cut.specks, column, row)
+      if not section.has_speck(other_column, other_row) { return none }
+      if speck == :mixed or speck != speck_at(cut.specks, other_column, other_row) { return none }
+
+      (from, to) = (center_of(cut, column, row), center_of(cut, other_column, other_row))
+      strength = smoothstep(longest_bond, longest_bond * 0.85, (to - from).length())
+      if strength <= 0 { return none }
+      sideways = (to - from).normalize_or_zero().perpendicular() * bond_half_width
+      at = from.mix(to, corner.x / 2 + 0.5) + sideways * corner.y
+      (camera.project(at), (color_of(cut, speck) * 0.8).with_alpha(strength))
+    },
+    (_, color, _) => color,
+  )
+}
+
+// The column and the row of the nearest speck that's this many rows higher.
+fn neighbor(column: Int, row: Int, rows_up: Int) -> (Int, Int) {
+  shift = fract(F32(row) * stagger) - fract(F32(row + rows_up) * stagger)
+  (column + shift.round().to_int_clamped(-1, 1), row + rows_up)
+}
+
+// A square from (-1, -1) to (1, 1) is two triangles, so it takes six vertices.
+fn corner_of(vertex: Size) -> Vec2 {
+  number = vertex % 3 + vertex / 3 % 2
+  vec2(F32(number % 2), F32(number / 2)) * 2 - 1
+}

@@ -1,0 +1,21 @@
+// The spot in the pastry that's being looked at. It stays with its specks as they move.
+import shading { Vec2, clamp }
+import ./block { column_count }
+import ./outline { Rib }
+
+// `height` runs from 0 at the column's first speck to 1 at its last.
+pub data Probe { column: Int = 84, height: F32 = 0.62 }
+
+// The probe in the column that's above or below a place, if there is one. The ribs are upright.
+pub fn Probe.near(place: Vec2, ribs: [Rib]) -> Probe? {
+  column = ribs.partition_point(rib => rib.foot.x <= place.x) - 1
+  if not (0 <= column < column_count) { return none }
+  rib = Probe { column }.needle(ribs)
+  height = (place.y - rib.foot.y) / (rib.head.y - rib.foot.y)
+  if 0 <= height <= 1 { Probe { column, height } } else { Probe { column } }
+}
+
+// The line up the middle of its column, along which the layers are counted.
+pub fn Probe.needle(self, ribs: [Rib]) -> Rib { ribs[@column].mix(ribs[@column + 1], 0.5) }
+
+pub fn Probe.place(self, ribs: [Rib]) -> Vec2 { @needle(ribs).at(@height) }
