@@ -14,8 +14,10 @@ const plate_reach = 10
 // A plate that's shorter than this drifts along with the dough, and doesn't break again.
 const shortest_plate = 5
 
-// Cold butter won't stretch. It parts at this column, and dough fills the gap.
-pub fn crack(edit block: Block, column: Int, strain: F32, edit rng: Rng) {
+// Cold butter won't stretch. It parts at this column, and dough fills the gap. This returns how
+// many specks were in the bands that parted.
+pub fn crack(edit block: Block, column: Int, strain: F32, edit rng: Rng) -> Int {
+  var snapped = 0
   for band in block.bands(column) {
     luck = F32(rng.float())
     if luck >= strain * widening_rate { continue }
@@ -28,8 +30,12 @@ pub fn crack(edit block: Block, column: Int, strain: F32, edit rng: Rng) {
       luck < strain * crack_rate and min(left.size, right.size) >= shortest_plate
     }
 
-    if breaks { draw_back(edit block, column, band, left + right, edit rng) }
+    if not breaks { continue }
+    draw_back(edit block, column, band, left + right, edit rng)
+    snapped += band.thickness()
   }
+
+  snapped
 }
 
 // One column's part of a sheet.

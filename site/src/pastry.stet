@@ -21,6 +21,7 @@ pub type Pastry {
   pub readonly slab: Slab,
   pub readonly celsius: F32,
   pub readonly folds: List<Fold> = [],
+  pub readonly snapped_specks: Int = 0,
   rng: Rng,
 }
 
@@ -44,7 +45,10 @@ fn Pastry.strain(edit self, column: Int, stretch: F32) {
   claim if butter.temper(old @celsius) == :pliable { identical(@block, old @block) }
 
   match butter.temper(@celsius) {
-    :brittle => damage.crack(edit @block, column, stretch * butter.brittleness(@celsius), edit @rng)
+    :brittle => {
+      strain = stretch * butter.brittleness(@celsius)
+      @snapped_specks += damage.crack(edit @block, column, strain, edit @rng)
+    }
     :soft => {
       // Butter never warms evenly, so it gives way in patches.
       patch = 0.3 + 1.4 * noise(vec2(F32(column) / 14, F32(@folds.size) * 3))

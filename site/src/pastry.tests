@@ -26,6 +26,15 @@ pub fn laminated(folds: [Fold], celsius: F32) -> Pastry {
   pastry
 }
 
+// Mixes in all the butter of the first `columns` columns.
+pub fn with_butter_mixed(take pastry: Pastry, columns: Int) -> Pastry {
+  for column in 0..columns {
+    for row in 0..block.row_count { pastry.block.mix_in(block.Place { column, row }) }
+  }
+
+  pastry
+}
+
 fn layer_counts(pastry: Pastry) -> List<Int> {
   List.filled_by(column_count, column => pastry.block.layers(column))
 }

@@ -1,0 +1,77 @@
+// A pastry as it comes out of the oven: its risen shape, and the pockets in its crumb.
+import shading { Vec2, mix, vec2 }
+import ./block { column_count, row_count }
+import ./crumb { Bubble, Pocket }
+import ./outline { Rib }
+import ./pastry { Pastry }
+import ./steam { Puff }
+
+// How far one unit of lift raises the dough above it.
+const rise_per_lift: F32 = 0.04
+
+// In the oven a stout block spreads and a long one draws in, by half of the way to this length.
+const relaxed_length: F32 = 84
+
+pub data Loaf { ribs: List<Rib>, pockets: List<Pocket> }
+
+pub fn Loaf.of(pastry: Pastry) -> Loaf {
+  puffs = steam.puffs_in(pastry.block.columns)
+  spread = mix(1, relaxed_length / pastry.slab.length(), 0.5)
+  doughs = pastry.slab.thicknesses.map(thickness => thickness / spread)
+  heights = List.filled_by(column_count, at => doughs[at] + rise_of(steam.lift(puffs[at])))
+  ribs = domed(pastry.slab.edges(), spread, heights)
+
+  var bubbles = List<Bubble>()
+  for column in 0..column_count {
+    bubbles.append(bubbles_between(ribs[column], ribs[column + 1], puffs[column], doughs[column]))
+  }
+
+  Loaf { ribs, pockets: crumb.gather(bubbles) }
+}
+
+// Its length and its height. It's centered on x = 0.
+pub fn Loaf.size(self) -> Vec2 {
+  vec2(@ribs[column_count].head.x * 2, @ribs.map(rib => rib.head.y).max() else 0)
+}
+
+fn rise_of(lift: Int) -> F32 { F32(lift) * rise_per_lift }
+
+// The crust is stiff, so each column also pulls its neighbors up or down a little.
+fn domed(edges: [F32], spread: F32, heights: [F32]) -> List<Rib> {
+  half_length = (edges[column_count] - edges[0]) / 2 * spread
+  typical = outline.mean_around(heights, column_count / 2, column_count)
+  List.filled_by(edges.size, edge => {
+    x = (edges[edge] - edges[0]) * spread - half_length
+    tip = vec2(if x < 0 { -half_length } else { half_length }, typical * 0.24)
+    outline.rounded_rib(
+      x,
+      outline.mean_around(heights, edge, 12),
+      tip,
+      min(typical * 0.9, half_length),
+    )
+  })
+}
+
+// Each puff of a column lies on the dough and the puffs that are below it.
+fn bubbles_between(left: Rib, right: Rib, puffs: [Puff], dough: F32) -> List<Bubble> {
+  middle = left.mix(right, 0.5)
+  area = (right.foot.x - left.foot.x) * (middle.head.y - middle.foot.y)
+  height = dough + rise_of(steam.lift(puffs))
+  var bubbles = List<Bubble>(), lifted: F32 = 0
+  for puff in puffs {
+    if puff.lift() == 0 { continue }
+    gap = rise_of(puff.lift())
+    below = dough * F32(puff.band.from + puff.band.to) / F32(2 * row_count) + lifted
+    share = (below + gap / 2) / height
+    bubbles.push(Bubble {
+      at: middle.at(share),
+      along: (right.at(share) - left.at(share)).normalize_or_zero(),
+      gap,
+      area: area * gap / height,
+    })
+
+    lifted += gap
+  }
+
+  bubbles
+}
