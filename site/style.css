@@ -18,6 +18,7 @@ main {
 .stage .alert { inset: 40% 1rem auto; }
 
 #layers { top: 93.6%; translate: -50%; white-space: nowrap; font-size: clamp(0.8rem, 2.8cqh, 1.1rem); color: #fbeccb; }
+#loupe { top: 38.5cqmin; right: 0; width: 41cqmin; text-align: center; font-size: 0.78rem; color: #fbeccb; }
 
 h1 {
   top: 3.5cqmin;

@@ -7,7 +7,7 @@ import widgets/shortcuts
 import widgets/tooltips
 import ./controls { Controls }
 import ./draw/scene
-import ./gauges { Gauges, LayerCount }
+import ./gauges { Gauges, Labels }
 import ./kitchen
 
 const step_seconds = 1.0 / 60.0
@@ -87,7 +87,7 @@ view Stage() {
       on.pointercancel={follow(event, false)}
     ></canvas>
     <h1>"Butter Between the Folds"</h1>
-    if @has_gpu == true { <LayerCount/> }
+    if @has_gpu == true { <Labels/> }
     if @has_gpu == false {
       <p class="alert">"This page needs a browser that has WebGPU."</p>
     }

@@ -129,6 +129,26 @@ test "the fridge makes the butter brittle, and rolling then opens gaps in it" {
   expect tab.texts(css("#specks dd")) == ["7,776 butter, 23,328 dough", "0 of the butter mixed in"]
 }
 
+test "a folded pastry rises in the oven, and comes out with a crust and pockets" {
+  set_time_limit(180s)
+  tab = open_kitchen()
+  press_keys(tab, ["r", "r", "3", "r", "r", "3", "b"])
+  look(tab)
+  expect color(tab, 15, 30).r > color(tab, 15, 30).b + 20
+
+  wait(7s)
+  look(tab)
+  expect is_tile(color(tab, 15, 40)) and tab.is_disabled("Roll")
+  expect tab.texts(css("#layers")) == ["9 layers here before baking"]
+
+  // The raw block reached no higher than 47% of the way down.
+  crumb = List.filled_by(24, step => color(tab, 38 + F64(step), 42))
+  expect crumb.count(is_toasted) > 4 and crumb.count(seen => seen.b > 140) > 2
+  expect not crumb.any(is_tile) and is_toasted(color(tab, 50, 77.4))
+}
+
+fn is_toasted(color: TestColor) -> Bool { color.r > color.g + 30 and color.b < 90 }
+
 test "a browser that has no GPU is told so" {
   expect open_tab("/").is_visible("This page needs a browser that has WebGPU.")
 }

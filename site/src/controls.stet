@@ -12,6 +12,7 @@ const commands: List<Command<Move>> = [
   Command { id: :fold(:book), label: "Fold it in four", keys: "4" },
   Command { id: :chill, label: "Put it in the fridge", keys: "c" },
   Command { id: :take_out, label: "Take it out of the fridge", keys: "c" },
+  Command { id: :bake, label: "Bake it, and see the crumb", keys: "b" },
   Command { id: :start_over, label: "Start again with a new block", keys: "n" },
 ]
 
@@ -29,6 +30,7 @@ pub view Controls() {
       <Icon name={icons.snowflake}/>
       if @is_chilling { "Take out" } else { "Chill" }
     </MoveButton>
+    <MoveButton move={:bake} class="primary"><Icon name={icons.flame}/>"Bake"</MoveButton>
     <MoveButton move={:start_over} class="ghost">
       <Icon name={icons.rotate_ccw}/>"New block"
     </MoveButton>

@@ -17,7 +17,9 @@ view Thermometer() {
   live percent = (@celsius / thermometer_top * 100).to_int_clamped(0, 100)
 
   <div id="butter">
-    <dt>"Butter"</dt>
+    <dt>
+      if kitchen.now.is_baked() { "Butter went in at" } else { "Butter" }
+    </dt>
     <dd class="figure {@temper.name}">"{@celsius.to_fixed(1)} °C, {@temper.name}"</dd>
     <dd class="thermometer" aria-hidden="true"><span style.left="{@percent}%"></span></dd>
   </div>
@@ -38,10 +40,16 @@ view Scales() {
   </div>
 }
 
-// This label stands in the picture, under the probe's bar of the chart.
-pub view LayerCount() {
+// These stand in the picture, under the probe's bar of the chart and under the loupe.
+pub view Labels() {
   live layers = kitchen.now.layers_at_probe()
   live percent = kitchen.now.probe_across() * 100
 
-  <p id="layers" style.left="{@percent}%">"{@layers.with_noun("layer", "layers")} here"</p>
+  <p id="layers" style.left="{@percent}%">
+    "{@layers.with_noun("layer", "layers")} here"
+    if kitchen.now.is_baked() { " before baking" }
+  </p>
+  <p id="loupe">
+    if kitchen.now.is_baked() { "Before baking" } else { "Specks and bonds" }
+  </p>
 }

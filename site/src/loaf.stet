@@ -42,12 +42,12 @@ fn domed(edges: [F32], spread: F32, heights: [F32]) -> List<Rib> {
   typical = outline.mean_around(heights, column_count / 2, column_count)
   List.filled_by(edges.size, edge => {
     x = (edges[edge] - edges[0]) * spread - half_length
-    tip = vec2(if x < 0 { -half_length } else { half_length }, typical * 0.24)
+    tip = vec2(if x < 0 { -half_length } else { half_length }, typical * 0.3)
     outline.rounded_rib(
       x,
       outline.mean_around(heights, edge, 12),
       tip,
-      min(typical * 0.9, half_length),
+      min(typical * 0.8, half_length),
     )
   })
 }

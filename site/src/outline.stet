@@ -30,7 +30,7 @@ pub fn rounded_rib(x: F32, height: F32, tip: Vec2, radius: F32) -> Rib {
   fullness = sqrt(max(1 - (1 - inset * crowding).powi(2), 0))
   crowded_x = mix(tip.x, x, crowding)
   Rib {
-    foot: vec2(crowded_x, mix(tip.y, 0, fullness)),
+    foot: vec2(crowded_x, tip.y * (1 - fullness).powi(2)),
     head: vec2(crowded_x, mix(tip.y, height, fullness)),
   }
 }

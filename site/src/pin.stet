@@ -29,22 +29,28 @@ pub fn Pin.is_pressing(self) -> Bool { @stroke is not none }
 
 pub fn Pin.follow(edit self, hand: Hand, slab: Slab, seconds: F32) {
   goal = clamp(hand.at.x, slab.left - radius * 1.2, slab.right() + radius * 1.2)
+  heading = @roll_toward(goal, seconds)
+  if hand.is_pressing { @bear_down(slab, heading, seconds) } else { @ride_on(slab, seconds) }
+}
+
+// Rolls the pin clear of a pastry that reaches this far to each side.
+pub fn Pin.set_aside(edit self, slab: Slab, reach: F32, seconds: F32) {
+  clear = reach + radius * 1.2
+  _ = @roll_toward(if @center.x < 0 { -clear } else { clear }, seconds)
+  @ride_on(slab, seconds)
+}
+
+// Returns the way that it moved.
+fn Pin.roll_toward(edit self, goal: F32, seconds: F32) -> F32 {
   move = clamp((goal - @center.x) * 14, -rolling_speed, rolling_speed) * seconds
   @center.x += move
   @spin += move / radius
-
-  if hand.is_pressing {
-    @bear_down(slab, sign(move), seconds)
-  } else {
-    @stroke = none
-    @center.y = mix(@center.y, resting_height(slab, @center.x), min(seconds * 16, 1))
-  }
+  sign(move)
 }
 
-// Rolls the pin off the nearer end of the slab, out of the way of a fold.
-pub fn Pin.set_aside(edit self, slab: Slab, seconds: F32) {
-  beyond = if @center.x < 0 { slab.left - 2 * radius } else { slab.right() + 2 * radius }
-  @follow(Hand { at: vec2(beyond, 0) }, slab, seconds)
+fn Pin.ride_on(edit self, slab: Slab, seconds: F32) {
+  @stroke = none
+  @center.y = mix(@center.y, resting_height(slab, @center.x), min(seconds * 16, 1))
 }
 
 // A new stroke begins each time that the pin is pressed down or turns back.

@@ -1,5 +1,6 @@
 // The kitchen, and what's going on in it. It's all plain values, which the files in draw/ show.
 import shading { Vec2, vec2 }
+import ./baking { Baking }
 import ./camera { Camera }
 import ./folding { Folding }
 import ./folds { Fold }
@@ -10,10 +11,16 @@ import ./probe { Probe }
 import ./specks
 import ./sweep { Sweep }
 
-pub type Move = roll | fold(Fold) | chill | take_out | start_over
+pub type Move = roll | fold(Fold) | chill | take_out | bake | start_over
 
 // While the pastry is `resting` on the counter, the pin follows the pointer.
-pub type Activity = resting | rolling(Sweep) | folding(Folding) | chilling
+pub type Activity =
+  | resting
+  | rolling(Sweep)
+  | folding(Folding)
+  | chilling
+  | baking(Baking)
+  | served(Baking)
 
 pub type World {
   pub readonly pastry: Pastry,
@@ -46,6 +53,7 @@ pub fn World.allows(self, move: Move) -> Bool {
     :fold(fold) => @activity is :resting and @pastry.can_fold(fold)
     :chill => @activity is :resting
     :take_out => @activity is :chilling
+    :bake => @activity is :resting | :chilling
     :start_over => true
   }
 }
@@ -59,6 +67,7 @@ pub fn World.make(edit self, move: Move) {
     :fold(fold) => @activity = :folding(Folding(fold, @pastry.slab))
     :chill => @activity = :chilling
     :take_out => @activity = :resting
+    :bake => @activity = :baking(Baking(@pastry))
     :start_over => {
       @pastries_begun += 1
       @pastry = Pastry(@pastries_begun)
@@ -71,7 +80,10 @@ pub fn World.make(edit self, move: Move) {
 
 pub fn World.step(edit self, seconds: F32) {
   @time += seconds
-  @pastry.rest(if @activity is :chilling { :fridge } else { :kitchen }, seconds)
+  if not @is_baked() {
+    @pastry.rest(if @activity is :chilling { :fridge } else { :kitchen }, seconds)
+  }
+
   match edit @activity {
     :resting => @use_pin(@hand else Hand { at: @pin.center }, seconds)
     :rolling(sweep) => {
@@ -88,19 +100,27 @@ pub fn World.step(edit self, seconds: F32) {
         @activity = :resting
       }
     }
-    :chilling => {}
+    :baking(bake) => {
+      bake.step(seconds)
+      if bake.is_done() { @activity = :served(bake) }
+    }
+    :chilling | :served(_) => {}
   }
 
-  if @activity is not :resting | :rolling(_) { @pin.set_aside(@pastry.slab, seconds) }
+  if @activity is not :resting | :rolling(_) {
+    @pin.set_aside(@pastry.slab, -@upright_ribs()[0].foot.x, seconds)
+  }
+
   @pastry.recenter(seconds * 1.5)
   @camera.slide_to(room_of(@activity), seconds)
   @camera.follow(@ribs(), seconds)
 }
 
-// The fridge is to the left of the counter.
+// The fridge is to the left of the counter, and the oven is to the right.
 table room_of(activity: Activity) -> F32 {
-  :chilling => -1
-  else      => 0
+  :chilling  => -1
+  :baking(_) => 1
+  else       => 0
 }
 
 fn World.use_pin(edit self, hand: Hand, seconds: F32) {
@@ -118,7 +138,19 @@ pub fn World.ribs(self) -> List<Rib> {
 }
 
 // The same, except that during a fold they stay where they were before it.
-pub fn World.upright_ribs(self) -> List<Rib> { outline.of_slab(@pastry.slab) }
+pub fn World.upright_ribs(self) -> List<Rib> {
+  match @activity {
+    :baking(bake) | :served(bake) => bake.ribs()
+    else => outline.of_slab(@pastry.slab)
+  }
+}
+
+// The same as `ribs`, except that they don't rise in the oven.
+pub fn World.raw_ribs(self) -> List<Rib> {
+  if @is_baked() { outline.of_slab(@pastry.slab) } else { @ribs() }
+}
+
+pub fn World.is_baked(self) -> Bool { @activity is :baking(_) | :served(_) }
 
 pub fn World.layers_at_probe(self) -> Int {
   spec column = @pastry.block.columns[@probe.column]

@@ -41,3 +41,13 @@ test "in the fridge the pastry cools, and is out of the pin's reach" {
     and world.pastry.slab.thicknesses.all(thickness => thickness == 22)
   expect world.allows(:take_out) and not world.allows(:roll)
 }
+
+test "once a pastry is baked, all that's left is to start over" {
+  var world = World()
+  world.make(:bake)
+  pass_time(edit world, 9)
+  expect world.activity is :served(_)
+  expect not [Move.roll, :chill, :take_out, :bake, :fold(:half)].any(move => world.allows(move))
+  world.make(:start_over)
+  expect world.allows(:roll)
+}

@@ -3,6 +3,7 @@
 import shading { Rgb, Vec2, smoothstep, vec2 }
 import ./counter
 import ./fridge
+import ./oven
 
 pub const height: F32 = 100
 
@@ -10,5 +11,6 @@ pub const height: F32 = 100
 pub fn color_at(at: Vec2, width: F32, time: F32) -> Rgb {
   doorway = smoothstep(0, 3, (at.x.abs() - width / 2).abs()) * 0.4 + 0.6
   if at.x < -width / 2 { return fridge.color_at(at + vec2(width, 0), time) * doorway }
+  if at.x > width / 2 { return oven.color_at(at - vec2(width, 0), time) * doorway }
   counter.color_at(at, time) * doorway
 }

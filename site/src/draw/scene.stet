@@ -1,9 +1,11 @@
 // Draws the whole picture, from the back to the front.
 import browser
-import graphics { Frame, RenderPass }
+import gpu
+import graphics { Frame, RenderPass, Texture }
 import shading { Camera2d, black, vec2 }
 import ../camera
 import ../world { World }
+import ./baked { Baked }
 import ./loupe
 import ./marks
 import ./rolling_pin
@@ -12,18 +14,28 @@ import ./section { Section }
 
 pub fn draw(world: World, canvas: HTMLCanvasElement) {
   var frame = Frame.new(canvas)
-  view = world.camera.view()
-  pixel_size = view.size.x / F32(frame.width)
-  ribs = world.ribs()
-  section = Section(edit frame, world.pastry, ribs)
-  close_up = loupe.magnify(edit frame, section, world.probe.column, world.probe.place(ribs))
+  (view, ribs) = (world.camera.view(), world.ribs())
   size = vec2(F32(frame.width), F32(frame.height))
+  pixel_size = view.size.x / size.x
+
+  raw = Section(edit frame, world.pastry, ribs)
+  close_up = magnify(edit frame, world, raw)
+  loaf = match world.activity {
+    :baking(bake) | :served(bake) => some(Baked(edit frame, bake.loaf, bake.doneness(), 1024))
+    else => none
+  }
 
   frame.render_to_screen(black, (edit pass) => {
     draw_rooms(edit pass, world)
+
     pass.camera = view
-    section.draw(edit pass)
-    marks.draw_probe(edit pass, world.probe, world.pastry, ribs, pixel_size)
+    if world.activity is not :served(_) { raw.draw(edit pass) }
+    if loaf is some(cut) {
+      cut.draw(edit pass, ribs)
+    } else {
+      marks.draw_probe(edit pass, world.probe, world.pastry, ribs, pixel_size)
+    }
+
     marks.draw_chart(edit pass, world.probe, world.pastry, world.upright_ribs())
 
     // The pin stays behind on the counter.
@@ -31,6 +43,13 @@ pub fn draw(world: World, canvas: HTMLCanvasElement) {
     rolling_pin.draw(edit pass, world.pin, pixel_size)
     loupe.draw(edit pass, close_up, size)
   })
+}
+
+// Once a pastry is in the oven, the loupe shows how its specks lay when it went in.
+fn magnify(edit frame: Frame, world: World, raw: Section) -> Texture {
+  ribs = world.raw_ribs()
+  unbaked = Section { ..raw, ribs: gpu.Buffer.of(ribs) }
+  loupe.magnify(edit frame, unbaked, world.probe.column, world.probe.place(ribs))
 }
 
 fn draw_rooms(edit pass: RenderPass, world: World) {
