@@ -13,8 +13,10 @@ const longest_bond: F32 = 0.3
 // the specks stay evenly spaced however far they're rolled, and slide past each other as they go.
 const stagger: F32 = 0.618034
 
-// For the same reason, a speck's nearest neighbors are always a Fibonacci number of rows away.
-const rows_to_neighbors: [Int; 4] = [1, 2, 3, 5]
+// For the same reason, a speck's nearest neighbors are always a Fibonacci number of rows away. The
+// 0 is for the next speck along its own row.
+const rows_to_neighbors: [Int; bond_count] = [0, 1, 2, 3, 5]
+const bond_count = 5
 
 // The columns to draw.
 pub data Span { first: Int, count: Size }
@@ -59,25 +61,33 @@ pub fn draw_beads(edit pass: RenderPass, cut: Section, span: Span) {
   )
 }
 
-// Dough bonds to dough and butter to butter, but a mixed speck holds on to nothing.
 pub fn draw_bonds(edit pass: RenderPass, cut: Section, span: Span) {
   camera = pass.camera
   pass.draw(
     :triangles,
-    span.count * row_count * 4 * 6,
+    span.count * row_count * bond_count * 6,
     1,
     :alpha,
     (vertex, _) => {
       (number, corner) = (vertex / 6, corner_of(vertex))
-      (column, row) = (span.first + number / 4 / row_count, number / 4 % row_count)
-      (other_column, other_row) = neighbor(column, row, rows_to_neighbors[number % 4])
-      speck = speck_at(cut.specks, column, row)
-      if not section.has_speck(other_column, other_row) { return none }
-      if speck == :mixed or speck != speck_at(cut.specks, other_column, other_row) { return none }
+      (column, row) =
+        (span.first + number / bond_count / row_count, number / bond_count % row_count)
+      (other_column, other_row) = neighbor(column, row, rows_to_neighbors[number % bond_count])
+      if not can_bond(cut, column, row, other_column, other_row) { return none }
 
+      // Bonds let go as they're stretched, except for those along the underside of a sheet.
+      speck = speck_at(cut.specks, column, row)
+      holds_sheet =
+        other_row == row and speck == :butter and speck_at(cut.specks, column, row - 1) != :butter
       (from, to) = (center_of(cut, column, row), center_of(cut, other_column, other_row))
-      strength = smoothstep(longest_bond, longest_bond * 0.85, (to - from).length())
+      strength = if holds_sheet {
+        1
+      } else {
+        smoothstep(1, 0.85, (to - from).length() / longest_bond)
+      }
+
       if strength <= 0 { return none }
+
       sideways = (to - from).normalize_or_zero().perpendicular() * bond_half_width
       at = from.mix(to, corner.x / 2 + 0.5) + sideways * corner.y
       (camera.project(at), (color_of(cut, speck) * 0.8).with_alpha(strength))
@@ -86,8 +96,17 @@ pub fn draw_bonds(edit pass: RenderPass, cut: Section, span: Span) {
   )
 }
 
+// Dough bonds to dough and butter to butter, but a mixed speck holds on to nothing.
+fn can_bond(cut: Section, column: Int, row: Int, other_column: Int, other_row: Int) -> Bool {
+  speck = speck_at(cut.specks, column, row)
+  section.has_speck(other_column, other_row)
+    and speck != :mixed
+    and speck == speck_at(cut.specks, other_column, other_row)
+}
+
 // The column and the row of the nearest speck that's this many rows higher.
 fn neighbor(column: Int, row: Int, rows_up: Int) -> (Int, Int) {
+  if rows_up == 0 { return (column + 1, row) }
   shift = fract(F32(row) * stagger) - fract(F32(row + rows_up) * stagger)
   (column + shift.round().to_int_clamped(-1, 1), row + rows_up)
 }

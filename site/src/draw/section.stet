@@ -93,9 +93,11 @@ fn Section.color_at(self, uv: Vec2, pixel_height: F32) -> Rgb {
   var buttery: F32 = 0
   for tap in 0..4 {
     nearby = uv + vec2(0, (F32(tap) - 1.5) * pixel_height / 3.5)
-    buttery += smoothstep(0.3, 0.6, @map.sample(nearby).r) / 4
+    buttery += smoothstep(0.4, 0.7, @map.sample(nearby).r) / 4
   }
 
+  // A pixel that's partly butter leans toward its color, or thin sheets would look washed out.
+  buttery = buttery * (2 - buttery)
   greasy = saturate(@map.sample(uv).g * 1.7)
   mottle = 0.9 + 0.06 * noise(uv * vec2(30, 14)) + 0.13 * noise(uv * vec2(330, 84))
   skin = smoothstep(0.04, 0, min(uv.y, 1 - uv.y))
