@@ -20,17 +20,33 @@ main {
 #layers { top: 93.6%; translate: -50%; white-space: nowrap; font-size: clamp(0.8rem, 2.8cqh, 1.1rem); color: #fbeccb; }
 #loupe { top: 38.5cqmin; right: 0; width: 41cqmin; text-align: center; font-size: 0.78rem; color: #fbeccb; }
 
+hgroup { top: 4.5cqmin; left: 4.5cqmin; right: 41cqmin; text-shadow: 0 1px 6px #000a; }
+hgroup p { margin: 0.3rem 0 0; font-size: clamp(0.75rem, 2.4cqmin, 1rem); color: #e6dcc6; }
+hgroup b { font-weight: 500; color: #ffd45e; }
+
 h1 {
-  top: 3.5cqmin;
-  left: 4.5cqmin;
-  max-width: 52cqw;
   font: italic 500 clamp(1.1rem, 4.6cqmin, 2.6rem) / 1.1 var(--font-heading);
   color: #fbeccb;
 }
 
-footer { display: grid; gap: 0.7rem; padding: 0.7rem 1rem 0.9rem; }
-.controls { display: flex; flex-wrap: wrap; justify-content: center; gap: 0.4rem; }
+footer {
+  display: flex;
+  flex-wrap: wrap;
+  align-items: center;
+  justify-content: center;
+  gap: 0.7rem 2rem;
+  padding: 0.7rem 0.8rem 0.9rem;
+}
+
+#advice { width: 100%; margin: 0; text-align: center; font: italic 1.2rem / 1.25 var(--font-heading); color: #ffd97a; }
+
+/* These keep their sizes as their words change, so that the picture doesn't jump. */
+@media (width < 48rem) { #advice { height: 2lh; font-size: 1rem; } }
+.controls .lesson { min-width: 9.6rem; }
 .controls .fridge { min-width: 6.8rem; }
+#specks { min-width: 12rem; }
+
+.controls { display: flex; flex-wrap: wrap; justify-content: center; gap: 0.4rem; }
 
 .gauges { display: flex; justify-content: center; gap: 0 1.5rem; margin: 0; font-size: 0.78rem; color: #bfa98e; }
 .gauges dt, .gauges dd { margin: 0; white-space: nowrap; }

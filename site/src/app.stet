@@ -5,6 +5,7 @@ import graphics
 import shading { vec2 }
 import widgets/shortcuts
 import widgets/tooltips
+import ./advice
 import ./controls { Controls }
 import ./draw/scene
 import ./gauges { Gauges, Labels }
@@ -60,6 +61,7 @@ view Page() {
   >
     <Stage/>
     <footer>
+      <p id="advice" role="status">{advice.for_world(kitchen.now)}</p>
       <Gauges/>
       <Controls/>
     </footer>
@@ -86,7 +88,12 @@ view Stage() {
       on.pointerup={follow(event, false)}
       on.pointercancel={follow(event, false)}
     ></canvas>
-    <h1>"Butter Between the Folds"</h1>
+    <hgroup>
+      <h1>"Butter Between the Folds"</h1>
+      if @has_gpu == true and kitchen.lesson is some(lesson) {
+        <p id="lesson">"The baker is trying {lesson.plan}. " <b>"Grab the pin to take over."</b></p>
+      }
+    </hgroup>
     if @has_gpu == true { <Labels/> }
     if @has_gpu == false {
       <p class="alert">"This page needs a browser that has WebGPU."</p>

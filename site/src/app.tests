@@ -3,7 +3,7 @@ import test_tabs { BrowserTab, TestColor, css, open_blank_tab, open_tab, wait }
 with test_tabs
 
 // Drawing in software is slow, so the tab only draws when a test calls `look`.
-fn open_kitchen() -> BrowserTab {
+fn open_lesson() -> BrowserTab {
   tab = open_blank_tab()
   tab.add_gpu()
   tab.resize(900, 560)
@@ -14,6 +14,13 @@ fn open_kitchen() -> BrowserTab {
   // The picture is 900 by 480, however much room the controls take.
   tab.resize(900, 480 + tab.bounding_box(css("footer")).height.to_int_clamped(0, 500))
   wait(200ms)
+  tab
+}
+
+// The same, with the baker sent away.
+fn open_kitchen() -> BrowserTab {
+  tab = open_lesson()
+  tab.press("n")
   tab
 }
 
@@ -141,6 +148,8 @@ test "a folded pastry rises in the oven, and comes out with a crust and pockets"
   expect is_tile(color(tab, 15, 40)) and tab.is_disabled("Roll")
   expect tab.texts(css("#layers")) == ["9 layers here before baking"]
 
+  expect tab.texts(css("#advice"))[0].starts_with("Coarse flakes.")
+
   // The raw block reached no higher than 47% of the way down.
   crumb = List.filled_by(24, step => color(tab, 38 + F64(step), 42))
   expect crumb.count(is_toasted) > 4 and crumb.count(seen => seen.b > 140) > 2
@@ -148,6 +157,39 @@ test "a folded pastry rises in the oven, and comes out with a crust and pockets"
 }
 
 fn is_toasted(color: TestColor) -> Bool { color.r > color.g + 30 and color.b < 90 }
+
+test "the baker works until a visitor grabs the pin, which then dents the pastry" {
+  set_time_limit(120s)
+  tab = open_lesson()
+  expect tab.has_text(css("#lesson"), "three letter folds, with a short chill after each")
+  wait(9s)
+  expect tab.texts(css("#layers")) == ["3 layers here"]
+
+  tab.click("Next lesson")
+  expect tab.texts(css("#butter .figure")) == ["4.0 °C, brittle"]
+  point(tab, 50, 30)
+  tab.pointer_down()
+  tab.pointer_up()
+  wait(3s)
+  expect not tab.is_visible(css("#lesson")) and tab.is_visible("Watch the baker")
+  look(tab)
+  expect is_dough(color(tab, 50, 54))
+
+  tab.pointer_down()
+  wait(1s)
+  look(tab)
+  expect is_wood(color(tab, 50, 54))
+}
+
+test "a pastry outlasts the loss of the GPU" {
+  set_time_limit(120s)
+  tab = open_kitchen()
+  press_keys(tab, ["r", "2"])
+  tab.lose_gpu(missing_for: 1s)
+  wait(5s)
+  look(tab)
+  expect tab.texts(css("#layers")) == ["2 layers here"] and is_butter(color(tab, 50, 70.5))
+}
 
 test "a browser that has no GPU is told so" {
   expect open_tab("/").is_visible("This page needs a browser that has WebGPU.")

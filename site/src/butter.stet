@@ -4,6 +4,9 @@ import shading { saturate }
 pub const coldest_pliable: F32 = 10
 pub const warmest_pliable: F32 = 18
 
+// This leaves room for a whole turn's warming.
+pub const ideal: F32 = 12
+
 pub type Temper = brittle | pliable | soft
 
 pub fn temper(celsius: F32) -> Temper {

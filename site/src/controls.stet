@@ -34,14 +34,23 @@ pub view Controls() {
     <MoveButton move={:start_over} class="ghost">
       <Icon name={icons.rotate_ccw}/>"New block"
     </MoveButton>
+    <button
+      class="ghost lesson"
+      data-tip="The baker starts on a new block"
+      on.click={kitchen.watch()}
+    >
+      <Icon name={icons.chef_hat}/>
+      if kitchen.lesson is none { "Watch the baker" } else { "Next lesson" }
+    </button>
   </div>
 }
 
+// It's only disabled through ARIA, so that it keeps the focus while its own move plays out.
 view MoveButton(move: Move, children: view(), ...button) {
   live command = commands.first_where(listed => listed.id == move)
 
   <button
-    disabled={not kitchen.now.allows(move)}
+    aria-disabled={not kitchen.now.allows(move)}
     data-tip={@command?.label}
     data-tip-keys={@command?.keys}
     on.click={kitchen.make(move)}

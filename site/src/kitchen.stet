@@ -1,14 +1,36 @@
 // The page's state: the one world that all of its views show and change.
 import shading { Vec2 }
+import ./baker { Baker, Lesson }
 import ./world { Move, World }
 
 // The world holds nothing on the GPU, so a pastry outlasts the loss of one.
 pub var now = World()
 
-pub fn step(seconds: F32) { @now.step(seconds) }
+// The baker steps aside as soon as a visitor does anything to the pastry.
+var teacher: Baker? = none
+pub live lesson = @teacher?.lesson
+
+task give_first_lesson { watch() }
+
+// Starts the first lesson, or skips to the next.
+pub fn watch() {
+  next = @lesson?.next() else Lesson.classic
+  @teacher = Baker.begin(next, edit @now)
+}
+
+pub fn step(seconds: F32) {
+  if edit @teacher is some(teacher) { teacher.step(edit @now, seconds) }
+  @now.step(seconds)
+}
 
 pub fn resize(aspect: F32) { @now.resize(aspect) }
 
-pub fn point(uv: Vec2, is_pressing: Bool) { @now.point(uv, is_pressing) }
+pub fn point(uv: Vec2, is_pressing: Bool) {
+  if is_pressing { @teacher = none }
+  @now.point(uv, is_pressing)
+}
 
-pub fn make(move: Move) { @now.make(move) }
+pub fn make(move: Move) {
+  @teacher = none
+  @now.make(move)
+}

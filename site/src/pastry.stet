@@ -25,7 +25,7 @@ pub type Pastry {
   rng: Rng,
 }
 
-pub fn Pastry.new(seed: Int, celsius: F32 = 12) -> Pastry {
+pub fn Pastry.new(seed: Int, celsius: F32 = butter.ideal) -> Pastry {
   Pastry { block: Block(), slab: Slab(), celsius, rng: random.new(seed) }
 }
 

@@ -1,6 +1,7 @@
 // The kitchen, and what's going on in it. It's all plain values, which the files in draw/ show.
 import shading { Vec2, vec2 }
 import ./baking { Baking }
+import ./butter
 import ./camera { Camera }
 import ./folding { Folding }
 import ./folds { Fold }
@@ -68,12 +69,14 @@ pub fn World.make(edit self, move: Move) {
     :chill => @activity = :chilling
     :take_out => @activity = :resting
     :bake => @activity = :baking(Baking(@pastry))
-    :start_over => {
-      @pastries_begun += 1
-      @pastry = Pastry(@pastries_begun)
-      @activity = :resting
-    }
+    :start_over => @bring_new_block(butter.ideal)
   }
+}
+
+pub fn World.bring_new_block(edit self, celsius: F32) {
+  @pastries_begun += 1
+  @pastry = Pastry(@pastries_begun, celsius)
+  @activity = :resting
 }
 
 // ## Moving

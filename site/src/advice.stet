@@ -1,0 +1,34 @@
+// A line that says what's happening to the pastry, and what to do about it.
+import ./butter
+import ./pastry { Pastry }
+import ./world { World }
+
+const enough_layers = 24
+
+pub fn for_world(world: World) -> Text {
+  match world.activity {
+    :resting | :rolling(_) => on_counter(world.pastry)
+    :folding(folding) =>
+      "{folding.fold.label}: every sheet of butter becomes {folding.fold.panels}."
+    :chilling => in_fridge(butter.temper(world.pastry.celsius), world.pastry.celsius < 13.5)
+    :baking(_) => "The butter melts, and its steam lifts the dough wherever a sheet holds it in."
+    :served(bake) => "{bake.verdict.title}. {bake.verdict.reason}"
+  }
+}
+
+fn on_counter(pastry: Pastry) -> Text {
+  match butter.temper(pastry.celsius) {
+    :brittle => "The butter is too cold, and will snap under the pin. Let it warm up a little."
+    :soft => "The butter is too warm, and will smear under the pin. Chill it."
+    :pliable if pastry.hoped_layers() >= enough_layers =>
+      "That's plenty of layers. It's ready to bake."
+    :pliable if pastry.can_fold(:letter) => "It's thin enough now. Fold it, and then chill it."
+    :pliable => "Drag the pin from end to end and back, to roll the block thin."
+  }
+}
+
+table in_fridge(temper: butter.Temper, is_cool: Bool) -> Str {
+  :brittle | _     => "It's too cold now, and the butter has gone hard."
+  _        | true  => "It's cool, and still bends. Take it out."
+  _        | false => "Let it cool to about 12 °C."
+}
