@@ -14,6 +14,9 @@ const dough_rows = row_count - butter_rows
 pub const butter_specks = column_count * butter_rows
 pub const dough_specks = column_count * dough_rows
 
+// With more layers than this, there isn't a speck of butter for each in every column.
+pub const most_layers = butter_rows
+
 pub data Place { column: Int, row: Int }
 
 // No speck of butter or of dough is ever made or lost.

@@ -1,5 +1,5 @@
-// The two ways in which a sheet is spoiled as it's stretched. In both, `strain` is how far a column
-// has just been stretched, scaled by how unfit its butter was for that.
+// The ways in which a sheet is spoiled. A `strain` is how far a column has just been stretched,
+// scaled by how unfit its butter was for that.
 import random { Rng }
 import ./block { Block, Place, column_count, row_count }
 import ./specks { Band }
@@ -84,6 +84,16 @@ fn rub_off(edit block: Block, place: Place, rows: Int) {
   block.mix_in(place)
   away = Place { column: place.column, row: place.row + rows }
   if is_inside(away) and block.at(away) == :dough { block.trade(place, away) }
+}
+
+// Sheets that are folded thinner than a speck fall apart, and this share of the butter mixes in.
+// Without that, further folds could shuffle the loose specks back into sheets.
+pub fn crumble(edit block: Block, share: F64, edit rng: Rng) {
+  for column in 0..column_count {
+    for row in 0..row_count {
+      if rng.float() < share { block.mix_in(Place { column, row }) }
+    }
+  }
 }
 
 // Rounds up or down at random, so that many small amounts add up to the right total.

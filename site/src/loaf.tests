@@ -11,6 +11,11 @@ test "each of three folds makes a taller loaf, and a fourth makes a flat one" {
   expect heights[3] > 40
 }
 
+test "more folds never bring an overfolded pastry's sheets back" {
+  (turns, fold) = each((5, Fold.book), (8, Fold.book), (12, Fold.letter))
+  expect height_after(List.filled(turns, fold), 12) < 16
+}
+
 test "cold butter and warm butter both lose over half of the rise" {
   raw: F32 = 15
   expect height_after(three_turns, each(3, 25)) - raw < (height_after(three_turns, 12) - raw) / 2

@@ -1,7 +1,7 @@
 // A raw pastry: its specks, its shape and its temperature, and all that a baker can do to it.
 import random { Rng }
 import shading { Vec2, noise, sqrt, vec2 }
-import ./block { Block, column_count }
+import ./block { Block, column_count, most_layers }
 import ./butter
 import ./damage
 import ./folds { Fold }
@@ -73,6 +73,9 @@ pub fn Pastry.fold(edit self, fold: Fold) {
   @block.fold(fold)
   @slab = @slab.stacked(fold.panels)
   @folds.push(fold)
+  if @hoped_layers() > most_layers {
+    damage.crumble(edit @block, 1 - F64(most_layers) / F64(@hoped_layers()), edit @rng)
+  }
 }
 
 pub fn Pastry.rest(edit self, air: Air, seconds: F32) {

@@ -1,5 +1,5 @@
 // What a baker would say of a pastry, on cutting it open.
-import ./block { butter_specks, column_count }
+import ./block { butter_specks, most_layers }
 import ./pastry { Pastry }
 import ./steam
 
@@ -11,9 +11,6 @@ pub table Verdict | title: Str       | reason: Str {
   smeared         | "Bready"         | "Warm butter smeared into the dough, where it gives no lift."
   overfolded      | "Overfolded"     | "The sheets were folded thinner than a speck, and fell apart."
 }
-
-// With more layers than this, there isn't a speck of butter for each in every column.
-pub const most_layers = butter_specks / column_count
 
 pub fn judge(pastry: Pastry) -> Verdict {
   layers = pastry.hoped_layers()
