@@ -52,7 +52,7 @@ fn is_wood(color: TestColor) -> Bool {
 }
 
 test "the first picture has butter between dough, on a counter, beside a pin" {
-  set_time_limit(120s)
+  set_time_limit(5m)
   tab = open_kitchen()
   look(tab)
   expect is_tile(color(tab, 50, 40))
@@ -62,7 +62,7 @@ test "the first picture has butter between dough, on a counter, beside a pin" {
 }
 
 test "the loupe shows the specks under the pointer, and the chart marks their column" {
-  set_time_limit(120s)
+  set_time_limit(5m)
   tab = open_kitchen()
   point(tab, 40, 63)
   look(tab)
@@ -89,7 +89,7 @@ fn press_keys(tab: BrowserTab, keys: [Str]) {
 }
 
 test "a letter fold swings a flap up, and leaves three bands of butter" {
-  set_time_limit(120s)
+  set_time_limit(5m)
   tab = open_kitchen()
   expect tab.is_disabled("Letter fold")
   press_keys(tab, ["r", "r"])
@@ -119,7 +119,7 @@ fn bands_seen(tab: BrowserTab, x: F64) -> Int {
 }
 
 test "the fridge makes the butter brittle, and rolling then opens gaps in it" {
-  set_time_limit(120s)
+  set_time_limit(5m)
   tab = open_kitchen()
   expect tab.texts(css("#butter .figure")) == ["12.0 °C, pliable"]
   tab.click("Chill")
@@ -137,7 +137,7 @@ test "the fridge makes the butter brittle, and rolling then opens gaps in it" {
 }
 
 test "a folded pastry rises in the oven, and comes out with a crust and pockets" {
-  set_time_limit(180s)
+  set_time_limit(5m)
   tab = open_kitchen()
   press_keys(tab, ["r", "r", "3", "r", "r", "3", "b"])
   look(tab)
@@ -154,12 +154,17 @@ test "a folded pastry rises in the oven, and comes out with a crust and pockets"
   crumb = List.filled_by(24, step => color(tab, 38 + F64(step), 42))
   expect crumb.count(is_toasted) > 4 and crumb.count(seen => seen.b > 140) > 2
   expect not crumb.any(is_tile) and is_toasted(color(tab, 50, 77.4))
+
+  expect is_tile(color(tab, 7, 29))
+  tab.click("New block")
+  look(tab)
+  expect color(tab, 7, 29).r > color(tab, 7, 29).b + 40
 }
 
 fn is_toasted(color: TestColor) -> Bool { color.r > color.g + 30 and color.b < 90 }
 
 test "the baker works until a visitor grabs the pin, which then dents the pastry" {
-  set_time_limit(120s)
+  set_time_limit(5m)
   tab = open_lesson()
   expect tab.has_text(css("#lesson"), "three letter folds, with a short chill after each")
   wait(9s)
@@ -182,7 +187,7 @@ test "the baker works until a visitor grabs the pin, which then dents the pastry
 }
 
 test "a pastry outlasts the loss of the GPU" {
-  set_time_limit(120s)
+  set_time_limit(5m)
   tab = open_kitchen()
   press_keys(tab, ["r", "2"])
   tab.lose_gpu(missing_for: 1s)

@@ -5,12 +5,15 @@ import ./butter
 import ./camera { Camera }
 import ./folding { Folding }
 import ./folds { Fold }
+import ./loaf { Loaf }
 import ./outline { Rib }
 import ./pastry { Pastry }
 import ./pin { Hand, Pin }
 import ./probe { Probe }
 import ./specks
 import ./sweep { Sweep }
+
+pub const shelf_places = 3
 
 pub type Move = roll | fold(Fold) | chill | take_out | bake | start_over
 
@@ -28,6 +31,7 @@ pub type World {
   pub readonly activity: Activity = :resting,
   pub readonly pin: Pin,
   pub readonly probe: Probe = Probe {},
+  pub readonly shelf: List<Loaf> = [],
   pub readonly camera: Camera,
   pub readonly time: F64 = 0,
   hand: Hand? = none,
@@ -73,7 +77,10 @@ pub fn World.make(edit self, move: Move) {
   }
 }
 
+// A loaf that's on the counter goes to the front of the shelf.
 pub fn World.bring_new_block(edit self, celsius: F32) {
+  if @activity is :served(bake) { @shelf.insert(0, bake.loaf) }
+  @shelf.truncate(shelf_places)
   @pastries_begun += 1
   @pastry = Pastry(@pastries_begun, celsius)
   @activity = :resting

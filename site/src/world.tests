@@ -51,3 +51,14 @@ test "once a pastry is baked, all that's left is to start over" {
   world.make(:start_over)
   expect world.allows(:roll)
 }
+
+test "the shelf keeps the last three loaves, and no raw block" {
+  var world = World()
+  world.make(:start_over)
+  for baked in 0..5 {
+    expect world.shelf.size == min(baked, 3)
+    world.make(:bake)
+    pass_time(edit world, 9)
+    world.make(:start_over)
+  }
+}

@@ -11,6 +11,7 @@ import ./marks
 import ./rolling_pin
 import ./rooms
 import ./section { Section }
+import ./shelf
 
 pub fn draw(world: World, canvas: HTMLCanvasElement) {
   var frame = Frame.new(canvas)
@@ -20,13 +21,14 @@ pub fn draw(world: World, canvas: HTMLCanvasElement) {
 
   raw = Section(edit frame, world.pastry, ribs)
   close_up = magnify(edit frame, world, raw)
+  shelved = shelf.prepare(edit frame, world.shelf)
   loaf = match world.activity {
     :baking(bake) | :served(bake) => some(Baked(edit frame, bake.loaf, bake.doneness(), 1024))
     else => none
   }
 
   frame.render_to_screen(black, (edit pass) => {
-    draw_rooms(edit pass, world)
+    draw_rooms(edit pass, world, shelved)
 
     pass.camera = view
     if world.activity is not :served(_) { raw.draw(edit pass) }
@@ -52,11 +54,12 @@ fn magnify(edit frame: Frame, world: World, raw: Section) -> Texture {
   loupe.magnify(edit frame, unbaked, world.probe.column, world.probe.place(ribs))
 }
 
-fn draw_rooms(edit pass: RenderPass, world: World) {
+fn draw_rooms(edit pass: RenderPass, world: World, shelved: [Baked]) {
   view = camera.view_of(rooms.height, world.camera.aspect)
   time = F32(world.time)
   pass.camera = slid(view, world.camera.slide)
   pass.fill(pixel => rooms.color_at(pixel.position_2d(), view.size.x, time))
+  shelf.draw(edit pass, world.shelf, shelved, view.top_left.x)
 }
 
 fn slid(view: Camera2d, widths: F32) -> Camera2d {
