@@ -186,6 +186,18 @@ test "the baker works until a visitor grabs the pin, which then dents the pastry
   expect is_wood(color(tab, 50, 54))
 }
 
+test "flour hangs in the air behind the pin" {
+  set_time_limit(5m)
+  tab = open_kitchen()
+  tab.click("Roll")
+  wait(700ms)
+  look(tab)
+  expect List
+      .filled_by(30, step => color(tab, 32 + F64(step) * 0.4, 53))
+      .count(seen => 75 < seen.r < 200 and seen.b > 90)
+    > 2
+}
+
 test "a pastry outlasts the loss of the GPU" {
   set_time_limit(5m)
   tab = open_kitchen()

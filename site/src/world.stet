@@ -3,6 +3,7 @@ import shading { Vec2, vec2 }
 import ./baking { Baking }
 import ./butter
 import ./camera { Camera }
+import ./dust { Dust }
 import ./folding { Folding }
 import ./folds { Fold }
 import ./loaf { Loaf }
@@ -32,13 +33,16 @@ pub type World {
   pub readonly pin: Pin,
   pub readonly probe: Probe = Probe {},
   pub readonly shelf: List<Loaf> = [],
+  pub readonly dust: Dust,
   pub readonly camera: Camera,
   pub readonly time: F64 = 0,
   hand: Hand? = none,
   pastries_begun: Int = 1,
 }
 
-pub fn World.new() -> World { World { pastry: Pastry(1), pin: Pin(-40), camera: Camera() } }
+pub fn World.new() -> World {
+  World { pastry: Pastry(1), pin: Pin(-40), dust: Dust(), camera: Camera() }
+}
 
 // ## Input
 
@@ -94,6 +98,19 @@ pub fn World.step(edit self, seconds: F32) {
     @pastry.rest(if @activity is :chilling { :fridge } else { :kitchen }, seconds)
   }
 
+  @carry_on(seconds)
+  if @activity is not :resting | :rolling(_) {
+    @pin.set_aside(@pastry.slab, -@upright_ribs()[0].foot.x, seconds)
+  }
+
+  @pastry.recenter(seconds * 1.5)
+  @give_off_steam(seconds)
+  @dust.step(seconds)
+  @camera.slide_to(room_of(@activity), seconds)
+  @camera.follow(@ribs(), seconds)
+}
+
+fn World.carry_on(edit self, seconds: F32) {
   match edit @activity {
     :resting => @use_pin(@hand else Hand { at: @pin.center }, seconds)
     :rolling(sweep) => {
@@ -105,10 +122,7 @@ pub fn World.step(edit self, seconds: F32) {
     }
     :folding(folding) => {
       folding.step(seconds)
-      if folding.is_done() {
-        @pastry.fold(folding.fold)
-        @activity = :resting
-      }
+      if folding.is_done() { @finish_fold(folding.fold) }
     }
     :baking(bake) => {
       bake.step(seconds)
@@ -116,14 +130,6 @@ pub fn World.step(edit self, seconds: F32) {
     }
     :chilling | :served(_) => {}
   }
-
-  if @activity is not :resting | :rolling(_) {
-    @pin.set_aside(@pastry.slab, -@upright_ribs()[0].foot.x, seconds)
-  }
-
-  @pastry.recenter(seconds * 1.5)
-  @camera.slide_to(room_of(@activity), seconds)
-  @camera.follow(@ribs(), seconds)
 }
 
 // The fridge is to the left of the counter, and the oven is to the right.
@@ -135,7 +141,21 @@ table room_of(activity: Activity) -> F32 {
 
 fn World.use_pin(edit self, hand: Hand, seconds: F32) {
   @pin.follow(hand, @pastry.slab, seconds)
-  if @pin.is_pressing() { _ = @pastry.press(@pin.center, pin.radius) }
+  if not @pin.is_pressing() { return }
+  stretch = @pastry.press(@pin.center, pin.radius)
+  @dust.throw(:flour, @pin.center - vec2(0, pin.radius), stretch * 700)
+}
+
+fn World.finish_fold(edit self, fold: Fold) {
+  @pastry.fold(fold)
+  @activity = :resting
+  for rib in @ribs() { @dust.throw(:flour, rib.head, 1.5) }
+}
+
+fn World.give_off_steam(edit self, seconds: F32) {
+  :baking(bake) = @activity else return
+  rate = bake.doneness().melted * (1 - bake.doneness().browned) * 0.4
+  for rib in bake.ribs() { @dust.throw(:steam, rib.head, rate * seconds) }
 }
 
 // ## What there is to see

@@ -62,3 +62,14 @@ test "the shelf keeps the last three loaves, and no raw block" {
     world.make(:start_over)
   }
 }
+
+test "rolling throws up flour, which settles, and baking gives off steam" {
+  var world = World()
+  play(edit world, [:roll])
+  expect world.dust.motes.count(mote => mote.stuff == :flour) > 50
+  pass_time(edit world, 2)
+  expect world.dust.motes.is_empty()
+  world.make(:bake)
+  pass_time(edit world, 4)
+  expect world.dust.motes.count(mote => mote.stuff == :steam) > 20
+}

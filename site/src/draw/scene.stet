@@ -4,8 +4,10 @@ import gpu
 import graphics { Frame, RenderPass, Texture }
 import shading { Camera2d, black, vec2 }
 import ../camera
+import ../pin
 import ../world { World }
 import ./baked { Baked }
+import ./haze
 import ./loupe
 import ./marks
 import ./rolling_pin
@@ -15,11 +17,11 @@ import ./shelf
 
 pub fn draw(world: World, canvas: HTMLCanvasElement) {
   var frame = Frame.new(canvas)
-  (view, ribs) = (world.camera.view(), world.ribs())
+  view = world.camera.view()
   size = vec2(F32(frame.width), F32(frame.height))
   pixel_size = view.size.x / size.x
 
-  raw = Section(edit frame, world.pastry, ribs)
+  raw = Section(edit frame, world.pastry, world.ribs())
   close_up = magnify(edit frame, world, raw)
   shelved = shelf.prepare(edit frame, world.shelf)
   loaf = match world.activity {
@@ -30,21 +32,30 @@ pub fn draw(world: World, canvas: HTMLCanvasElement) {
   frame.render_to_screen(black, (edit pass) => {
     draw_rooms(edit pass, world, shelved)
 
-    pass.camera = view
-    if world.activity is not :served(_) { raw.draw(edit pass) }
-    if loaf is some(cut) {
-      cut.draw(edit pass, ribs)
-    } else {
-      marks.draw_probe(edit pass, world.probe, world.pastry, ribs, pixel_size)
-    }
-
-    marks.draw_chart(edit pass, world.probe, world.pastry, world.upright_ribs())
-
-    // The pin stays behind on the counter.
-    pass.camera = slid(view, world.camera.slide)
+    // The pin stays behind on the counter when the pastry is carried off.
+    counter_view = slid(view, world.camera.slide)
+    pass.camera = counter_view
+    haze.draw_round_shadow(edit pass, world.pin.center, pin.radius)
+    draw_pastry(edit pass, world, raw, loaf, pixel_size)
+    pass.camera = counter_view
     rolling_pin.draw(edit pass, world.pin, pixel_size)
     loupe.draw(edit pass, close_up, size)
   })
+}
+
+fn draw_pastry(edit pass: RenderPass, world: World, raw: Section, loaf: Baked?, pixel_size: F32) {
+  ribs = world.ribs()
+  pass.camera = world.camera.view()
+  haze.draw_pastry_shadow(edit pass, ribs)
+  if world.activity is not :served(_) { raw.draw(edit pass) }
+  if loaf is some(cut) {
+    cut.draw(edit pass, ribs)
+  } else {
+    marks.draw_probe(edit pass, world.probe, world.pastry, ribs, pixel_size)
+  }
+
+  marks.draw_chart(edit pass, world.probe, world.pastry, world.upright_ribs())
+  haze.draw_motes(edit pass, world.dust.motes)
 }
 
 // Once a pastry is in the oven, the loupe shows how its specks lay when it went in.
