@@ -12,7 +12,8 @@ pub fn for_world(world: World) -> Text {
       "{folding.fold.label}: every sheet of butter becomes {folding.fold.panels}."
     :chilling => in_fridge(butter.temper(world.pastry.celsius), world.pastry.celsius < 13.5)
     :baking(_) => "The butter melts, and its steam lifts the dough wherever a sheet holds it in."
-    :served(bake) => "{bake.verdict.title}. {bake.verdict.reason}"
+    :served(bake) =>
+      "{bake.verdict.title}, at {bake.loaf.growth.to_fixed(1)}× its height. {bake.verdict.reason}"
   }
 }
 

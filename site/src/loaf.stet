@@ -12,7 +12,8 @@ const rise_per_lift: F32 = 0.04
 // In the oven a stout block spreads and a long one draws in, by half of the way to this length.
 const relaxed_length: F32 = 84
 
-pub data Loaf { ribs: List<Rib>, pockets: List<Pocket> }
+// `growth` is how many times as high it stands as it would have with no lift.
+pub data Loaf { ribs: List<Rib>, pockets: List<Pocket>, growth: F32 }
 
 pub fn Loaf.of(pastry: Pastry) -> Loaf {
   puffs = steam.puffs_in(pastry.block.columns)
@@ -26,7 +27,7 @@ pub fn Loaf.of(pastry: Pastry) -> Loaf {
     bubbles.append(bubbles_between(ribs[column], ribs[column + 1], puffs[column], doughs[column]))
   }
 
-  Loaf { ribs, pockets: crumb.gather(bubbles) }
+  Loaf { ribs, pockets: crumb.gather(bubbles), growth: heights.sum() / doughs.sum() }
 }
 
 // Its length and its height. It's centered on x = 0.
@@ -57,6 +58,9 @@ fn bubbles_between(left: Rib, right: Rib, puffs: [Puff], dough: F32) -> List<Bub
   middle = left.mix(right, 0.5)
   area = (right.foot.x - left.foot.x) * (middle.head.y - middle.foot.y)
   height = dough + rise_of(steam.lift(puffs))
+
+  // Where there's little steam, the weight of the dough keeps its bubbles small.
+  openness = min((1 - dough / height) * 1.6 + 0.05, 1)
   var bubbles = List<Bubble>(), lifted: F32 = 0
   for puff in puffs {
     if puff.lift() == 0 { continue }
@@ -67,7 +71,7 @@ fn bubbles_between(left: Rib, right: Rib, puffs: [Puff], dough: F32) -> List<Bub
       at: middle.at(share),
       along: (right.at(share) - left.at(share)).normalize_or_zero(),
       gap,
-      area: area * gap / height,
+      area: area * gap / height * openness,
     })
 
     lifted += gap

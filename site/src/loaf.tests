@@ -29,5 +29,5 @@ test "a loaf rises and has pockets only where its sheets survived" {
 
 test "with all its butter mixed in, a loaf doesn't rise at all" {
   loaf = Loaf.of(with_butter_mixed(laminated(three_turns, 12), column_count))
-  expect loaf.pockets.is_empty() and (loaf.size().y - 15).abs() < 0.2
+  expect loaf.pockets.is_empty() and loaf.growth == 1 and (loaf.size().y - 15).abs() < 0.2
 }
