@@ -83,7 +83,7 @@ view Stage() {
       role="img"
       aria-label="A block of pastry and a rolling pin, seen from the side. Drag across it to roll it out."
       on.mount={@screen = element}
-      on.pointerdown={follow(event, true)}
+      on.pointerdown={follow(event, event.button == 0)}
       on.pointermove={follow(event, @is_pressing)}
       on.pointerup={follow(event, false)}
       on.pointercancel={follow(event, false)}

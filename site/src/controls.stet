@@ -31,7 +31,10 @@ pub view Controls() {
       if @is_chilling { "Take out" } else { "Chill" }
     </MoveButton>
     <MoveButton move={:bake} class="primary"><Icon name={icons.flame}/>"Bake"</MoveButton>
-    <MoveButton move={:start_over} class="ghost">
+    <MoveButton
+      move={:start_over}
+      class={if kitchen.now.activity is :served(_) { "primary" } else { "ghost" }}
+    >
       <Icon name={icons.rotate_ccw}/>"New block"
     </MoveButton>
     <button

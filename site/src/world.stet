@@ -59,13 +59,15 @@ pub fn World.point(edit self, uv: Vec2, is_pressing: Bool) {
 pub fn World.allows(self, move: Move) -> Bool {
   match move {
     :roll => @activity is :resting
-    :fold(fold) => @activity is :resting and @pastry.can_fold(fold)
-    :chill => @activity is :resting
+    :fold(fold) => @is_under_pin() and @pastry.can_fold(fold)
+    :chill => @is_under_pin()
     :take_out => @activity is :chilling
-    :bake => @activity is :resting | :chilling
+    :bake => @is_under_pin() or @activity is :chilling
     :start_over => true
   }
 }
+
+fn World.is_under_pin(self) -> Bool { @activity is :resting | :rolling(_) }
 
 // A move that isn't allowed does nothing.
 pub fn World.make(edit self, move: Move) {
@@ -99,7 +101,7 @@ pub fn World.step(edit self, seconds: F32) {
   }
 
   @carry_on(seconds)
-  if @activity is not :resting | :rolling(_) {
+  if not @is_under_pin() {
     @pin.set_aside(@pastry.slab, -@upright_ribs()[0].foot.x, seconds)
   }
 
