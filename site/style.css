@@ -42,13 +42,13 @@ footer {
 
 /* These keep their sizes as their words change, so that the picture doesn't jump. */
 @media (width < 48rem) { #advice { height: 2lh; font-size: 1rem; } }
-.controls .lesson { min-width: 9.6rem; }
+.controls .lesson { min-width: 10rem; }
 .controls .fridge { min-width: 6.8rem; }
 #specks { min-width: 12rem; }
 
 .controls { display: flex; flex-wrap: wrap; justify-content: center; gap: 0.4rem; }
 
-.gauges { display: flex; justify-content: center; gap: 0 1.5rem; margin: 0; font-size: 0.78rem; color: #bfa98e; }
+.gauges { display: flex; justify-content: center; gap: 0 1rem; margin: 0; font-size: 0.78rem; color: #bfa98e; }
 .gauges dt, .gauges dd { margin: 0; white-space: nowrap; }
 .gauges dt { font-size: 0.66rem; letter-spacing: 0.1em; text-transform: uppercase; }
 .gauges .figure { font-size: 1rem; font-variant-numeric: tabular-nums; color: #fbeccb; }

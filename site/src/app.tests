@@ -208,6 +208,13 @@ test "a pastry outlasts the loss of the GPU" {
   expect tab.texts(css("#layers")) == ["2 layers here"] and is_butter(color(tab, 50, 70.5))
 }
 
+test "the page fits a phone" {
+  tab = open_tab("/")
+  tab.resize(375, 700)
+  expect not tab.overflows_horizontally(css("html"))
+  expect tab.bounding_box(css("canvas")).height > 400
+}
+
 test "a browser that has no GPU is told so" {
   expect open_tab("/").is_visible("This page needs a browser that has WebGPU.")
 }

@@ -8,7 +8,6 @@ import ../world { shelf_places }
 import ./baked { Baked }
 
 // These are in the units of rooms.stet.
-const height: F32 = 46
 const thickness: F32 = 1.5
 const shadow_depth: F32 = 5
 
@@ -22,7 +21,10 @@ pub fn prepare(edit frame: Frame, loaves: [Loaf]) -> List<Baked> {
 pub fn draw(edit pass: RenderPass, loaves: [Loaf], cuts: [Baked], left: F32) {
   wall = pass.camera
   place_width = min(wall.size.x / 4, 20)
-  draw_board(edit pass, left, place_width * (F32(shelf_places) + 0.3))
+
+  // On a narrow wall it hangs lower, to clear the loupe.
+  height: F32 = if wall.size.x < 110 { 27 } else { 46 }
+  draw_board(edit pass, left, height, place_width * (F32(shelf_places) + 0.3))
   for place, loaf in loaves {
     scale = place_width / max(loaf.size().x + 6, 92)
     stand = vec2(left + place_width * (F32(place) + 0.65), height)
@@ -31,7 +33,7 @@ pub fn draw(edit pass: RenderPass, loaves: [Loaf], cuts: [Baked], left: F32) {
   }
 }
 
-fn draw_board(edit pass: RenderPass, left: F32, length: F32) {
+fn draw_board(edit pass: RenderPass, left: F32, height: F32, length: F32) {
   board = Quad.rectangle(
     vec2(left + length / 2, height - shadow_depth / 2),
     vec2(length, shadow_depth),
