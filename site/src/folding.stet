@@ -17,10 +17,21 @@ const bend_reach: F32 = 7
 // panels. `outward` is 1 if the flap is on the right, and -1 if it's on the left.
 data Hinge { edge: Int, outward: Int, level: F32 }
 
-pub type Folding { pub readonly fold: Fold, flat: List<Rib>, stacked: List<Rib>, age: F32 = 0 }
+pub type Folding {
+  pub readonly fold: Fold,
+  rolled: List<Rib>,
+  even: List<Rib>,
+  stacked: List<Rib>,
+  age: F32 = 0,
+}
 
 pub fn Folding.new(fold: Fold, slab: Slab) -> Folding {
-  Folding { fold, flat: outline.of_slab(slab), stacked: outline.of_slab(slab.stacked(fold.panels)) }
+  Folding {
+    fold,
+    rolled: outline.of_slab(slab),
+    even: outline.of_slab(Slab(slab.mean_thickness())),
+    stacked: outline.of_slab(slab.stacked(fold.panels)),
+  }
 }
 
 pub fn Folding.step(edit self, seconds: F32) { @age += seconds }
@@ -34,7 +45,7 @@ fn Folding.patting(self) -> F32 {
 
 pub fn Folding.ribs(self) -> List<Rib> {
   hinges = hinges_of(@fold)
-  List.filled_by(@flat.size, edge => {
+  List.filled_by(@rolled.size, edge => {
     @swung(edge, hinges).mix(@landed(edge, hinges), smoothstep(0, 1, @patting()))
   })
 }
@@ -56,8 +67,13 @@ fn hinges_of(fold: Fold) -> List<Hinge> {
   hinges
 }
 
+// Any lumps are smoothed out as the first flap rises, or they'd sink through what they landed on.
+fn Folding.flat(self, edge: Int) -> Rib {
+  @rolled[edge].mix(@even[edge], smoothstep(0, swing_seconds * 0.7, @age))
+}
+
 fn Folding.swung(self, edge: Int, hinges: [Hinge]) -> Rib {
-  var rib = @flat[edge]
+  var rib = @flat(edge)
   for turn, hinge in hinges {
     swing = smoothstep(0, 1, @age / swing_seconds - F32(turn)) * pi
     beyond = F32((edge - hinge.edge) * hinge.outward)
@@ -65,7 +81,7 @@ fn Folding.swung(self, edge: Int, hinges: [Hinge]) -> Rib {
     // The flap's tip droops behind on the way up, and falls ahead on the way down.
     droop = sin(swing * 2) * max(beyond, 0) * 0.006
     angle = (swing - droop) * saturate(0.5 + beyond / bend_reach / 2) * F32(hinge.outward)
-    pivot = @flat[hinge.edge].at(hinge.level)
+    pivot = @flat(hinge.edge).at(hinge.level)
     rib = Rib { foot: turned(rib.foot, pivot, angle), head: turned(rib.head, pivot, angle) }
   }
 

@@ -26,3 +26,13 @@ test "a speck is seen to land where the fold really puts it" {
 fn speck_place(ribs: [Rib], column: Int, row: Int) -> Vec2 {
   ribs[column].mix(ribs[column + 1], 0.5).at(F32(row) / F32(row_count))
 }
+
+test "a flap with a lump in it still lands on top" {
+  var slab = Slab()
+  for x in -30..70 { _ = slab.press(vec2(F32(x), 19), 10) }
+  expect slab.thicknesses[72] < 10 and slab.thicknesses[135] == 22
+
+  var folding = Folding(:half, slab)
+  folding.step(swing_seconds)
+  expect folding.ribs()[130].head.y > 9
+}
