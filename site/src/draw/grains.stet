@@ -88,7 +88,8 @@ pub fn draw_bonds(edit pass: RenderPass, cut: Section, span: Span) {
 
       if strength <= 0 { return none }
 
-      sideways = (to - from).normalize_or_zero().perpendicular() * bond_half_width
+      half_width = if holds_sheet { bond_half_width * 2.4 } else { bond_half_width }
+      sideways = (to - from).normalize_or_zero().perpendicular() * half_width
       at = from.mix(to, corner.x / 2 + 0.5) + sideways * corner.y
       (camera.project(at), (color_of(cut, speck) * 0.8).with_alpha(strength))
     },
