@@ -31,7 +31,7 @@ The specks stand in 144 columns of 216. Each is dough, butter, or butter that ha
 - Proved: each band that lifts is unmixed butter all the way through, and a column that has no unmixed butter has no lift. A band gives some lift exactly when it touches a band in the columns on both sides (steam.stet).
 - Only tested: that mixed butter does no more than dough would to seal a neighboring sheet, and that a loaf's height and pockets follow its lift. The crust is smoothed over a dozen columns each way, so a dead patch is pulled up a little by risen neighbors.
 
-It's also proved that stretching a column moves no speck while the butter is pliable. How butter cracks and smears, the temperature, the shapes, the verdicts and the lessons are only tested. The page's tests run its shaders on a GPU that's drawn in software, and look for the dough, the butter, the pin, a flap, the loupe, the chart, the rooms, the crumb, the shelf and the flour. It hasn't been run on a real GPU.
+It's also proved that stretching a column moves no speck while the butter is from 10 to 18 °C. How butter cracks and smears, the temperature, the shapes, the verdicts and the lessons are only tested. The page's tests run its shaders on a GPU that's drawn in software, and look for the dough, the butter, the pin, a flap, the loupe, the chart, the rooms, the crumb, the shelf and the flour. It hasn't been run on a real GPU.
 
 ## The code
 

@@ -68,6 +68,7 @@ test "the loupe shows the specks under the pointer, and the chart marks their co
   look(tab)
   expect loupe_colors(tab).all(seen => seen.b < 90) and loupe_colors(tab).any(is_butter)
   expect tab.texts(css("#layers")) == ["1 layer here"]
+  expect color(tab, 40, 62.7).r < 150  // This is the needle's dot.
   label = tab.bounding_box(css("#layers"))
   expect (label.x + label.width / 2 - 360).abs() < 4
   expect color(tab, 60, 86).r > 90 and color(tab, 85, 86).r < 70
@@ -134,6 +135,18 @@ test "the fridge makes the butter brittle, and rolling then opens gaps in it" {
   along_sheet = List.filled_by(40, step => color(tab, 20 + F64(step) * 1.5, 71.5))
   expect along_sheet.count(is_butter) > 20 and along_sheet.count(is_dough) > 3
   expect tab.texts(css("#specks dd")) == ["7,776 butter, 23,328 dough", "0 of the butter mixed in"]
+
+  // The count agrees with the picture, and the chart is red under each gap.
+  for step, seen in along_sheet[..20] {
+    x = 20 + F64(step) * 1.5
+    point(tab, x, 71.5)
+    if is_butter(seen) { expect tab.texts(css("#layers")) == ["1 layer here"] }
+    if is_dough(seen) {
+      expect tab.texts(css("#layers")) == ["0 layers here"]
+      bar = color(tab, x, 86)
+      expect bar.r > bar.g * 2
+    }
+  }
 }
 
 test "a folded pastry rises in the oven, and comes out with a crust and pockets" {

@@ -42,7 +42,7 @@ pub fn Pastry.press(edit self, center: Vec2, radius: F32) -> F32 {
 }
 
 fn Pastry.strain(edit self, column: Int, stretch: F32) {
-  claim if butter.temper(old @celsius) == :pliable { identical(@block, old @block) }
+  claim if 10 <= old @celsius <= 18 { identical(@block, old @block) }
 
   match butter.temper(@celsius) {
     :brittle => {

@@ -47,7 +47,8 @@ fn puffs_at(bands: [List<Band>], column: Size) -> List<Puff> {
 }
 
 spec fn goes_on(bands: [List<Band>], column: Int, band: Band) -> Bool {
-  0 <= column < bands.size and bands[column].any(other => other.touches(band))
+  0 <= column < bands.size
+    and bands[column].any(other => other.from <= band.to and band.from <= other.to)
 }
 
 // For how many columns a band's sheet can be followed, going `step` columns at a time.
@@ -77,5 +78,9 @@ pub proof fn mixed_butter_gives_no_lift(columns: [List<Speck>], at: Size) {
 
 pub proof fn sealed_sheets_give_lift(columns: [List<Speck>], at: Size) {
   require at < columns.size
-  claim every puff in puffs_in(columns)[at] { (puff.lift() > 0) == (puff.seal > 0) }
+
+  spec bands = columns.map(column => specks.bands_in(column))
+  claim every puff in puffs_in(columns)[at] {
+    (puff.lift() > 0) == (goes_on(bands, at - 1, puff.band) and goes_on(bands, at + 1, puff.band))
+  }
 }
