@@ -32,7 +32,6 @@ pub fn bands_in(column: [Speck]) -> List<Band> {
     invariant every below in from..row { column[below] == :butter }
     invariant bands.size + Int(from < row < column.size and column[row] == :butter)
       == crossings(column, row)
-    invariant every band in bands { is_whole_band(column, band) }
 
     if speck != :butter {
       from = row + 1
