@@ -76,6 +76,10 @@ test "the loupe shows the specks under the pointer, and the chart marks their co
   point(tab, 40, 72)
   look(tab)
   expect loupe_colors(tab).any(is_dough) and not loupe_colors(tab).any(is_butter)
+
+  // Only a bead is this bright, and only the gaps between bonds are this dark.
+  expect loupe_colors(tab).any(seen => seen.r > 222)
+  expect loupe_colors(tab).any(seen => seen.r < 170)
 }
 
 fn loupe_colors(tab: BrowserTab) -> List<TestColor> {
@@ -205,10 +209,10 @@ test "flour hangs in the air behind the pin" {
   tab.click("Roll")
   wait(700ms)
   look(tab)
-  expect List
-      .filled_by(30, step => color(tab, 32 + F64(step) * 0.4, 53))
-      .count(seen => 75 < seen.r < 200 and seen.b > 90)
-    > 2
+
+  // This stretch of the wall is out of the sun, so only flour can make it pale.
+  behind_pin = List.filled_by(30, step => color(tab, 28 + F64(step) * 0.25, 54))
+  expect behind_pin.any(seen => seen.r > 75 and seen.b > seen.r - 10)
 }
 
 test "a pastry outlasts the loss of the GPU" {
