@@ -26,12 +26,21 @@ pub fn bands_in(column: [Speck]) -> List<Band> {
   // A band is pure butter all the way through, and goes as far as the butter does.
   claim every band in result { is_whole_band(column, band) }
 
+  // No band is listed twice, and no butter is left out.
+  claim are_in_order(result)
+  claim every row, speck in column { (speck == :butter) == is_in_band(result, row) }
+
   var bands = List<Band>(), from = 0
   for row, speck in column {
     invariant 0 <= from <= row and (from == 0 or column[from - 1] != :butter)
     invariant every below in from..row { column[below] == :butter }
     invariant bands.size + Int(from < row < column.size and column[row] == :butter)
       == crossings(column, row)
+    invariant every below in 0..row {
+      if column[below] == :butter and (below < from or column.get(row) != :butter) {
+        is_in_band(bands, below)
+      }
+    }
 
     if speck != :butter {
       from = row + 1
@@ -48,4 +57,15 @@ pub spec fn is_whole_band(column: [Speck], band: Band) -> Bool {
     and (every row in band.from..band.to { column[row] == :butter })
     and (band.from == 0 or column[band.from - 1] != :butter)
     and (band.to == column.size or column[band.to] != :butter)
+}
+
+// Each band lies above all the ones before it, with a gap between them.
+pub spec fn are_in_order(bands: [Band]) -> Bool {
+  every upper in 0..bands.size {
+    every lower in 0..upper { bands[lower].to < bands[upper].from }
+  }
+}
+
+pub spec fn is_in_band(bands: [Band], row: Int) -> Bool {
+  any band in bands { band.from <= row < band.to }
 }

@@ -26,6 +26,10 @@ pub fn puffs_in(columns: [List<Speck>]) -> List<List<Puff>> {
     every puff in puffs { specks.is_whole_band(columns[at], puff.band) }
   }
 
+  // Each band makes one puff, so none lifts twice, and none is left out.
+  claim every puffs in result { specks.are_in_order(puffs.map(puff => puff.band)) }
+  claim every at, puffs in result { puffs.map(puff => puff.band) == specks.bands_in(columns[at]) }
+
   bands = columns.map(column => specks.bands_in(column))
   List.filled_by(columns.size, column => puffs_at(bands, column))
 }

@@ -18,6 +18,11 @@ test "a sheet may slope, but it can't jump" {
   expect lifts(["B...", ".B..", "...B"].map(column_of)) == [0, 0, 0]
 }
 
+test "each sheet in a column is sealed by its own edges" {
+  puffs = puffs_in(["B....BBB", "B.BB.BBB", ".....BBB"].map(column_of))[1]
+  expect puffs.map(puff => (puff.band.from, puff.lift())) == [(0, 0), (2, 0), (5, 5)]
+}
+
 test "the same butter lifts more in two sheets than in one" {
   expect lifts(List.filled(3, column_of("BB.BB")))[1] == 8
   expect lifts(List.filled(3, column_of("BBBB.")))[1] == 6
