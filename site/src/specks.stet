@@ -69,3 +69,29 @@ pub spec fn are_in_order(bands: [Band]) -> Bool {
 pub spec fn is_in_band(bands: [Band], row: Int) -> Bool {
   any band in bands { band.from <= row < band.to }
 }
+
+// Whether two columns would be alike if all their mixed butter were dough.
+pub spec fn have_same_butter(one: [Speck], other: [Speck]) -> Bool {
+  one.size == other.size
+    and every row in 0..one.size { (one[row] == :butter) == (other[row] == :butter) }
+}
+
+pub proof fn same_butter_makes_same_bands(one: [Speck], other: [Speck]) {
+  require have_same_butter(one, other)
+  claim bands_in(one) == bands_in(other)
+
+  spec (ones, others) = (bands_in(one), bands_in(other))
+  prove every band in ones { others.has(band) } by { whole_band_is_listed(other, band) }
+  prove every band in others { ones.has(band) } by { whole_band_is_listed(one, band) }
+  same_members_sorted(ones, others, (lower, upper) => lower.from < upper.from)
+}
+
+proof fn whole_band_is_listed(column: [Speck], band: Band) {
+  require is_whole_band(column, band)
+  claim bands_in(column).has(band)
+
+  prove column[band.from] == :butter
+  prove every listed in bands_in(column) {
+    if listed.from <= band.from < listed.to { listed == band }
+  }
+}

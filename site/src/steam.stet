@@ -88,3 +88,18 @@ pub proof fn sealed_sheets_give_lift(columns: [List<Speck>], at: Size) {
     (puff.lift() > 0) == (goes_on(bands, at - 1, puff.band) and goes_on(bands, at + 1, puff.band))
   }
 }
+
+// Whether two pastries' specks would be alike if all their mixed butter were dough.
+pub spec fn have_same_sheets(one: [List<Speck>], other: [List<Speck>]) -> Bool {
+  one.size == other.size and every at in 0..one.size { specks.have_same_butter(one[at], other[at]) }
+}
+
+// Mixed butter does no more than dough would to thicken a sheet, bridge its gaps or seal its edges.
+pub proof fn mixed_butter_seals_as_dough_does(one: [List<Speck>], other: [List<Speck>]) {
+  require have_same_sheets(one, other)
+  claim puffs_in(one) == puffs_in(other)
+
+  prove every at in 0..one.size { specks.bands_in(one[at]) == specks.bands_in(other[at]) } by {
+    specks.same_butter_makes_same_bands(one[at], other[at])
+  }
+}
