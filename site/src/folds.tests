@@ -16,6 +16,10 @@ test "a book fold tucks both ends inside, with their tips at the spine" {
   expect folded(flat, :book) == columns_of(["...B", "...B", "...B", ".BmB"])
 }
 
+test "neighboring rows go to neighboring strips, and a flap lands end for end" {
+  expect folded(columns_of(["B..m", ".Bm."]), :half) == columns_of(["B..B", ".mm."])
+}
+
 test "a fold multiplies the layers by its panels" (fold: Fold) {
   flat = List.filled(6, column_of("....BBBB....BBBB...."))
   expect folded(flat, fold).all(column => bands_in(column).size == 2 * fold.panels)
