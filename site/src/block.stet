@@ -19,11 +19,19 @@ pub const most_layers = butter_rows
 
 pub data Place { column: Int, row: Int }
 
+spec fn Place.is_inside(self) -> Bool { 0 <= @column < column_count and 0 <= @row < row_count }
+
 // No speck of butter or of dough is ever made or lost.
 pub type Block { pub readonly columns: List<List<Speck>> }
   claim @columns.size == column_count
+  claim every column in @columns { column.size == row_count }
   claim tally(@columns, :butter) + tally(@columns, :mixed) == butter_specks
   claim tally(@columns, :dough) == dough_specks
+  // Butter that has mixed in never comes out again.
+  claim every method { tally(@columns, :mixed) >= tally(old @columns, :mixed) }
+
+// These are the numbers that visitors are told.
+claim (column_count, row_count, butter_specks, dough_specks) == (144, 216, 7776, 23_328)
 
 // One slab of butter, between two of dough.
 pub fn Block.new() -> Block {
@@ -52,6 +60,11 @@ pub fn Block.layers(self, column: Int) -> Int {
 
 pub fn Block.fold(edit self, fold: Fold) {
   claim every kind: Speck { tally(@columns, kind) == tally(old @columns, kind) }
+  claim every at, column in @columns { column == folds.stack_at(old @columns, fold, at) }
+
+  prove every at in 0..column_count { folds.stack_at(@columns, fold, at).size == row_count } by {
+    folds.stack_keeps_height(@columns, fold, at, row_count)
+  }
 
   @columns = folds.folded(@columns, fold)
 }
@@ -59,6 +72,10 @@ pub fn Block.fold(edit self, fold: Fold) {
 // Two specks trade places.
 pub fn Block.trade(edit self, here: Place, there: Place) {
   claim @at(here) == old @at(there) and @at(there) == old @at(here)
+  claim every place: Place {
+    if place.is_inside() and place != here and place != there { @at(place) == old @at(place) }
+  }
+
   claim every kind: Speck { tally(@columns, kind) == tally(old @columns, kind) }
 
   (first, second) = (@at(here), @at(there))
@@ -71,6 +88,9 @@ pub fn Block.mix_in(edit self, place: Place) {
   spec was_butter = old @at(place) == :butter
   claim @at(place) == (if was_butter { Speck.mixed } else { old @at(place) })
   claim tally(@columns, :mixed) == tally(old @columns, :mixed) + Int(was_butter)
+  claim every other: Place {
+    if other.is_inside() and other != place { @at(other) == old @at(other) }
+  }
 
   if @at(place) == :butter { @columns[place.column][place.row] = :mixed }
 }

@@ -142,3 +142,9 @@ pub spec fn stack_at(columns: [List<Speck>], fold: Fold, at: Int) -> [Speck] {
       + overturned(columns, 4, 2, at)
   }
 }
+
+pub proof fn stack_keeps_height(columns: [List<Speck>], fold: Fold, at: Int, height: Int) {
+  require 0 <= at < columns.size, height % 12 == 0
+  require every column in columns { column.size == height }
+  claim stack_at(columns, fold, at).size == height by { cases fold }
+}
