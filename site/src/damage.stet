@@ -2,6 +2,7 @@
 // scaled by how unfit its butter was for that.
 import random { Rng }
 import ./block { Block, Place, column_count, row_count }
+import ./folds { tally }
 import ./specks { Band }
 
 // A crack widens far more readily than a new one starts.
@@ -17,6 +18,8 @@ const shortest_plate = 5
 // Cold butter won't stretch. It parts at this column, and dough fills the gap. This returns how
 // many specks were in the bands that parted.
 pub fn crack(edit block: Block, column: Int, strain: F32, edit rng: Rng) -> Int {
+  claim tally(block.columns, :mixed) == tally(old block.columns, :mixed)
+
   var snapped = 0
   for band in block.bands(column) {
     luck = F32(rng.float())

@@ -4,7 +4,7 @@ import shading { Vec2, noise, sqrt, vec2 }
 import ./block { Block, column_count, most_layers }
 import ./butter
 import ./damage
-import ./folds { Fold }
+import ./folds { Fold, stack_at, tally }
 import ./slab { Slab }
 
 // `pull` is the share of the difference in temperature that a pastry takes up in a second.
@@ -31,6 +31,15 @@ pub fn Pastry.new(seed: Int, celsius: F32 = butter.ideal) -> Pastry {
 
 // Presses the pastry under a pin, and returns how much that stretched it as a whole.
 pub fn Pastry.press(edit self, center: Vec2, radius: F32) -> F32 {
+  // Pliable butter comes to no harm, and only warm butter mixes in.
+  claim if 10 <= old @celsius <= 18 { identical(@block, old @block) }
+  claim if old @celsius <= 18 {
+    tally(@block.columns, :mixed) == tally(old @block.columns, :mixed)
+  }
+
+  // Only cold butter is counted as snapped.
+  claim if old @celsius >= 10 { @snapped_specks == old @snapped_specks }
+
   var whole: F32 = 0
   for column, stretch in @slab.press(center, radius) {
     if stretch > 0 { @strain(column, stretch) }
@@ -70,6 +79,13 @@ table thickest_to_fold(fold: Fold) -> F32 {
 }
 
 pub fn Pastry.fold(edit self, fold: Fold) {
+  claim @folds == old @folds + [fold]
+
+  // Up to 54 layers, each speck is just where the fold laid it.
+  claim if @hoped_layers() <= 54 {
+    every at, column in @block.columns { column == stack_at(old @block.columns, fold, at) }
+  }
+
   @block.fold(fold)
   @slab = @slab.stacked(fold.panels)
   @folds.push(fold)
