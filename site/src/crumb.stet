@@ -17,6 +17,11 @@ pub data Pocket { at: Vec2, along: Vec2, room: F32, area: F32 = 0 }
 pub fn Pocket.half_height(self) -> F32 { sqrt(@area / oblong / pi) }
 
 pub fn gather(take bubbles: List<Bubble>) -> List<Pocket> {
+  claim result.is_empty() == (old bubbles).is_empty()
+  claim every pocket in result {
+    any bubble in old bubbles { identical(pocket.at, bubble.at) }
+  }
+
   var rng = random.new(bubbles.size), pockets = List<Pocket>()
   rng.shuffle(edit bubbles)
   for bubble in bubbles {

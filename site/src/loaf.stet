@@ -4,6 +4,8 @@ import ./block { column_count, row_count }
 import ./crumb { Bubble, Pocket }
 import ./outline { Rib }
 import ./pastry { Pastry }
+import ./slab { Slab }
+import ./specks { Speck }
 import ./steam { Puff }
 
 // How far one unit of lift raises the dough above it.
@@ -16,18 +18,77 @@ const relaxed_length: F32 = 84
 pub data Loaf { ribs: List<Rib>, pockets: List<Pocket>, growth: F32 }
 
 pub fn Loaf.of(pastry: Pastry) -> Loaf {
-  puffs = steam.puffs_in(pastry.block.columns)
-  spread = mix(1, relaxed_length / pastry.slab.length(), 0.5)
-  doughs = pastry.slab.thicknesses.map(thickness => thickness / spread)
-  heights = List.filled_by(column_count, at => doughs[at] + rise_of(steam.lift(puffs[at])))
-  ribs = domed(pastry.slab.edges(), spread, heights)
+  claim identical(result, baked(pastry.slab, pastry.block.columns))
+
+  // It has pockets exactly when some band lifts, and if none does, it doesn't grow.
+  spec is_flat = steam.puffs_in(pastry.block.columns).all(puffs => none_lifts(puffs))
+  claim result.pockets.is_empty() == is_flat
+  claim if is_flat { not (result.growth > 1) }
+
+  baked(pastry.slab, pastry.block.columns)
+}
+
+spec fn none_lifts(puffs: [Puff]) -> Bool {
+  every puff in puffs { puff.lift() == 0 }
+}
+
+fn baked(slab: Slab, columns: [List<Speck>]) -> Loaf { risen(slab, steam.puffs_in(columns)) }
+
+// With dough in place of any of its mixed butter, a loaf would have the very same shape, pockets
+// and growth.
+pub proof fn mixed_butter_bakes_as_dough_does(
+  slab: Slab,
+  one: [List<Speck>],
+  other: [List<Speck>],
+) {
+  require steam.have_same_sheets(one, other)
+  claim if baked(slab, one) returns loaf and baked(slab, other) returns twin {
+    identical(loaf, twin)
+  }
+
+  steam.mixed_butter_seals_as_dough_does(one, other)
+}
+
+// The puffs are all that this knows of the specks.
+fn risen(slab: Slab, puffs: [List<Puff>]) -> Loaf {
+  require puffs.size == column_count
+  spec is_flat = every column in 0..column_count { none_lifts(puffs[column]) }
+  claim result.pockets.is_empty() == is_flat
+  claim if is_flat { not (result.growth > 1) }
+
+  spread = mix(1, relaxed_length / slab.length(), 0.5)
+  doughs = slab.thicknesses.map(thickness => thickness / spread)
+  heights = List.filled_by(column_count, at => height_of(doughs[at], puffs[at]))
+  ribs = domed(slab.edges(), spread, heights)
 
   var bubbles = List<Bubble>()
   for column in 0..column_count {
+    invariant bubbles.is_empty() == every done in 0..column { none_lifts(puffs[done]) }
+
     bubbles.append(bubbles_between(ribs[column], ribs[column + 1], puffs[column], doughs[column]))
   }
 
-  Loaf { ribs, pockets: crumb.gather(bubbles), growth: heights.sum() / doughs.sum() }
+  prove if is_flat {
+    every column in puffs { steam.lift(column) == 0 }
+  }
+
+  growth = growth_of(doughs.sum(), steam.whole_lift(puffs))
+  Loaf { ribs, pockets: crumb.gather(bubbles), growth }
+}
+
+// How high one column would stand by itself.
+fn height_of(dough: F32, puffs: [Puff]) -> F32 {
+  claim if none_lifts(puffs) and dough > 0 { result == dough }
+  claim if 0 < steam.lift(puffs) <= 10_000 and 0 < dough <= 1000 { result > dough }
+
+  dough + rise_of(steam.lift(puffs))
+}
+
+fn growth_of(dough: F32, lift: Int) -> F32 {
+  claim if lift == 0 { not (result > 1) }
+  claim if 0 < lift <= 1_000_000 and 1 <= dough <= 10_000 { result > 1 }
+
+  1 + rise_of(lift) / dough
 }
 
 // Its length and its height. It's centered on x = 0.
@@ -55,9 +116,12 @@ fn domed(edges: [F32], spread: F32, heights: [F32]) -> List<Rib> {
 
 // Each puff of a column lies on the dough and the puffs that are below it.
 fn bubbles_between(left: Rib, right: Rib, puffs: [Puff], dough: F32) -> List<Bubble> {
+  claim result.size == puffs.count(puff => puff.lift() != 0)
+  claim result.is_empty() == none_lifts(puffs)
+
   middle = left.mix(right, 0.5)
   area = (right.foot.x - left.foot.x) * (middle.head.y - middle.foot.y)
-  height = dough + rise_of(steam.lift(puffs))
+  height = height_of(dough, puffs)
 
   // Where there's little steam, the weight of the dough keeps its bubbles small.
   openness = min((1 - dough / height) * 1.6 + 0.05, 1)

@@ -40,7 +40,7 @@ fn layer_counts(pastry: Pastry) -> List<Int> {
 }
 
 fn whole_lift(pastry: Pastry) -> Int {
-  steam.puffs_in(pastry.block.columns).sum(puffs => steam.lift(puffs))
+  steam.whole_lift(steam.puffs_in(pastry.block.columns))
 }
 
 test "pliable butter stays in unbroken sheets through three turns" {

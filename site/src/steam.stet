@@ -15,6 +15,8 @@ pub fn Puff.lift(self) -> Int { @seal * min(@band.thickness() + 2, 12) }
 
 pub fn lift(puffs: [Puff]) -> Int { puffs.sum(puff => puff.lift()) }
 
+pub fn whole_lift(columns: [List<Puff>]) -> Int { columns.sum(puffs => lift(puffs)) }
+
 // The puffs in each column of a pastry.
 pub fn puffs_in(columns: [List<Speck>]) -> List<List<Puff>> {
   claim result.size == columns.size
