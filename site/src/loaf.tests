@@ -1,5 +1,5 @@
 import ./folds { Fold }
-import ./pastry { laminated, with_butter_mixed }
+import ./pastry { laminated, mixed_where, only_folded, with_butter_mixed }
 
 const three_turns: List<Fold> = [:letter, :letter, :letter]
 
@@ -30,4 +30,61 @@ test "a loaf rises and has pockets only where its sheets survived" {
 test "with all its butter mixed in, a loaf doesn't rise at all" {
   loaf = Loaf.of(with_butter_mixed(laminated(three_turns, 12), column_count))
   expect loaf.pockets.is_empty() and loaf.growth == 1 and (loaf.size().y - 15).abs() < 0.2
+}
+
+// The block spreads from 57.27 long to 70.64, so its dough is 17.84 high. Each of 27 bands is 2
+// specks thick, and adds 6 × 4 × 0.04 to that. The six columns at each end add less.
+test "a sound loaf stands as high as its sheets lift it" {
+  loaf = Loaf.of(only_folded(three_turns))
+  expect (loaf.size() - vec2(70.64, 43.76)).length() < 0.01
+  expect (loaf.growth - 2.382).abs() < 0.001
+}
+
+test "a patch of mixed butter has no pockets, and only the crust near its edges is lifted" {
+  recipe = three_turns[..each(0..=3)]
+  (from, to) = each((40, 70), (66, 104))
+  sound = Loaf.of(only_folded(recipe))
+  loaf = Loaf.of(mixed_where(only_folded(recipe), place => from <= place.column < to))
+
+  // The sheets' last columns hold no steam either.
+  (left, right) = (loaf.ribs[from - 1].foot.x, loaf.ribs[to + 1].foot.x)
+  expect not loaf.pockets.any(pocket => left <= pocket.at.x <= right)
+  expect loaf.pockets.any(pocket => pocket.at.x < left)
+  expect loaf.pockets.any(pocket => pocket.at.x > right)
+
+  // The patch is as high as its dough, or lower where it runs into the loaf's rounded ends.
+  for edge in from + 11..=to - 11 {
+    expect loaf.ribs[edge].head.y < 17.85
+    if 57 <= edge <= 87 { expect loaf.ribs[edge].head.y > 17.83 }
+  }
+
+  far_edge = if from < 50 { to + 18 } else { from - 18 }
+  expect loaf.ribs[far_edge].head.y > sound.ribs[far_edge].head.y - 0.01
+}
+
+test "pockets open at the level of the one sheet that's left" {
+  sheet = each(0..3)
+  loaf = Loaf.of(mixed_where(only_folded([:letter]), place => place.row / 72 != sheet))
+  middle = loaf.pockets.filter(pocket => pocket.at.x.abs() < 15)
+
+  // The sheets lie 1, 3 and 5 sixths of the way up the dough, and open a gap of 2.88.
+  level = 17.84 * F32(2 * sheet + 1) / 6 + 1.44
+  expect middle.size >= 3 and middle.all(pocket => (pocket.at.y - level).abs() < 0.01)
+}
+
+test "the pockets of an open loaf hold all that it rose by, and a denser one's hold less" {
+  expect 0.55 < hollow_share(only_folded(three_turns)) < 0.6
+  expect 0 < hollow_share(only_folded([])) < 0.05
+}
+
+fn hollow_share(pastry: Pastry) -> F32 {
+  loaf = Loaf.of(pastry)
+  var area: F32 = 0
+  for column in 0..column_count {
+    middle = loaf.ribs[column].mix(loaf.ribs[column + 1], 0.5)
+    area += (loaf.ribs[column + 1].foot.x - loaf.ribs[column].foot.x)
+      * (middle.head.y - middle.foot.y)
+  }
+
+  loaf.pockets.sum(pocket => pocket.area) / area
 }

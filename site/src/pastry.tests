@@ -26,10 +26,24 @@ pub fn laminated(folds: [Fold], celsius: F32) -> Pastry {
   pastry
 }
 
+// A pastry that has been folded but never rolled, so it's sound, and still 22 thick.
+pub fn only_folded(folds: [Fold]) -> Pastry {
+  var pastry = Pastry(1)
+  for fold in folds { pastry.fold(fold) }
+  pastry
+}
+
 // Mixes in all the butter of the first `columns` columns.
 pub fn with_butter_mixed(take pastry: Pastry, columns: Int) -> Pastry {
-  for column in 0..columns {
-    for row in 0..block.row_count { pastry.block.mix_in(block.Place { column, row }) }
+  mixed_where(pastry, place => place.column < columns)
+}
+
+pub fn mixed_where(take pastry: Pastry, is_mixed: fn(block.Place) -> Bool) -> Pastry {
+  for column in 0..column_count {
+    for row in 0..block.row_count {
+      place = block.Place { column, row }
+      if is_mixed(place) { pastry.block.mix_in(place) }
+    }
   }
 
   pastry
