@@ -8,7 +8,7 @@ pub const column_count = 144
 pub const row_count = 216
 
 // A quarter of the pastry is butter, as in most recipes for croissants.
-const butter_rows = 54
+pub const butter_rows = 54
 const dough_rows = row_count - butter_rows
 
 pub const butter_specks = column_count * butter_rows

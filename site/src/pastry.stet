@@ -103,6 +103,8 @@ pub fn Pastry.recenter(edit self, share: F32) { @slab.recenter(share) }
 
 // The layers that its folds would have made, had nothing gone wrong.
 pub fn Pastry.hoped_layers(self) -> Int {
+  claim result >= 1
+
   var layers = 1
   for fold in @folds {
     layers = layers.checked_mul(fold.panels) else Int.max_value()

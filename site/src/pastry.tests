@@ -49,13 +49,11 @@ pub fn mixed_where(take pastry: Pastry, is_mixed: fn(block.Place) -> Bool) -> Pa
   pastry
 }
 
-fn layer_counts(pastry: Pastry) -> List<Int> {
+pub fn layer_counts(pastry: Pastry) -> List<Int> {
   List.filled_by(column_count, column => pastry.block.layers(column))
 }
 
-fn whole_lift(pastry: Pastry) -> Int {
-  steam.whole_lift(steam.puffs_in(pastry.block.columns))
-}
+fn whole_lift(pastry: Pastry) -> Int { steam.whole_lift(steam.puffs_in(pastry.block.columns)) }
 
 test "pliable butter stays in unbroken sheets through three turns" {
   pastry = laminated([:letter, :letter, :letter], 12)

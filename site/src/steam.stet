@@ -17,6 +17,12 @@ pub fn lift(puffs: [Puff]) -> Int { puffs.sum(puff => puff.lift()) }
 
 pub fn whole_lift(columns: [List<Puff>]) -> Int { columns.sum(puffs => lift(puffs)) }
 
+// The whole lift that `rows` of butter would give as even sheets, each `width` columns long.
+pub fn even_lift(sheets: Int, rows: Int, width: Int) -> Int {
+  // Between them, a sheet's two ends leak the steam of `full_seal + 1` columns.
+  (width - full_seal - 1) * full_seal * min(rows + 2 * sheets, 12 * sheets)
+}
+
 // The puffs in each column of a pastry.
 pub fn puffs_in(columns: [List<Speck>]) -> List<List<Puff>> {
   claim result.size == columns.size

@@ -28,6 +28,12 @@ test "the same butter lifts more in two sheets than in one" {
   expect lifts(List.filled(3, column_of("BBBB.")))[1] == 6
 }
 
+test "the formula for even sheets gives what they really lift" {
+  (sheets, thickness, width) = (each(1, 3), each(1, 9, 10, 11), each(12, 13, 30))
+  column = column_of(("B".repeat(thickness) + "..").repeat(sheets))
+  expect lifts(List.filled(width, column)).sum() == even_lift(sheets, sheets * thickness, width)
+}
+
 test "mixed butter lifts exactly as dough does" (columns: List<List<Speck>>) {
   plain =
     columns.map(column => column.map(speck => if speck == :mixed { Speck.dough } else { speck }))

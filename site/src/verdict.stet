@@ -1,30 +1,76 @@
 // What a baker would say of a pastry, on cutting it open.
-import ./block { butter_specks, most_layers }
+import ./block { column_count, most_layers }
+import ./folds { tally }
 import ./pastry { Pastry }
-import ./steam
+import ./specks
+import ./steam { Puff }
 
-pub table Verdict | title: Str       | reason: Str {
-  honeycomb       | "Open honeycomb" | "The sheets held, and each one lifted the dough above it."
-  coarse          | "Coarse flakes"  | "The sheets held, but they're thick. Another fold would lift it more."
-  heavy           | "Heavy"          | "So few sheets can't lift so much dough. Fold it more often."
-  shattered       | "Shattered"      | "Cold butter snapped into plates, and the steam escaped between them."
-  smeared         | "Bready"         | "Warm butter smeared into the dough, where it gives no lift."
-  overfolded      | "Overfolded"     | "The sheets were folded thinner than a speck, and fell apart."
+pub table Verdict | title: Str          | reason: Str {
+  honeycomb       | "Open honeycomb"    | "The sheets held, and each one lifted the dough above it."
+  coarse          | "Coarse flakes"     | "The sheets held, but they're thick. Another fold would lift it more."
+  heavy           | "Heavy"             | "So few sheets can't lift so much dough. Fold it more often."
+  cracked         | "Cracked in places" | "Cold butter broke here and there, and let some of the steam out."
+  worn            | "Smeared in places" | "Warm butter wore through here and there, and let some of the steam out."
+  shattered       | "Shattered"         | "Cold butter snapped into plates, and the steam escaped between them."
+  smeared         | "Bready"            | "Warm butter smeared into the dough, where it gives no lift."
+  overfolded      | "Overfolded"        | "The sheets were folded thinner than a speck, and fell apart."
 }
 
 pub fn judge(pastry: Pastry) -> Verdict {
+  spec columns = pastry.block.columns
+  spec hoped = pastry.hoped_layers()
+  spec lift = steam.whole_lift(steam.puffs_in(columns))
+  spec has_risen = hoped <= 54 and lift * 3 >= sound_lift(hoped) * 2
+
+  claim (result == :overfolded) == (hoped > 54)
+  claim (result is :shattered | :smeared) == (hoped <= 54 and not has_risen)
+
+  // The sheets are said to have held exactly when they did, and the loaf rose.
+  spec is_praised = result is :honeycomb | :coarse | :heavy
+  claim is_praised == (has_risen and sheets_held(pastry))
+  claim if is_praised {
+    (result == :honeycomb) == (hoped >= 16) and (result == :heavy) == (hoped < 6)
+  }
+
+  // Otherwise the blame goes to whichever spoiled more specks, the cold or the warmth.
+  claim if result is :cracked | :shattered { pastry.snapped_specks > tally(columns, :mixed) }
+  claim if result is :worn | :smeared { pastry.snapped_specks <= tally(columns, :mixed) }
+
+  // A loaf that didn't rise at all is never told that it did.
+  claim if lift == 0 { result is :shattered | :smeared | :overfolded }
+
   layers = pastry.hoped_layers()
   if layers > most_layers { return :overfolded }
-  if sealed_specks(pastry) * 3 < butter_specks * 2 {
-    return if pastry.snapped_specks > pastry.block.count(:mixed) { :shattered } else { :smeared }
+
+  puffs = steam.puffs_in(pastry.block.columns)
+  was_cold = pastry.snapped_specks > pastry.block.count(:mixed)
+  if steam.whole_lift(puffs) * 3 < sound_lift(layers) * 2 {
+    return if was_cold { :shattered } else { :smeared }
+  }
+
+  if not are_unbroken(puffs, layers) {
+    return if was_cold { :cracked } else { :worn }
   }
 
   if layers >= 16 { :honeycomb } else if layers >= 6 { :coarse } else { :heavy }
 }
 
-// How much of the butter is in bands that hold all their steam.
-fn sealed_specks(pastry: Pastry) -> Int {
-  steam.puffs_in(pastry.block.columns).sum(puffs => {
-    puffs.filter(puff => puff.seal == steam.full_seal).sum(puff => puff.band.thickness())
+// Wherever a visitor points, they count all the layers that they folded. Each of those gives lift,
+// except at the pastry's two open ends.
+spec fn sheets_held(pastry: Pastry) -> Bool {
+  columns = pastry.block.columns
+  (every column in columns {
+    specks.crossings(column, column.size) == pastry.hoped_layers()
   })
+    and every at in 1..column_count - 1 {
+      every puff in steam.puffs_in(columns)[at] { puff.lift() > 0 }
+    }
 }
+
+fn are_unbroken(columns: [List<Puff>], layers: Int) -> Bool {
+  columns.all(puffs => puffs.size == layers)
+    and columns[1..column_count - 1].all(puffs => puffs.all(puff => puff.lift() > 0))
+}
+
+// The whole lift of this many even, unbroken sheets. Real ones come within 1% of it.
+fn sound_lift(layers: Int) -> Int { steam.even_lift(layers, block.butter_rows, column_count) }

@@ -1,5 +1,7 @@
 import ./folds { Fold }
-import ./pastry { laminated }
+import ./loaf { Loaf }
+import ./pastry { laminated, layer_counts, mixed_where, only_folded, with_butter_mixed }
+import ./world { World, pass_time, play }
 
 test "sound sheets are judged by how many there are" {
   expect judge(laminated([:letter], 12)) == :heavy
@@ -13,6 +15,50 @@ test "sound sheets are judged by how many there are" {
 test "spoiled sheets are blamed on what spoiled them" {
   expect judge(laminated([:letter, :letter, :letter], 3)) == :shattered
   expect judge(laminated([:letter, :letter, :letter], 24)) == :smeared
+}
+
+test "a pastry that lost layers in every column isn't told that its sheets held" {
+  var world = World()
+  for (seconds, fold) in [(9, Fold.book), (2, Fold.half), (3, Fold.book)] {
+    world.make(:chill)
+    pass_time(edit world, seconds)
+    play(edit world, [:take_out, :roll, :roll, :roll, :fold(fold)])
+  }
+
+  counts = layer_counts(world.pastry)
+  expect (counts.min(), counts.max(), world.pastry.hoped_layers()) == (some(16), some(29), 32)
+  expect judge(world.pastry) == :cracked
+}
+
+test "one hole in one sheet is noticed, even at an end" {
+  column = each(0, 70, 143)
+  holed = mixed_where(only_folded([:letter]), place => place.column == column and place.row < 72)
+  expect judge(holed) == :worn
+}
+
+test "a sheet that has sheared apart hasn't held, though every column still counts it" {
+  sheared = mixed_where(Pastry(1), place => if place.column < 70 {
+    place.row < 110
+  } else {
+    place.row > 105
+  })
+
+  expect layer_counts(sheared).all(layers => layers == 1) and judge(sheared) == :worn
+}
+
+test "a warm pastry that kept its sheets and its rise isn't called bready" {
+  warm = laminated([:letter], 25)
+  expect warm.block.count(:mixed) > 2000
+  expect Loaf.of(warm).growth > Loaf.of(laminated([:letter], 12)).growth - 0.02
+  expect judge(warm) == :heavy
+}
+
+test "a loaf is called spoiled once it has lost a third of its rise" {
+  sound = only_folded(List.filled(each(0..=3), Fold.letter))
+  (columns, expected) = each((45, Verdict.worn), (46, Verdict.smeared))
+  spoiled = with_butter_mixed(sound, columns)
+  share = (Loaf.of(spoiled).growth - 1) / (Loaf.of(sound).growth - 1)
+  expect judge(spoiled) == expected and (share < 2.0 / 3.0) == (expected == :smeared)
 }
 
 // Every order of folds that makes no more than this many layers.
@@ -29,9 +75,11 @@ fn recipes(layers: Int) -> List<List<Fold>> {
 test "pliable butter survives every recipe of up to 54 layers" {
   set_time_limit(3m)
   for recipe in recipes(54) {
-    var pastry = Pastry(1)
-    for fold in recipe { pastry.fold(fold) }
+    pastry = only_folded(recipe)
     expect (recipe, judge(pastry)) is (_, :honeycomb | :coarse | :heavy)
     for column in 0..144 { expect pastry.block.layers(column) == pastry.hoped_layers() }
+
+    lift = steam.whole_lift(steam.puffs_in(pastry.block.columns))
+    expect (lift - sound_lift(pastry.hoped_layers())).abs() * 100 < lift
   }
 }
