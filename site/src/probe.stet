@@ -8,6 +8,10 @@ pub data Probe { column: Int = 84, height: F32 = 0.62 }
 
 // The probe in the column that's above or below a place, if there is one. The ribs are upright.
 pub fn Probe.near(place: Vec2, ribs: [Rib]) -> Probe? {
+  claim if result is some(probe) {
+    ribs[probe.column].foot.x <= place.x and not (ribs[probe.column + 1].foot.x <= place.x)
+  }
+
   column = ribs.partition_point(rib => rib.foot.x <= place.x) - 1
   if not (0 <= column < column_count) { return none }
   rib = Probe { column }.needle(ribs)

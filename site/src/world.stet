@@ -1,6 +1,7 @@
 // The kitchen, and what's going on in it. It's all plain values, which the files in draw/ show.
 import shading { Vec2, vec2 }
 import ./baking { Baking }
+import ./block { column_count }
 import ./butter
 import ./camera { Camera }
 import ./dust { Dust }
@@ -13,6 +14,7 @@ import ./pin { Hand, Pin }
 import ./probe { Probe }
 import ./specks
 import ./sweep { Sweep }
+import ./verdict
 
 pub const shelf_places = 3
 
@@ -39,6 +41,8 @@ pub type World {
   hand: Hand? = none,
   pastries_begun: Int = 1,
 }
+  // There's always a column whose layers can be counted.
+  claim 0 <= @probe.column < column_count
 
 pub fn World.new() -> World {
   World { pastry: Pastry(1), pin: Pin(-40), dust: Dust(), camera: Camera() }
@@ -71,6 +75,13 @@ fn World.is_under_pin(self) -> Bool { @activity is :resting | :rolling(_) }
 
 // A move that isn't allowed does nothing.
 pub fn World.make(edit self, move: Move) {
+  claim if move != :start_over { identical(@pastry, old @pastry) }
+  claim if move == :bake and old @allows(move) {
+    @activity is :baking(bake)
+      and identical(bake.loaf, Loaf.of(@pastry))
+      and bake.verdict == verdict.judge(@pastry)
+  }
+
   if not @allows(move) { return }
   @hand = none
   match move {
@@ -95,6 +106,15 @@ pub fn World.bring_new_block(edit self, celsius: F32) {
 // ## Moving
 
 pub fn World.step(edit self, seconds: F32) {
+  // Once it's in the oven, the loaf, its verdict and the specks that they came from stay as they
+  // are.
+  claim if old @activity is :baking(before) | :served(before) {
+    identical(@pastry.block, old @pastry.block)
+      and @activity is :baking(after) | :served(after)
+      and identical(after.loaf, before.loaf)
+      and after.verdict == before.verdict
+  }
+
   @time += seconds
   if not @is_baked() {
     @pastry.rest(if @activity is :chilling { :fridge } else { :kitchen }, seconds)
