@@ -61,10 +61,18 @@ fn draw_back(edit block: Block, column: Int, band: Band, take plates: List<Piece
   for row in band.from..band.to {
     piece = plates[(row - band.from) % plates.size]
     step = if rng.below(2) == 0 { 1 } else { -1 }
-    var beside = Place { column: piece.column, row: piece.band.from }
-    while is_inside(beside) and block.at(beside) == :butter { beside.row += step }
-    if is_inside(beside) { block.trade(Place { column, row }, beside) }
+
+    // Skipping a speck would split the band, so if there's no room at all, the rest of it stays.
+    beside = face_of(block, piece, step) else face_of(block, piece, -step) else return
+    block.trade(Place { column, row }, beside)
   }
+}
+
+// The place just above a plate or just below it, unless the plate reaches the pastry's skin there.
+fn face_of(block: Block, piece: Piece, step: Int) -> Place? {
+  var place = Place { column: piece.column, row: piece.band.from }
+  while is_inside(place) and block.at(place) == :butter { place.row += step }
+  if is_inside(place) { place } else { none }
 }
 
 // Warm butter rubs off both faces of each band, and is carried into the dough.

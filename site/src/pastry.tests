@@ -13,6 +13,11 @@ pub fn roll_to(edit pastry: Pastry, thickness: F32) {
   }
 }
 
+pub fn roll_at(edit pastry: Pastry, celsius: F32) {
+  pastry.celsius = celsius
+  roll_to(edit pastry, 9)
+}
+
 // Gives the pastry its folds and a last rolling, and starts each rolling at this temperature.
 pub fn laminated(folds: [Fold], celsius: F32) -> Pastry {
   var pastry = Pastry(1, celsius)
@@ -31,6 +36,10 @@ pub fn only_folded(folds: [Fold]) -> Pastry {
   var pastry = Pastry(1)
   for fold in folds { pastry.fold(fold) }
   pastry
+}
+
+pub fn with_sound_specks(pastry: Pastry) -> Pastry {
+  Pastry { ..pastry, block: only_folded(pastry.folds).block }
 }
 
 // Mixes in all the butter of the first `columns` columns.
@@ -53,7 +62,7 @@ pub fn layer_counts(pastry: Pastry) -> List<Int> {
   List.filled_by(column_count, column => pastry.block.layers(column))
 }
 
-fn whole_lift(pastry: Pastry) -> Int { steam.whole_lift(steam.puffs_in(pastry.block.columns)) }
+pub fn whole_lift(pastry: Pastry) -> Int { steam.whole_lift(steam.puffs_in(pastry.block.columns)) }
 
 test "pliable butter stays in unbroken sheets through three turns" {
   pastry = laminated([:letter, :letter, :letter], 12)
@@ -74,6 +83,18 @@ test "cold butter snaps into plates, which stay thick, and none of it mixes in" 
   expect plates.size >= 8 and plates.all(plate => plate.size >= 5)
   expect pastry.block.count(:mixed) == 0
   expect every_band_is(pastry, band => band.thickness() >= 54)
+}
+
+test "a crack leaves no slivers behind, even where a plate has grown to the pastry's skin" {
+  var pastry = Pastry(1)
+  for fold in [Fold.half, :letter] {
+    roll_at(edit pastry, 3)
+    pastry.fold(fold)
+  }
+
+  roll_at(edit pastry, 3)
+  expect not every_band_is(pastry, band => 0 < band.from and band.to < block.row_count)
+  expect layer_counts(pastry).all(layers => layers <= 6)
 }
 
 test "warm butter smears into the dough, which wears its sheet thin" {

@@ -1,6 +1,9 @@
 import ./folds { Fold }
 import ./loaf { Loaf }
-import ./pastry { laminated, layer_counts, mixed_where, only_folded, with_butter_mixed }
+import ./pastry {
+  laminated, layer_counts, mixed_where, only_folded, roll_at, whole_lift, with_butter_mixed,
+  with_sound_specks,
+}
 import ./world { World, pass_time, play }
 
 test "sound sheets are judged by how many there are" {
@@ -79,7 +82,57 @@ test "pliable butter survives every recipe of up to 54 layers" {
     expect (recipe, judge(pastry)) is (_, :honeycomb | :coarse | :heavy)
     for column in 0..144 { expect pastry.block.layers(column) == pastry.hoped_layers() }
 
-    lift = steam.whole_lift(steam.puffs_in(pastry.block.columns))
+    lift = whole_lift(pastry)
     expect (lift - sound_lift(pastry.hoped_layers())).abs() * 100 < lift
   }
+}
+
+test "cold butter's plates are thick, so they keep a little lift when they're overfolded" {
+  (celsius, percent) = each((F32(8), 25), (F32(12), 10))
+  var pastry = Pastry(1)
+  for _ in 0..3 {
+    roll_at(edit pastry, celsius)
+    pastry.fold(:book)
+  }
+
+  expect judge(pastry) == :overfolded and whole_lift(pastry) * 100 / sound_lift(54) == percent
+}
+
+// These crowd around the ends of the pliable range, where a pastry is only partly spoiled.
+table Warmth | celsius: F32 {
+  hard       | 3
+  cold       | 8
+  chilly     | 9.3
+  ideal      | 12
+  tepid      | 17
+  warm       | 19
+  hot        | 25
+}
+
+test "a verdict agrees with the layers counted, the rise and the thermometer" (
+  turns: [(Warmth, Fold?); 3],
+) {
+  set_time_limit(3m)
+  var pastry = Pastry(1)
+  for (warmth, fold) in turns {
+    roll_at(edit pastry, warmth.celsius)
+    if fold is some(chosen) { pastry.fold(chosen) }
+  }
+
+  (verdict, loaf) = (judge(pastry), Loaf.of(pastry))
+  expect loaf.pockets.all(pocket => 0 < pocket.area < 1000 and 0 < pocket.at.y < loaf.size().y)
+  if verdict == :overfolded {
+    expect whole_lift(pastry) * 2 < sound_lift(54)
+    return
+  }
+
+  // A sound pastry of the same shape shows how far this one could have risen.
+  share = (loaf.growth - 1) / (Loaf.of(with_sound_specks(pastry)).growth - 1)
+  expect if verdict is :shattered | :smeared { share < 0.675 } else { share > 0.66 }
+
+  counts = layer_counts(pastry)
+  expect counts.all(layers => layers <= pastry.hoped_layers())
+  if verdict.reason.starts_with("The sheets held") { expect counts.min() == pastry.hoped_layers() }
+  if verdict.reason.starts_with("Cold") { expect turns.any(turn => turn.0.celsius < 10) }
+  if verdict.reason.starts_with("Warm") { expect turns.any(turn => turn.0.celsius > 12) }
 }
