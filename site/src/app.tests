@@ -153,6 +153,24 @@ test "the fridge makes the butter brittle, and rolling then opens gaps in it" {
   }
 }
 
+test "smeared butter stays on the scales, but isn't drawn as sheets and doesn't lift the loaf" {
+  set_time_limit(5m)
+  tab = open_lesson()
+  for _ in 0..2 { tab.click("Next lesson") }
+  wait(25s)
+  look(tab)
+  face = List.filled_by(40, step => color(tab, 35 + F64(step) * 0.75, 64 + F64(step % 10)))
+  expect 3 < face.count(is_butter) < 13
+
+  wait(10s)
+  look(tab)
+  expect tab.texts(css("#specks dd"))
+    == ["7,776 butter, 23,328 dough", "5,833 of the butter mixed in"]
+  expect tab.texts(css("#layers")) == ["17 layers here before baking"]
+  expect tab.texts(css("#advice"))[0].starts_with("Bready, at 1.0× its height.")
+  expect is_tile(color(tab, 50, 50)) and not is_tile(color(tab, 50, 70))
+}
+
 test "a folded pastry rises in the oven, and comes out with a crust and pockets" {
   set_time_limit(5m)
   tab = open_kitchen()
