@@ -72,6 +72,13 @@ test "pockets open at the level of the one sheet that's left" {
   expect middle.size >= 3 and middle.all(pocket => (pocket.at.y - level).abs() < 0.01)
 }
 
+test "each sheet's pockets are carried up by the sheets below it" {
+  middle = Loaf.of(only_folded([:letter])).pockets.filter(pocket => pocket.at.x.abs() < 12)
+  sheet = each(0..3)
+  level = 17.84 * F32(2 * sheet + 1) / 6 + 2.88 * F32(sheet) + 1.44
+  expect middle.any(pocket => (pocket.at.y - level).abs() < 0.01)
+}
+
 test "the pockets of an open loaf hold all that it rose by, and a denser one's hold less" {
   expect 0.55 < hollow_share(only_folded(three_turns)) < 0.6
   expect 0 < hollow_share(only_folded([])) < 0.05
