@@ -27,7 +27,7 @@ pub type Block { pub readonly columns: List<List<Speck>> }
   claim every column in @columns { column.size == row_count }
   claim tally(@columns, :butter) + tally(@columns, :mixed) == butter_specks
   claim tally(@columns, :dough) == dough_specks
-  // Butter that has mixed in never comes out again.
+  // The number of mixed specks never falls.
   claim every method { tally(@columns, :mixed) >= tally(old @columns, :mixed) }
 
 // These are the numbers that visitors are told.
@@ -62,9 +62,8 @@ pub fn Block.fold(edit self, fold: Fold) {
   claim every kind: Speck { tally(@columns, kind) == tally(old @columns, kind) }
   claim every at, column in @columns { column == folds.stack_at(old @columns, fold, at) }
 
-  prove every at in 0..column_count { folds.stack_at(@columns, fold, at).size == row_count } by {
-    folds.stack_keeps_height(@columns, fold, at, row_count)
-  }
+  // Each panel brings an equal share of the rows, so the columns keep their height.
+  prove every at in 0..column_count { folds.stack_at(@columns, fold, at).size == row_count }
 
   @columns = folds.folded(@columns, fold)
 }

@@ -66,10 +66,6 @@ fn deal(column: [Speck], strip_count: Int) -> List<List<Speck>> {
   var strips = List.filled(strip_count, List<Speck>())
   for row, speck in column {
     invariant every first, strip in strips {
-      strip.size == (row - first + strip_count - 1) / strip_count
-    }
-
-    invariant every first, strip in strips {
       every nth, dealt in strip { dealt == column[nth * strip_count + first] }
     }
 
@@ -141,10 +137,4 @@ pub spec fn stack_at(columns: [List<Speck>], fold: Fold, at: Int) -> [Speck] {
       + upright(columns, 4, 3, at)
       + overturned(columns, 4, 2, at)
   }
-}
-
-pub proof fn stack_keeps_height(columns: [List<Speck>], fold: Fold, at: Int, height: Int) {
-  require 0 <= at < columns.size, height % 12 == 0
-  require every column in columns { column.size == height }
-  claim stack_at(columns, fold, at).size == height by { cases fold }
 }

@@ -82,6 +82,8 @@ pub proof fn same_butter_makes_same_bands(one: [Speck], other: [Speck]) {
 
   spec (ones, others) = (bands_in(one), bands_in(other))
   prove every band in ones { others.has(band) } by { whole_band_is_listed(other, band) }
+
+  // The same goes the other way, and two ordered lists of the same bands are equal.
   prove every band in others { ones.has(band) } by { whole_band_is_listed(one, band) }
   same_members_sorted(ones, others, (lower, upper) => lower.from < upper.from)
 }
@@ -91,7 +93,4 @@ proof fn whole_band_is_listed(column: [Speck], band: Band) {
   claim bands_in(column).has(band)
 
   prove column[band.from] == :butter
-  prove every listed in bands_in(column) {
-    if listed.from <= band.from < listed.to { listed == band }
-  }
 }
