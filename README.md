@@ -20,24 +20,45 @@ A block of croissant dough, seen from the side and made of 31,104 bonded specks.
 The specks stand in 144 columns of 216. Each is dough, butter, or butter that has mixed into the dough. The pin makes columns lower and wider, a crack or a smear makes specks trade places, and a fold deals them out and stacks them again. Bonds aren't stored, and aren't springs: butter is bonded to the butter that it touches.
 
 **Rolling and folding never change the number of butter or dough specks.**
-- Proved: every block has 7,776 specks of butter, counting those that have mixed in, and 23,328 of dough, whatever is done to it (block.stet, folds.stet).
-- Only tested: that a fold puts each speck in the right place, and multiplies the layers.
+- Proved: every block has 7,776 specks of butter, counting those that have mixed in, and 23,328 of dough, with 216 in each column, whatever is done to it. The number that have mixed in never falls (block.stet).
+- Proved: a fold lays each speck in its place, with the panels in order, and each overturned one upside down and end for end (folds.stet).
+- Only tested: that this multiplies the layers, for all 76 recipes of up to 54 layers. Also that a flap is seen to land where its specks do, and that the page prints the totals.
 
 **The layer count at any point equals the separate butter bands crossed there.**
-- Proved: the count for the column that's being looked at is the number of times that a line up its specks goes into unmixed butter (specks.stet, world.stet).
-- Only tested: that this is the column under the pointer, and that the page prints that count and draws those bands.
+- Proved: the count for the column that's being looked at is the number of times that a line up its specks goes into unmixed butter. Its bands are whole and in order, with none repeated and no unmixed butter left out (specks.stet, world.stet).
+- Proved: when a place picks a column, it lies between that column's edges (probe.stet). The needle then stays with that column until the pointer moves again.
+- Only tested: turning the pointer into a place, that every column can be picked, and that the page prints that count and draws those bands.
 
 **Butter that has mixed into the dough gives no lift.**
-- Proved: each band that lifts is unmixed butter all the way through, and a column that has no unmixed butter has no lift. A band gives some lift exactly when it touches a band in the columns on both sides (steam.stet).
-- Only tested: that mixed butter does no more than dough would to seal a neighboring sheet, and that a loaf's height and pockets follow its lift. The crust is smoothed over a dozen columns each way, so a dead patch is pulled up a little by risen neighbors.
+- Proved: a loaf would have the very same shape, pockets and growth with dough in place of its mixed butter. So that butter neither lifts nor seals (steam.stet, loaf.stet).
+- Proved: each band of unmixed butter is counted once, and gives some lift exactly when it touches a band in the columns on both sides. A loaf has pockets exactly when some band lifts, and if none does, its growth isn't over 1×.
+- Only tested: how much a band lifts, how high that makes the loaf, and where its pockets lie and how large they are. The crust is smoothed over a dozen columns each way, so a dead patch is pulled up a little by risen neighbors.
 
-It's also proved that stretching a column moves no speck while the butter is from 10 to 18 °C. How butter cracks and smears, the temperature, the shapes, the verdicts and the lessons are only tested. The page's tests run its shaders on a GPU that's drawn in software, and look for the dough, the butter, the pin, a flap, the loupe, the chart, the rooms, the crumb, the shelf and the flour. It hasn't been run on a real GPU.
+**Cold butter snaps, and warm butter smears.**
+- Proved: a press of the pin moves no speck if the butter is from 10 to 18 °C, and mixes none in unless it's warmer. Up to 54 layers, a fold does nothing to the specks but lay them in their places (pastry.stet).
+- Only tested: that cold butter does crack and warm butter does smear, and that neither leaves more layers than were folded.
+
+**The verdict agrees with the layers and the rise.** SPEC.md has no verdicts, so these lines are our own choice. The first row that fits applies, and lift is compared with what the same folds would give unspoiled.
+
+| The pastry | Its verdict |
+|-|-|
+| was folded past 54 layers | Overfolded |
+| lost over a third of its lift | Shattered, or Bready |
+| lacks a layer in some column, or has a band that gives no lift, other than at its two ends | Cracked in places, or Smeared in places |
+| has 16 layers or more | Open honeycomb |
+| has 6 or more | Coarse flakes |
+| has fewer | Heavy |
+
+- Proved: the verdict follows this table, so "The sheets held" is only said if every column counts every layer. The cold is blamed if more specks snapped than mixed in, and otherwise the warmth (verdict.stet). The loaf and the verdict are those of the pastry that went into the oven, and don't change as time passes (world.stet).
+- Only tested: the figures that those claims share with the code, which are the layers that were folded, the size of the lift, the unspoiled lift and the number of specks that snapped. Also that the growth which is printed follows the lift.
+
+The proofs are about calls that return, so they don't rule out a panic. The temperature, the shapes, the advice and the lessons are only tested. The page's tests run its shaders on a GPU that's drawn in software, and look for the dough, the butter, a smear, the pin, a flap, the loupe, the chart, the rooms, the crumb, the shelf and the flour. It hasn't been run on a real GPU.
 
 ## The code
 
 It's all in site/src. Start with world.stet.
 
-- The rules, in whole numbers: specks, folds, block and steam.
+- The rules, in whole numbers: specks, folds, block and steam. The longer part of the proof about folds is in proofs/.
 - The raw pastry: pastry, slab, butter, damage, pin and sweep. outline and folding say where its columns appear.
 - The oven: baking, loaf, crumb and verdict.
 - The page: app, kitchen, controls, gauges, advice and baker. The shaders are in draw/.
