@@ -1,5 +1,5 @@
 import ./folds { Fold }
-import ./pastry { laminated, mixed_where, only_folded, with_butter_mixed }
+import ./pastry { laminated, mixed_where, only_folded, roll_at, with_butter_mixed }
 
 const three_turns: List<Fold> = [:letter, :letter, :letter]
 
@@ -30,6 +30,22 @@ test "a loaf rises and has pockets only where its sheets survived" {
 test "with all its butter mixed in, a loaf doesn't rise at all" {
   loaf = Loaf.of(with_butter_mixed(laminated(three_turns, 12), column_count))
   expect loaf.pockets.is_empty() and loaf.growth == 1 and (loaf.size().y - 15).abs() < 0.2
+}
+
+test "a thin slab with all its butter mixed in comes out as thin as it went in" {
+  var pastry = Pastry(1)
+  roll_at(edit pastry, 12)
+  expect (Loaf.of(with_butter_mixed(pastry, column_count)).size().y - 9).abs() < 0.05
+}
+
+// Its one sheet opens a gap of 6 × 12 × 0.04.
+test "a block that was never rolled rises by its one sheet" {
+  expect (Loaf.of(Pastry(1)).size().y - (22 + 2.88)).abs() < 0.01
+}
+
+test "a narrow patch of mixed butter isn't lifted by the sheets beside it" {
+  loaf = Loaf.of(mixed_where(only_folded(three_turns), place => 70 <= place.column < 74))
+  expect (loaf.ribs[72].head.y - 22).abs() < 0.01
 }
 
 // The block spreads from 57.27 long to 70.64, so its dough is 17.84 high. Each of 27 bands is 2
