@@ -25,11 +25,22 @@ pub fn Loaf.of(pastry: Pastry) -> Loaf {
   claim result.pockets.is_empty() == is_flat
   claim if is_flat { not (result.growth > 1) }
 
+  // A column in which no band lifts comes out just as high as it went in.
+  claim every column, puffs in steam.puffs_in(pastry.block.columns) {
+    if none_lifts(puffs) {
+      has_same_top(result.ribs, outline.of_slab(pastry.slab), column)
+    }
+  }
+
   baked(pastry.slab, pastry.block.columns)
 }
 
 spec fn none_lifts(puffs: [Puff]) -> Bool {
   every puff in puffs { puff.lift() == 0 }
+}
+
+spec fn has_same_top(ribs: [Rib], raw: [Rib], column: Int) -> Bool {
+  every edge in column..=column + 1 { identical(ribs.get(edge)?.head.y, raw.get(edge)?.head.y) }
 }
 
 fn baked(slab: Slab, columns: [List<Speck>]) -> Loaf { risen(slab, steam.puffs_in(columns)) }

@@ -1,5 +1,5 @@
 import ./folds { Fold }
-import ./pastry { laminated, mixed_where, only_folded, roll_at, with_butter_mixed }
+import ./pastry { laminated, mixed_where, only_folded, roll_at, roll_to, with_butter_mixed }
 
 const three_turns: List<Fold> = [:letter, :letter, :letter]
 
@@ -46,6 +46,32 @@ test "a block that was never rolled rises by its one sheet" {
 test "a narrow patch of mixed butter isn't lifted by the sheets beside it" {
   loaf = Loaf.of(mixed_where(only_folded(three_turns), place => 70 <= place.column < 74))
   expect (loaf.ribs[72].head.y - 22).abs() < 0.01
+}
+
+test "whatever its shape, a pastry rises wherever a sheet survived, and nowhere else" (
+  recipe: [Fold?; 3],
+  dents: [(i8, u8); 6],
+  patches: [(u8, u8); 2],
+) {
+  var shaped = only_folded(recipe.filter_map(fold => fold))
+  for (x, gap) in dents { _ = shaped.press(vec2(F32(x) / 3, 20 + F32(gap % 13)), 11) }
+  pastry = mixed_where(shaped, place => patches.any(((from, width)) => {
+    0 <= place.column - from < width % 40
+  }))
+
+  (raw, loaf) = (outline.of_slab(pastry.slab), Loaf.of(pastry))
+  lifts = steam.puffs_in(pastry.block.columns).map(puffs => steam.lift(puffs))
+  for edge in 1..column_count {
+    rise = loaf.ribs[edge].head.y - raw[edge].head.y
+    expect if min(lifts[edge - 1], lifts[edge]) > 0 { rise > 0 } else { rise == 0 }
+  }
+}
+
+test "a sound loaf's growth is within 5% of what its top shows" {
+  var pastry = only_folded(three_turns[..each(0..=3)])
+  roll_to(edit pastry, each(9, 15, 22))
+  loaf = Loaf.of(pastry)
+  expect 0.95 < loaf.growth * pastry.slab.mean_thickness() / loaf.size().y <= 1
 }
 
 // The block spreads from 57.27 long to 70.64, so its dough is 17.84 high. Each of 27 bands is 2
