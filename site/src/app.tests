@@ -183,7 +183,7 @@ test "a folded pastry rises in the oven, and comes out with a crust and pockets"
   expect is_tile(color(tab, 15, 40)) and tab.is_disabled("Roll")
   expect tab.texts(css("#layers")) == ["9 layers here before baking"]
 
-  expect tab.texts(css("#advice"))[0].starts_with("Coarse flakes, at 1.9× its height.")
+  expect tab.texts(css("#advice"))[0].starts_with("Coarse flakes, at 1.7× its height.")
 
   // The raw block reached no higher than 47% of the way down.
   crumb = List.filled_by(24, step => color(tab, 38 + F64(step), 42))

@@ -1,5 +1,5 @@
 // A pastry as it comes out of the oven: its risen shape, and the pockets in its crumb.
-import shading { Vec2, mix, vec2 }
+import shading { Vec2, saturate, sqrt, vec2 }
 import ./block { column_count, row_count }
 import ./crumb { Bubble, Pocket }
 import ./outline { Rib }
@@ -11,10 +11,10 @@ import ./steam { Puff }
 // How far one unit of lift raises the dough above it.
 const rise_per_lift: F32 = 0.04
 
-// In the oven a stout block spreads and a long one draws in, by half of the way to this length.
-const relaxed_length: F32 = 84
+// The crust curves up to its full height within this distance, which is half of the shortest slab.
+const widest_shoulder: F32 = 28
 
-// `growth` is how many times as high it stands as it would have with no lift.
+// `growth` is the raw dough's mean height plus its mean lift, as a multiple of that height.
 pub data Loaf { ribs: List<Rib>, pockets: List<Pocket>, growth: F32 }
 
 pub fn Loaf.of(pastry: Pastry) -> Loaf {
@@ -66,11 +66,12 @@ fn risen(slab: Slab, puffs: [List<Puff>]) -> Loaf {
   spec is_flat = every column in 0..column_count { none_lifts(puffs[column]) }
   claim result.pockets.is_empty() == is_flat
   claim if is_flat { not (result.growth > 1) }
+  claim every column in 0..column_count {
+    if none_lifts(puffs[column]) { has_same_top(result.ribs, outline.of_slab(slab), column) }
+  }
 
-  spread = mix(1, relaxed_length / slab.length(), 0.5)
-  doughs = slab.thicknesses.map(thickness => thickness / spread)
-  heights = List.filled_by(column_count, at => height_of(doughs[at], puffs[at]))
-  ribs = domed(slab.edges(), spread, heights)
+  doughs = slab.thicknesses
+  ribs = domed(outline.of_slab(slab), puffs.map(column => steam.lift(column)))
 
   var bubbles = List<Bubble>()
   for column in 0..column_count {
@@ -109,20 +110,46 @@ pub fn Loaf.size(self) -> Vec2 {
 
 fn rise_of(lift: Int) -> F32 { F32(lift) * rise_per_lift }
 
-// The crust is stiff, so each column also pulls its neighbors up or down a little.
-fn domed(edges: [F32], spread: F32, heights: [F32]) -> List<Rib> {
-  half_length = (edges[column_count] - edges[0]) / 2 * spread
-  typical = outline.mean_around(heights, column_count / 2, column_count)
-  List.filled_by(edges.size, edge => {
-    x = (edges[edge] - edges[0]) * spread - half_length
-    tip = vec2(if x < 0 { -half_length } else { half_length }, typical * 0.3)
-    outline.rounded_rib(
-      x,
-      outline.mean_around(heights, edge, 12),
-      tip,
-      min(typical * 0.8, half_length),
-    )
+// Centers the raw ribs, and raises their heads. The crust is stiff, so it evens out the rise of
+// neighboring columns, and curves down to wherever it's anchored.
+fn domed(raw: [Rib], lifts: [Int]) -> List<Rib> {
+  claim every column, lift in lifts {
+    if lift == 0 { has_same_top(result, raw, column) }
+  }
+
+  middle = (raw[0].head.x + raw[column_count].head.x) / 2
+  rises = lifts.map(rise_of)
+  List.filled_by(raw.size, edge => {
+    (foot, head) = (raw[edge].foot, raw[edge].head)
+    top = if is_anchored(lifts, edge) {
+      head.y
+    } else {
+      head.y + shouldered(outline.mean_around(rises, edge, 12), slack_at(raw, lifts, head.x))
+    }
+
+    Rib { foot: vec2(foot.x - middle, foot.y), head: vec2(head.x - middle, top) }
   })
+}
+
+// The crust can't rise at either edge of a column that has no lift.
+fn is_anchored(lifts: [Int], edge: Size) -> Bool {
+  lifts.get(edge - 1) == 0 or lifts.get(edge) == 0
+}
+
+// How far x is from the nearest anchored rib, up to the widest shoulder.
+fn slack_at(raw: [Rib], lifts: [Int], x: F32) -> F32 {
+  var slack = widest_shoulder
+  for edge, rib in raw {
+    if is_anchored(lifts, edge) { slack = min(slack, (rib.head.x - x).abs()) }
+  }
+
+  slack
+}
+
+// What's left of a rise on the shoulder, which is a quarter of an ellipse.
+fn shouldered(rise: F32, slack: F32) -> F32 {
+  inset = saturate(slack / min(rise + 6, widest_shoulder))
+  rise * sqrt(inset * (2 - inset))
 }
 
 // Each puff of a column lies on the dough and the puffs that are below it.

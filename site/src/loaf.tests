@@ -23,7 +23,7 @@ test "cold butter and warm butter both lose over half of the rise" {
 
 test "a loaf rises and has pockets only where its sheets survived" {
   loaf = Loaf.of(with_butter_mixed(laminated(three_turns, 12), 72))
-  expect loaf.ribs[58].head.y < 16 and loaf.ribs[86].head.y > 39
+  expect loaf.ribs[72].head.y < 15.2 and loaf.ribs[86].head.y > 32 and loaf.ribs[108].head.y > 39
   expect loaf.pockets.size > 30 and loaf.pockets.all(pocket => pocket.at.x > 0)
 }
 
@@ -74,15 +74,15 @@ test "a sound loaf's growth is within 5% of what its top shows" {
   expect 0.95 < loaf.growth * pastry.slab.mean_thickness() / loaf.size().y <= 1
 }
 
-// The block spreads from 57.27 long to 70.64, so its dough is 17.84 high. Each of 27 bands is 2
-// specks thick, and adds 6 × 4 × 0.04 to that. The six columns at each end add less.
+// The block is 57.27 long and 22 high. Each of 27 bands is 2 specks thick, and adds 6 × 4 × 0.04 to
+// that. The six columns at each end add less.
 test "a sound loaf stands as high as its sheets lift it" {
   loaf = Loaf.of(only_folded(three_turns))
-  expect (loaf.size() - vec2(70.64, 43.76)).length() < 0.01
-  expect (loaf.growth - 2.382).abs() < 0.001
+  expect (loaf.size() - vec2(57.27, 47.92)).length() < 0.01
+  expect (loaf.growth - 2.121).abs() < 0.001
 }
 
-test "a patch of mixed butter has no pockets, and only the crust near its edges is lifted" {
+test "a patch of mixed butter has no pockets, and is only as high as its dough" {
   recipe = three_turns[..each(0..=3)]
   (from, to) = each((40, 70), (66, 104))
   sound = Loaf.of(only_folded(recipe))
@@ -94,13 +94,10 @@ test "a patch of mixed butter has no pockets, and only the crust near its edges 
   expect loaf.pockets.any(pocket => pocket.at.x < left)
   expect loaf.pockets.any(pocket => pocket.at.x > right)
 
-  // The patch is as high as its dough, or lower where it runs into the loaf's rounded ends.
-  for edge in from + 11..=to - 11 {
-    expect loaf.ribs[edge].head.y < 17.85
-    if 57 <= edge <= 87 { expect loaf.ribs[edge].head.y > 17.83 }
-  }
+  for edge in from - 1..=to + 1 { expect (loaf.ribs[edge].head.y - 22).abs() < 0.01 }
 
-  far_edge = if from < 50 { to + 18 } else { from - 18 }
+  // This edge is nearer to the loaf's end than to the patch.
+  far_edge = if from < 50 { 108 } else { 32 }
   expect loaf.ribs[far_edge].head.y > sound.ribs[far_edge].head.y - 0.01
 }
 
@@ -110,19 +107,20 @@ test "pockets open at the level of the one sheet that's left" {
   middle = loaf.pockets.filter(pocket => pocket.at.x.abs() < 15)
 
   // The sheets lie 1, 3 and 5 sixths of the way up the dough, and open a gap of 2.88.
-  level = 17.84 * F32(2 * sheet + 1) / 6 + 1.44
+  level = 22 * F32(2 * sheet + 1) / 6 + 1.44
   expect middle.size >= 3 and middle.all(pocket => (pocket.at.y - level).abs() < 0.01)
 }
 
 test "each sheet's pockets are carried up by the sheets below it" {
   middle = Loaf.of(only_folded([:letter])).pockets.filter(pocket => pocket.at.x.abs() < 12)
   sheet = each(0..3)
-  level = 17.84 * F32(2 * sheet + 1) / 6 + 2.88 * F32(sheet) + 1.44
+  level = 22 * F32(2 * sheet + 1) / 6 + 2.88 * F32(sheet) + 1.44
   expect middle.any(pocket => (pocket.at.y - level).abs() < 0.01)
 }
 
 test "the pockets of an open loaf hold all that it rose by, and a denser one's hold less" {
-  expect 0.55 < hollow_share(only_folded(three_turns)) < 0.6
+  expect 0.6 < hollow_share(laminated(three_turns, 12)) < 0.635
+  expect 0.47 < hollow_share(only_folded(three_turns)) < 0.5
   expect 0 < hollow_share(only_folded([])) < 0.05
 }
 
