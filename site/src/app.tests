@@ -111,6 +111,17 @@ test "a letter fold swings a flap up, and leaves three bands of butter" {
   expect bands_seen(tab, 50) == 3 and tab.texts(css("#layers")) == ["3 layers here"]
 }
 
+test "while the flaps lie in a stack, the old count isn't given as the count there" {
+  set_time_limit(5m)
+  tab = open_kitchen()
+  press_keys(tab, ["r", "r"])
+  point(tab, 50, 70)
+  tab.press("3")
+  wait(2500ms)
+  look(tab)
+  expect bands_seen(tab, 50) == 3 and tab.texts(css("#layers")) == ["1 layer here before folding"]
+}
+
 // Counts the separate bands of butter that are drawn above one place on the counter.
 fn bands_seen(tab: BrowserTab, x: F64) -> Int {
   var bands = 0, was_butter = false
