@@ -1,9 +1,14 @@
-// A line that says what's happening to the pastry, and what to do about it.
+// What the page says of the pastry: its layers, what's happening to it, and what to do about it.
 import ./butter
 import ./pastry { Pastry }
 import ./world { World }
 
 const enough_layers = 24
+
+pub fn layers_here(world: World) -> Text {
+  moment = if world.is_baked() { " before baking" } else { "" }
+  "{world.layers_at_probe().with_noun("layer", "layers")} here{moment}"
+}
 
 pub fn for_world(world: World) -> Text {
   match world.activity {

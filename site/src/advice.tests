@@ -1,4 +1,5 @@
-import ./world { pass_time, play }
+import shading { vec2 }
+import ./world { Move, pass_time, play }
 
 test "the advice follows a turn, and warns of a long chill" {
   var world = World()
@@ -19,4 +20,39 @@ test "butter that's left on the counter gets a warning" {
   var world = World()
   pass_time(edit world, 100)
   expect for_world(world).contains("will smear")
+}
+
+// The bands that an upright line passes through at x, wherever the columns are drawn just now.
+fn bands_drawn_at(world: World, x: F32) -> Int {
+  ribs = world.ribs()
+  var bands = 0
+  for at, column in world.pastry.block.columns {
+    if (ribs[at].at(0.5).x <= x) == (ribs[at + 1].at(0.5).x <= x) { continue }
+    for row, speck in column {
+      if speck == :butter and column.get(row - 1) != :butter { bands += 1 }
+    }
+  }
+
+  bands
+}
+
+test "the label counts the bands that are drawn above it, or says when it counted them" (
+  moves: [(Move, u8, u8); 6],
+) {
+  set_time_limit(3m)
+  var world = World()
+  world.bring_new_block(5)
+  play(edit world, [:roll, :roll, :roll])
+  for (move, x, steps) in moves {
+    world.make(move)
+    world.point(vec2(F32(x) / 255, 0.7), false)
+    for _ in 0..steps { world.step(1.0 / 60.0) }
+
+    label = layers_here(world)
+    expect label.ends_with("before baking") == world.is_baked()
+    if world.is_baked() { continue }
+    if world.activity is :folding(_) and label.ends_with("before folding") { continue }
+    drawn = bands_drawn_at(world, world.camera.place_at(vec2(world.probe_across(), 0)).x)
+    expect label == "{drawn.with_noun("layer", "layers")} here"
+  }
 }

@@ -1,4 +1,5 @@
 // The figures under the picture.
+import ./advice
 import ./butter
 import ./kitchen
 
@@ -42,13 +43,9 @@ view Scales() {
 
 // These stand in the picture, under the probe's bar of the chart and under the loupe.
 pub view Labels() {
-  live layers = kitchen.now.layers_at_probe()
   live percent = kitchen.now.probe_across() * 100
 
-  <p id="layers" style.left="{@percent}%">
-    "{@layers.with_noun("layer", "layers")} here"
-    if kitchen.now.is_baked() { " before baking" }
-  </p>
+  <p id="layers" style.left="{@percent}%">{advice.layers_here(kitchen.now)}</p>
   <p id="loupe">
     if kitchen.now.is_baked() { "Before baking" } else { "Specks and bonds" }
   </p>
