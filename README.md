@@ -27,7 +27,7 @@ The specks stand in 144 columns of 216. Each is dough, butter, or butter that ha
 **The layer count at any point equals the separate butter bands crossed there.**
 - Proved: the count for the column that's being looked at is the number of times that a line up its specks goes into unmixed butter. Its bands are whole and in order, with none repeated and no unmixed butter left out (specks.stet, world.stet).
 - Proved: when a place picks a column, it lies between that column's edges (probe.stet). The needle then stays with that column until the pointer moves again.
-- Only tested: turning the pointer into a place, that every column can be picked, and that the page prints that count and draws those bands.
+- Only tested: turning the pointer into a place, that every column can be picked, and that the page prints that count under those bands. While flaps are moving, the count and the chart are still those of the flat pastry, and the label says "before folding".
 
 **Butter that has mixed into the dough gives no lift.**
 - Proved: a loaf would have the very same shape, pockets and growth with dough in place of its mixed butter. So that butter neither lifts nor seals (steam.stet, loaf.stet).

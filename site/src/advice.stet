@@ -5,8 +5,14 @@ import ./world { World }
 
 const enough_layers = 24
 
+// The count is of the pastry as it last lay flat, so the label says if it has changed since.
 pub fn layers_here(world: World) -> Text {
-  moment = if world.is_baked() { " before baking" } else { "" }
+  moment = match world.activity {
+    :resting | :rolling(_) | :chilling => ""
+    :folding(_) => " before folding"
+    :baking(_) | :served(_) => " before baking"
+  }
+
   "{world.layers_at_probe().with_noun("layer", "layers")} here{moment}"
 }
 
