@@ -23,6 +23,11 @@ test "each sheet in a column is sealed by its own edges" {
   expect puffs.map(puff => (puff.band.from, puff.lift())) == [(0, 0), (2, 0), (5, 5)]
 }
 
+test "a stub that branches off a sheet doesn't let its steam out" {
+  sheet = List.filled(6, "..B") + ["BBB", "B.B"] + List.filled(5, "..B")
+  expect puffs_in(sheet.map(column_of))[6].map(puff => puff.seal) == [6]
+}
+
 test "the same butter lifts more in two sheets than in one" {
   expect lifts(List.filled(3, column_of("BB.BB")))[1] == 8
   expect lifts(List.filled(3, column_of("BBBB.")))[1] == 6
