@@ -70,6 +70,23 @@ pub spec fn is_in_band(bands: [Band], row: Int) -> Bool {
   any band in bands { band.from <= row < band.to }
 }
 
+// Whether some line of touching bands leads on from this one for `distance` columns, going `step`
+// columns at a time. `bands` has the bands of each column.
+pub spec fn runs_on(
+  bands: [List<Band>],
+  column: Int,
+  band: Band,
+  step: Int,
+  distance: Int,
+) -> Bool {
+  if distance <= 0 { return true }
+  0 <= column + step < bands.size and any next in bands[column + step] {
+    next.from <= band.to
+      and band.from <= next.to
+      and runs_on(bands, column + step, next, step, distance - 1)
+  }
+}
+
 // Whether two columns would be alike if all their mixed butter were dough.
 pub spec fn have_same_butter(one: [Speck], other: [Speck]) -> Bool {
   one.size == other.size

@@ -1,6 +1,6 @@
 // What lifts the pastry in the oven. A sheet of butter holds the steam under the dough above it,
 // and the steam leaks out wherever the sheet has an edge.
-import ./specks { Band, Speck }
+import ./specks { Band, Speck, runs_on }
 
 // A band holds all of its steam if its sheet goes on for this many columns to both sides.
 pub const full_seal = 6
@@ -50,6 +50,15 @@ fn puffs_at(bands: [List<Band>], column: Size) -> List<Puff> {
   claim every puff in result {
     (puff.seal > 0)
       == (goes_on(bands, column - 1, puff.band) and goes_on(bands, column + 1, puff.band))
+  }
+
+  // Its seal is as far as its sheet runs on to both sides, by any branch.
+  claim every puff in result {
+    every distance in 0..=full_seal {
+      (puff.seal >= distance)
+        == (runs_on(bands, column, puff.band, -1, distance)
+          and runs_on(bands, column, puff.band, 1, distance))
+    }
   }
 
   bands[column].map(band => Puff {
