@@ -31,7 +31,7 @@ The specks stand in 144 columns of 216. Each is dough, butter, or butter that ha
 
 **Butter that has mixed into the dough gives no lift.**
 - Proved: a loaf would have the very same shape, pockets and growth with dough in place of its mixed butter. So that butter neither lifts nor seals (steam.stet, loaf.stet).
-- Proved: each band of unmixed butter is counted once, and gives some lift exactly when it touches a band in the columns on both sides. A loaf has pockets exactly when some band lifts, and if none does, its growth isn't over 1×.
+- Proved: each band of unmixed butter is counted once, and gives some lift exactly when it touches a band in the columns on both sides. The steam that it holds is set by how far its sheet runs on both ways, by any branch, up to six columns. A loaf has pockets exactly when some band lifts, and if none does, its growth isn't over 1×.
 - Proved: a column in which no band lifts comes out of the oven just as high as it went in, whatever its neighbors do.
 - Only tested: that the loaf does rise between any two columns that lift, how much a band lifts, and where its pockets lie and how large they are. The crust evens out the rise of neighboring columns, and curves down to the loaf's ends and to any dead patch. The growth that's printed is a mean that leaves out those curves.
 

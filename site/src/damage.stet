@@ -3,7 +3,7 @@
 import random { Rng }
 import ./block { Block, Place, column_count, row_count }
 import ./folds { tally }
-import ./specks { Band }
+import ./specks { Band, reach }
 
 // A crack widens far more readily than a new one starts.
 const crack_rate: F32 = 0.4
@@ -44,12 +44,17 @@ pub fn crack(edit block: Block, column: Int, strain: F32, edit rng: Rng) -> Int 
 // One column's part of a sheet.
 data Piece { column: Int, band: Band }
 
+// Where the sheet forks, this follows its longest branch.
 fn sheet_beside(block: Block, from: Int, band: Band, step: Int) -> List<Piece> {
-  var pieces = List<Piece>(), edge = band, column = from + step
-  while pieces.size < plate_reach and 0 <= column < column_count {
-    edge = block.bands(column).first_where(other => other.touches(edge)) else break
+  columns = List
+    .filled_by(plate_reach, at => from + step * (at + 1))
+    .filter(column => 0 <= column < column_count)
+  ahead = columns.map(column => block.bands(column))
+  var pieces = List<Piece>(), edge = band
+  for at, column in columns {
+    branches = ahead[at].filter(other => other.touches(edge))
+    edge = branches.max_by(branch => reach(ahead, at, branch, 1, ahead.size - at - 1)) else break
     pieces.push(Piece { column, band: edge })
-    column += step
   }
 
   pieces

@@ -70,6 +70,32 @@ pub spec fn is_in_band(bands: [Band], row: Int) -> Bool {
   any band in bands { band.from <= row < band.to }
 }
 
+// For how many columns, up to `most`, a band's sheet can be followed along its longest branch.
+pub fn reach(bands: [List<Band>], column: Int, band: Band, step: Int, most: Size) -> Size {
+  claim result <= most
+  claim every distance in 0..=most {
+    (result >= distance) == runs_on(bands, column, band, step, distance)
+  }
+
+  neighbors = bands.get(column + step) else return 0
+  var longest: Size = 0
+  for at, next in neighbors {
+    invariant longest <= most
+    invariant every distance in 1..=most {
+      (longest >= distance) == any tried in 0..at {
+        neighbors[tried].touches(band)
+          and runs_on(bands, column + step, neighbors[tried], step, distance - 1)
+      }
+    }
+
+    if longest < most and next.touches(band) {
+      longest = max(longest, 1 + reach(bands, column + step, next, step, most - 1))
+    }
+  }
+
+  longest
+}
+
 // Whether some line of touching bands leads on from this one for `distance` columns, going `step`
 // columns at a time. `bands` has the bands of each column.
 pub spec fn runs_on(

@@ -1,6 +1,6 @@
 // What lifts the pastry in the oven. A sheet of butter holds the steam under the dough above it,
 // and the steam leaks out wherever the sheet has an edge.
-import ./specks { Band, Speck, runs_on }
+import ./specks { Band, Speck, reach, runs_on }
 
 // A band holds all of its steam if its sheet goes on for this many columns to both sides.
 pub const full_seal = 6
@@ -63,26 +63,13 @@ fn puffs_at(bands: [List<Band>], column: Size) -> List<Puff> {
 
   bands[column].map(band => Puff {
     band,
-    seal: min(reach(bands, column, band, -1), reach(bands, column, band, 1)),
+    seal: min(reach(bands, column, band, -1, full_seal), reach(bands, column, band, 1, full_seal)),
   })
 }
 
 spec fn goes_on(bands: [List<Band>], column: Int, band: Band) -> Bool {
   0 <= column < bands.size
     and bands[column].any(other => other.from <= band.to and band.from <= other.to)
-}
-
-// For how many columns a band's sheet can be followed, going `step` columns at a time.
-fn reach(bands: [List<Band>], column: Size, band: Band, step: Int) -> Seal {
-  claim (result > 0) == goes_on(bands, column + step, band)
-
-  var edge = band
-  for distance in 0..full_seal {
-    neighbors = bands.get(column + step * (distance + 1)) else return distance
-    edge = neighbors.first_where(other => other.touches(edge)) else return distance
-  }
-
-  full_seal
 }
 
 pub proof fn mixed_butter_gives_no_lift(columns: [List<Speck>], at: Size) {
