@@ -20,6 +20,15 @@ test "spoiled sheets are blamed on what spoiled them" {
   expect judge(laminated([:letter, :letter, :letter], 24)) == :smeared
 }
 
+test "warmth that tore no sheet isn't blamed for the cold's cracks" {
+  var pastry = Pastry(1)
+  roll_at(edit pastry, 25)
+  pastry.fold(:letter)
+  expect judge(pastry) == :heavy
+  roll_at(edit pastry, 8)
+  expect judge(pastry) == :shattered
+}
+
 test "a pastry that lost layers in every column isn't told that its sheets held" {
   var world = World()
   for (seconds, fold) in [(9, Fold.book), (2, Fold.half), (3, Fold.book)] {
