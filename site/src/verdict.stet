@@ -36,6 +36,9 @@ pub fn judge(pastry: Pastry) -> Verdict {
   claim if result is :cracked | :shattered { pastry.snapped_specks > tally(columns, :mixed) }
   claim if result is :worn | :smeared { pastry.snapped_specks <= tally(columns, :mixed) }
 
+  // The warmth is never blamed unless some butter has mixed in.
+  claim if result is :worn | :smeared { tally(columns, :mixed) > 0 }
+
   // A loaf that didn't rise at all is never told that it did.
   claim if lift == 0 { result is :shattered | :smeared | :overfolded }
 

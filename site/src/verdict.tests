@@ -145,3 +145,26 @@ test "a verdict agrees with the layers counted, the rise and the thermometer" (
   if verdict.reason.starts_with("Cold") { expect turns.any(turn => turn.0.celsius < 10) }
   if verdict.reason.starts_with("Warm") { expect turns.any(turn => turn.0.celsius > 12) }
 }
+
+// The share of the chart that's red.
+fn share_lost(pastry: Pastry) -> F64 {
+  1 - F64(layer_counts(pastry).sum()) / F64(144 * pastry.hoped_layers())
+}
+
+test "the mistake that's blamed is the one that lost more layers" (turns: [(Warmth, Fold?); 3]) {
+  set_time_limit(3m)
+  var pastry = Pastry(1), by_cold = 0.0
+  for (warmth, fold) in turns {
+    before = share_lost(pastry)
+    roll_at(edit pastry, warmth.celsius)
+    if warmth.celsius < 10 { by_cold += share_lost(pastry) - before }
+    if fold is some(chosen) { pastry.fold(chosen) }
+  }
+
+  by_warmth = share_lost(pastry) - by_cold
+  match judge(pastry) {
+    :cracked | :shattered => expect by_cold > by_warmth
+    :worn | :smeared => expect by_warmth > by_cold - 1e-9
+    else => {}
+  }
+}
