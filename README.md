@@ -50,8 +50,8 @@ The specks stand in 144 columns of 216. Each is dough, butter, or butter that ha
 | has 6 or more | Coarse flakes |
 | has fewer | Heavy |
 
-- Proved: the verdict follows this table, so "The sheets held" is only said if every column counts every layer. The cold is blamed if more specks snapped than mixed in, and otherwise the warmth (verdict.stet). The loaf and the verdict are those of the pastry that went into the oven, and don't change as time passes (world.stet).
-- Only tested: the figures that those claims share with the code, which are the layers that were folded, the size of the lift, the unspoiled lift and the number of specks that snapped. Also that the growth which is printed follows the lift.
+- Proved: the verdict follows this table, so "The sheets held" is only said if every column counts every layer. The cold is blamed if it lost over half of the missing layers, or if no butter mixed in, and otherwise the warmth (verdict.stet). The loaf and the verdict are those of the pastry that went into the oven, and don't change as time passes (world.stet).
+- Only tested: the figures that those claims share with the code, which are the layers that were folded, the size of the lift, the unspoiled lift and the layers that the cold lost. Also that the growth which is printed follows the lift.
 
 The proofs are about calls that return, so they don't rule out a panic. The temperature, the shapes, the advice and the lessons are only tested. The page's tests run its shaders on a GPU that's drawn in software, and look for the dough, the butter, a smear, the pin, a flap, the loupe, the chart, the rooms, the crumb, the shelf and the flour. It hasn't been run on a real GPU.
 

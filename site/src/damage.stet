@@ -16,11 +16,11 @@ const plate_reach = 10
 const shortest_plate = 5
 
 // Cold butter won't stretch. It parts at this column, and dough fills the gap. This returns how
-// many specks were in the bands that parted.
+// many fewer bands that leaves, counting plates that grow together.
 pub fn crack(edit block: Block, column: Int, strain: F32, edit rng: Rng) -> Int {
   claim tally(block.columns, :mixed) == tally(old block.columns, :mixed)
 
-  var snapped = 0
+  var lost = 0
   for band in block.bands(column) {
     luck = F32(rng.float())
     if luck >= strain * widening_rate { continue }
@@ -34,11 +34,22 @@ pub fn crack(edit block: Block, column: Int, strain: F32, edit rng: Rng) -> Int 
     }
 
     if not breaks { continue }
+    before = bands_around(block, column)
     draw_back(edit block, column, band, left + right, edit rng)
-    snapped += band.thickness()
+    lost += before - bands_around(block, column)
   }
 
-  snapped
+  lost
+}
+
+// The bands in all the columns that a crack here can change.
+fn bands_around(block: Block, column: Int) -> Int {
+  var bands = 0
+  for near in max(column - plate_reach, 0)..min(column + plate_reach + 1, column_count) {
+    bands += block.layers(near)
+  }
+
+  bands
 }
 
 // One column's part of a sheet.

@@ -16,12 +16,13 @@ pub table Air | celsius: F32 | pull: F32 {
 // Working the dough warms it by this many degrees, for each unit of stretch.
 const rolling_heat: F32 = 2.8
 
+// `lost_to_cold` is how many bands the cold has cost it, over all its columns.
 pub type Pastry {
   pub readonly block: Block,
   pub readonly slab: Slab,
   pub readonly celsius: F32,
   pub readonly folds: List<Fold> = [],
-  pub readonly snapped_specks: Int = 0,
+  pub readonly lost_to_cold: Int = 0,
   rng: Rng,
 }
 
@@ -37,8 +38,8 @@ pub fn Pastry.press(edit self, center: Vec2, radius: F32) -> F32 {
     tally(@block.columns, :mixed) == tally(old @block.columns, :mixed)
   }
 
-  // Only cold butter is counted as snapped.
-  claim if old @celsius >= 10 { @snapped_specks == old @snapped_specks }
+  // Nothing is put down to the cold unless the butter was cold.
+  claim if old @celsius >= 10 { @lost_to_cold == old @lost_to_cold }
 
   var whole: F32 = 0
   for column, stretch in @slab.press(center, radius) {
@@ -56,7 +57,7 @@ fn Pastry.strain(edit self, column: Int, stretch: F32) {
   match butter.temper(@celsius) {
     :brittle => {
       strain = stretch * butter.brittleness(@celsius)
-      @snapped_specks += damage.crack(edit @block, column, strain, edit @rng)
+      @lost_to_cold += damage.crack(edit @block, column, strain, edit @rng)
     }
     :soft => {
       // Butter never warms evenly, so it gives way in patches.
@@ -91,6 +92,9 @@ pub fn Pastry.fold(edit self, fold: Fold) {
   @folds.push(fold)
   if @hoped_layers() > most_layers {
     damage.crumble(edit @block, 1 - F64(most_layers) / F64(@hoped_layers()), edit @rng)
+  } else {
+    // A fold multiplies the gaps in the sheets along with the sheets.
+    @lost_to_cold *= fold.panels
   }
 }
 

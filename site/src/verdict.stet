@@ -32,9 +32,13 @@ pub fn judge(pastry: Pastry) -> Verdict {
     (result == :honeycomb) == (hoped >= 16) and (result == :heavy) == (hoped < 6)
   }
 
-  // Otherwise the blame goes to whichever spoiled more specks, the cold or the warmth.
-  claim if result is :cracked | :shattered { pastry.snapped_specks > tally(columns, :mixed) }
-  claim if result is :worn | :smeared { pastry.snapped_specks <= tally(columns, :mixed) }
+  // Otherwise the blame goes to whichever lost more layers, the cold or the warmth.
+  spec lost = hoped * 144 - columns.sum(column => specks.crossings(column, column.size))
+  claim if result is :cracked | :shattered {
+    pastry.lost_to_cold * 2 > lost or tally(columns, :mixed) == 0
+  }
+
+  claim if result is :worn | :smeared { pastry.lost_to_cold * 2 <= lost }
 
   // The warmth is never blamed unless some butter has mixed in.
   claim if result is :worn | :smeared { tally(columns, :mixed) > 0 }
@@ -46,7 +50,8 @@ pub fn judge(pastry: Pastry) -> Verdict {
   if layers > most_layers { return :overfolded }
 
   puffs = steam.puffs_in(pastry.block.columns)
-  was_cold = pastry.snapped_specks > pastry.block.count(:mixed)
+  missing = layers * column_count - puffs.sum(column => column.size)
+  was_cold = pastry.lost_to_cold * 2 > missing or pastry.block.count(:mixed) == 0
   if steam.whole_lift(puffs) * 3 < sound_lift(layers) * 2 {
     return if was_cold { :shattered } else { :smeared }
   }
