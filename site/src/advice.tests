@@ -22,6 +22,18 @@ test "butter that's left on the counter gets a warning" {
   expect for_world(world).contains("will smear")
 }
 
+test "a pastry that's folded until no layer is left isn't told that it has plenty" {
+  var world = World()
+  for _ in 0..7 {
+    play(edit world, [:roll, :roll, :fold(:letter), :chill])
+    pass_time(edit world, 2)
+    world.make(:take_out)
+  }
+
+  expect layers_here(world) == "0 layers here"
+  expect for_world(world).starts_with("That's too many folds")
+}
+
 // The bands that an upright line passes through at x, wherever the columns are drawn just now.
 fn bands_drawn_at(world: World, x: F32) -> Int {
   ribs = world.ribs()
