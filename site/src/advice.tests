@@ -1,4 +1,6 @@
 import shading { vec2 }
+import ./folds { Fold }
+import ./pastry { layer_counts }
 import ./world { Move, pass_time, play }
 
 test "the advice follows a turn, and warns of a long chill" {
@@ -32,6 +34,35 @@ test "a pastry that's folded until no layer is left isn't told that it has plent
 
   expect layers_here(world) == "0 layers here"
   expect for_world(world).starts_with("That's too many folds")
+}
+
+test "the advice promises only the layers that can then be counted" {
+  set_time_limit(3m)
+  var world = World()
+  celsius = each(F32(4), 12, 25)
+  world.bring_new_block(celsius)
+  for fold in [Fold.book, each(Fold.half, :letter), each(Fold.all), :half] {
+    play(edit world, [:roll, :roll, :roll])
+    before = layer_counts(world.pastry).sum()
+    world.make(:fold(fold))
+    promise = for_world(world)
+    while world.activity is :folding(_) { world.step(0.1) }
+    counts = layer_counts(world.pastry)
+    if celsius == 12 {
+      expect promise.contains("every sheet") == (counts.sum() == before * fold.panels)
+    }
+
+    make_pliable(edit world)
+    is_plenty = counts.all(layers => layers >= 24) and world.pastry.hoped_layers() <= 54
+    expect for_world(world).contains("plenty") == is_plenty
+  }
+}
+
+fn make_pliable(edit world: World) {
+  world.make(:chill)
+  while world.pastry.celsius > 12 { world.step(0.1) }
+  world.make(:take_out)
+  while world.pastry.celsius < 10 { world.step(0.1) }
 }
 
 // The bands that an upright line passes through at x, wherever the columns are drawn just now.
