@@ -1,4 +1,5 @@
 // What the page says of the pastry: its layers, what's happening to it, and what to do about it.
+import ./block { column_count, most_layers }
 import ./butter
 import ./pastry { Pastry }
 import ./world { World }
@@ -19,6 +20,8 @@ pub fn layers_here(world: World) -> Text {
 pub fn for_world(world: World) -> Text {
   match world.activity {
     :resting | :rolling(_) => on_counter(world.pastry)
+    :folding(folding) if world.pastry.hoped_layers() > most_layers / folding.fold.panels =>
+      "{folding.fold.label}: there isn't enough butter for so many sheets."
     :folding(folding) =>
       "{folding.fold.label}: every sheet of butter becomes {folding.fold.panels}."
     :chilling => in_fridge(butter.temper(world.pastry.celsius), world.pastry.celsius < 13.5)
@@ -32,11 +35,22 @@ fn on_counter(pastry: Pastry) -> Text {
   match butter.temper(pastry.celsius) {
     :brittle => "The butter is too cold, and will snap under the pin. Let it warm up a little."
     :soft => "The butter is too warm, and will smear under the pin. Chill it."
+    :pliable if pastry.hoped_layers() > most_layers =>
+      "That's too many folds, and the sheets have fallen apart. Bake it and see."
+    :pliable if has_enough_layers(pastry) => "That's plenty of layers. It's ready to bake."
     :pliable if pastry.hoped_layers() >= enough_layers =>
-      "That's plenty of layers. It's ready to bake."
+      "That's enough folds, but it has lost layers on the way. Bake it and see."
     :pliable if pastry.can_fold(:letter) => "It's thin enough now. Fold it, and then chill it."
     :pliable => "Drag the pin from end to end and back, to roll the block thin."
   }
+}
+
+fn has_enough_layers(pastry: Pastry) -> Bool {
+  for column in 0..column_count {
+    if pastry.block.layers(column) < enough_layers { return false }
+  }
+
+  true
 }
 
 table in_fridge(temper: butter.Temper, is_cool: Bool) -> Str {
