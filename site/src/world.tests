@@ -81,6 +81,17 @@ test "a stroke can be cut short by another move" {
   expect world.activity is :chilling
 }
 
+test "a pin that's held down doesn't carry its last stroke into a new block" {
+  var world = World()
+  play(edit world, [:roll, :roll])
+  world.point(vec2(0.5, 0.7), true)
+  pass_time(edit world, 2)
+  world.make(:start_over)
+  world.point(vec2(0.5, 0.7), true)
+  pass_time(edit world, 1)
+  expect 14.9 < (world.pastry.slab.thicknesses.min() else 0) < 15.1
+}
+
 type Whim = make(Move) | point(x: u8, y: u8, is_pressing: Bool)
 
 test "whatever a visitor does, the pastry stays whole and in order" (whims: [(Whim, u8); 12]) {
