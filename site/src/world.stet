@@ -43,6 +43,10 @@ pub type World {
 }
   // There's always a column whose layers can be counted.
   claim 0 <= @probe.column < column_count
+  // Nothing is pressing on a block as it arrives.
+  claim every method {
+    if @pastries_begun != old @pastries_begun { not @pin.is_pressing() and @hand is none }
+  }
 
 pub fn World.new() -> World {
   World { pastry: Pastry(1), pin: Pin(-40), dust: Dust(), camera: Camera() }
