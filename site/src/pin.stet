@@ -27,6 +27,8 @@ pub fn Pin.new(x: F32) -> Pin { Pin { center: vec2(x, radius) } }
 
 pub fn Pin.is_pressing(self) -> Bool { @stroke is not none }
 
+pub fn Pin.end_stroke(edit self) { @stroke = none }
+
 pub fn Pin.follow(edit self, hand: Hand, slab: Slab, seconds: F32) {
   goal = clamp(hand.at.x, slab.left - radius * 1.2, slab.right() + radius * 1.2)
   heading = @roll_toward(goal, seconds)
@@ -49,7 +51,7 @@ fn Pin.roll_toward(edit self, goal: F32, seconds: F32) -> F32 {
 }
 
 fn Pin.ride_on(edit self, slab: Slab, seconds: F32) {
-  @stroke = none
+  @end_stroke()
   @center.y = mix(@center.y, resting_height(slab, @center.x), min(seconds * 16, 1))
 }
 

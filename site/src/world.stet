@@ -105,6 +105,8 @@ pub fn World.bring_new_block(edit self, celsius: F32) {
   @pastries_begun += 1
   @pastry = Pastry(@pastries_begun, celsius)
   @activity = :resting
+  @hand = none
+  @pin.end_stroke()
 }
 
 // ## Moving
