@@ -63,6 +63,14 @@ test "the shelf keeps the last three loaves, and no raw block" {
   }
 }
 
+test "a loaf that's still in the oven goes to the shelf when a new block arrives" {
+  var world = World()
+  world.make(:bake)
+  pass_time(edit world, 7)
+  world.make(:start_over)
+  expect world.shelf.size == 1
+}
+
 test "rolling throws up flour, which settles, and baking gives off steam" {
   var world = World()
   play(edit world, [:roll])
