@@ -47,6 +47,12 @@ pub type World {
   claim every method {
     if @pastries_begun != old @pastries_begun { not @pin.is_pressing() and @hand is none }
   }
+  // A loaf only ever leaves for the front of the shelf.
+  claim every method {
+    if old @activity is :baking(bake) | :served(bake) and not @is_baked() {
+      @shelf.size > 0 and identical(@shelf[0], bake.loaf)
+    }
+  }
 
 pub fn World.new() -> World {
   World { pastry: Pastry(1), pin: Pin(-40), dust: Dust(), camera: Camera() }
@@ -175,6 +181,8 @@ fn World.use_pin(edit self, hand: Hand, seconds: F32) {
 }
 
 fn World.finish_fold(edit self, fold: Fold) {
+  proved require @activity is :folding(_)
+
   @pastry.fold(fold)
   @activity = :resting
   for rib in @ribs() { @dust.throw(:flour, rib.head, 1.5) }
