@@ -104,9 +104,8 @@ pub fn World.make(edit self, move: Move) {
   }
 }
 
-// A loaf that's on the counter goes to the front of the shelf.
 pub fn World.bring_new_block(edit self, celsius: F32) {
-  if @activity is :served(bake) { @shelf.insert(0, bake.loaf) }
+  if @activity is :baking(bake) | :served(bake) { @shelf.insert(0, bake.loaf) }
   @shelf.truncate(shelf_places)
   @pastries_begun += 1
   @pastry = Pastry(@pastries_begun, celsius)
