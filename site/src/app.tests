@@ -232,6 +232,33 @@ test "the baker works until a visitor grabs the pin, which then dents the pastry
   expect is_wood(color(tab, 50, 54))
 }
 
+test "the arrow keys move the needle along a cracked sheet, and the loupe up and down" {
+  set_time_limit(5m)
+  tab = open_kitchen()
+  for _ in 0..3 { tab.press("down") }
+  look(tab)
+  expect loupe_colors(tab).any(is_butter) and not loupe_colors(tab).any(is_dough)
+  for _ in 0..6 { tab.press("up") }
+  look(tab)
+  expect loupe_colors(tab).any(is_dough) and not loupe_colors(tab).any(is_butter)
+
+  tab.press("c")
+  wait(12s)
+  press_keys(tab, ["c", "r", "r"])
+  var labels = Set<Text>()
+  tab.key_down("left")
+  for _ in 0..20 {
+    tab.key_repeat("left")
+    labels.add(tab.texts(css("#layers"))[0])
+  }
+
+  tab.key_up("left")
+  expect labels.has("0 layers here") and labels.has("1 layer here")
+  expect tab.bounding_box(css("#layers")).x < 400
+  for _ in 0..40 { tab.press("right") }
+  expect tab.bounding_box(css("#layers")).x > 500
+}
+
 test "flour hangs in the air behind the pin" {
   set_time_limit(5m)
   tab = open_kitchen()
