@@ -259,6 +259,20 @@ test "the arrow keys move the needle along a cracked sheet, and the loupe up and
   expect tab.bounding_box(css("#layers")).x > 500
 }
 
+test "keys alone reach all 144 columns, on the counter, in the fridge and once it's baked" {
+  set_time_limit(5m)
+  tab = open_kitchen()
+  tab.press(each("n", "c", "b"))
+  for _ in 0..90 { tab.press("left") }
+  var places = Set<Text?>()
+  for _ in 0..150 {
+    places.add(tab.attribute(css("#layers"), "style"))
+    tab.press("right")
+  }
+
+  expect places.size == 144
+}
+
 test "flour hangs in the air behind the pin" {
   set_time_limit(5m)
   tab = open_kitchen()
