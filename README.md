@@ -12,7 +12,7 @@ A block of croissant dough, seen from the side and made of 31,104 bonded specks.
 - **Roll** by dragging the pin. Each stroke goes deeper than the last. `R` makes a whole stroke.
 - **Fold** it in two, three or four (`2`, `3`, `4`), once it's thin enough.
 - **Chill** it (`C`), and take it out before it goes hard. The kitchen and the pin both warm it.
-- **Point** at it to count the layers there, and to see its specks and bonds in the loupe. The chart on the cupboard has the count all along it, with lost layers in red.
+- **Point** at it, or use the arrow keys, to count the layers there, and to see its specks and bonds in the loupe. The chart on the cupboard has the count all along it, with lost layers in red.
 - **Bake** it (`B`), and start a new block (`N`). The last three loaves stay on the shelf.
 
 ## Its rules

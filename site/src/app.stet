@@ -57,6 +57,7 @@ view Page() {
     class="dark"
     on.keydown={
       if @keys.press(event, controls.allowed_commands) is some(move) { kitchen.make(move) }
+      if @keys.press(event, controls.nudges) is some(nudge) { kitchen.nudge_probe(nudge) }
     }
   >
     <Stage/>
@@ -92,6 +93,8 @@ view Stage() {
       <h1>"Butter Between the Folds"</h1>
       if @has_gpu == true and kitchen.lesson is some(lesson) {
         <p id="lesson">"The baker is trying {lesson.plan}. " <b>"Grab the pin to take over."</b></p>
+      } else if @has_gpu == true {
+        <p>"Point or use the arrow keys to count the layers."</p>
       }
     </hgroup>
     if @has_gpu == true { <Labels/> }

@@ -3,6 +3,7 @@ import icons { Icon }
 import widgets/shortcuts { Command }
 import ./folds { Fold }
 import ./kitchen
+import ./probe { Nudge }
 import ./world { Move }
 
 const commands: List<Command<Move>> = [
@@ -14,6 +15,13 @@ const commands: List<Command<Move>> = [
   Command { id: :take_out, label: "Take it out of the fridge", keys: "c" },
   Command { id: :bake, label: "Bake it, and see the crumb", keys: "b" },
   Command { id: :start_over, label: "Start again with a new block", keys: "n" },
+]
+
+pub const nudges: List<Command<Nudge>> = [
+  Command { id: :left, label: "Move the needle left", keys: "left" },
+  Command { id: :right, label: "Move the needle right", keys: "right" },
+  Command { id: :up, label: "Move the loupe up", keys: "up" },
+  Command { id: :down, label: "Move the loupe down", keys: "down" },
 ]
 
 pub live allowed_commands = commands.filter(command => kitchen.now.allows(command.id))

@@ -1,6 +1,7 @@
 // The page's state: the one world that all of its views show and change.
 import shading { Vec2 }
 import ./baker { Baker, Lesson }
+import ./probe { Nudge }
 import ./world { Move, World }
 
 // The world holds nothing on the GPU, so a pastry outlasts the loss of one.
@@ -29,6 +30,8 @@ pub fn point(uv: Vec2, is_pressing: Bool) {
   if is_pressing { @teacher = none }
   @now.point(uv, is_pressing)
 }
+
+pub fn nudge_probe(nudge: Nudge) { @now.nudge_probe(nudge) }
 
 pub fn make(move: Move) {
   @teacher = none

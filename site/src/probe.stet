@@ -19,6 +19,21 @@ pub fn Probe.near(place: Vec2, ribs: [Rib]) -> Probe? {
   if 0 <= height <= 1 { Probe { column, height } } else { Probe { column } }
 }
 
+// What an arrow key does to a probe.
+pub table Nudge | columns: Int | height: F32 {
+  left          | -1           | 0
+  right         | 1            | 0
+  up            | 0            | 0.04
+  down          | 0            | -0.04
+}
+
+pub fn Probe.nudged(self, nudge: Nudge) -> Probe {
+  Probe {
+    column: (@column + nudge.columns).clamp(0, column_count - 1),
+    height: clamp(@height + nudge.height, 0, 1),
+  }
+}
+
 // The line up the middle of its column, along which the layers are counted.
 pub fn Probe.needle(self, ribs: [Rib]) -> Rib { ribs[@column].mix(ribs[@column + 1], 0.5) }
 

@@ -11,7 +11,7 @@ import ./loaf { Loaf }
 import ./outline { Rib }
 import ./pastry { Pastry }
 import ./pin { Hand, Pin }
-import ./probe { Probe }
+import ./probe { Nudge, Probe }
 import ./specks
 import ./sweep { Sweep }
 import ./verdict
@@ -69,6 +69,8 @@ pub fn World.point(edit self, uv: Vec2, is_pressing: Bool) {
   @probe = Probe.near(at, @upright_ribs()) else @probe
   if is_pressing and @activity is :rolling(_) { @activity = :resting }
 }
+
+pub fn World.nudge_probe(edit self, nudge: Nudge) { @probe = @probe.nudged(nudge) }
 
 pub fn World.allows(self, move: Move) -> Bool {
   match move {
