@@ -273,6 +273,17 @@ test "keys alone reach all 144 columns, on the counter, in the fridge and once i
   expect places.size == 144
 }
 
+test "a second finger that brushes the picture doesn't lift the pin" {
+  set_time_limit(5m)
+  tab = open_kitchen()
+  tab.finger_down(css("canvas"), 200, 300)
+  tab.finger_down(css("canvas"), 210, 300, finger: 2)
+  tab.finger_up(finger: 2)
+  tab.finger_move(css("canvas"), 890, 300)
+  wait(3s)
+  expect not tab.is_disabled("Half fold")
+}
+
 test "flour hangs in the air behind the pin" {
   set_time_limit(5m)
   tab = open_kitchen()
