@@ -284,6 +284,25 @@ test "a second finger that brushes the picture doesn't lift the pin" {
   expect not tab.is_disabled("Half fold")
 }
 
+test "wherever a second finger goes, the first one's drag is one whole stroke" {
+  set_time_limit(5m)
+  tab = open_kitchen()
+  tab.finger_down(css("canvas"), 150, 300)
+  tab.finger_move(css("canvas"), 890, 300)
+  wait(each(200ms, 2s))
+  tab.finger_down(css("canvas"), 20, 300, finger: 2)
+  tab.finger_move(css("canvas"), 10, 300, finger: 2)
+  if each(false, true) { tab.finger_up(finger: 2) }
+  wait(3s)
+  expect not tab.is_disabled("Half fold") and tab.is_disabled("Letter fold")
+
+  // Once the first has let go, another can take the pin.
+  tab.finger_up()
+  tab.finger_down(css("canvas"), 5, 300, finger: 3)
+  wait(3s)
+  expect not tab.is_disabled("Letter fold")
+}
+
 test "flour hangs in the air behind the pin" {
   set_time_limit(5m)
   tab = open_kitchen()
