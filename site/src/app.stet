@@ -71,10 +71,12 @@ view Page() {
 }
 
 view Stage() {
-  var is_pressing = false
+  // The id of the pointer that's pressing the pin. Others are ignored until it lets go.
+  var holder: Int? = none
 
   fn follow(event: PointerEvent, is_down: Bool) {
-    @is_pressing = is_down
+    if @holder is some(id) and id != event.id { return }
+    @holder = if is_down { event.id } else { none }
     uv = vec2(F32(event.x / max(event.width, 1.0)), F32(event.y / max(event.height, 1.0)))
     kitchen.point(uv, is_down)
   }
@@ -85,7 +87,7 @@ view Stage() {
       aria-label="A block of pastry and a rolling pin, seen from the side. Drag across it to roll it out."
       on.mount={@screen = element}
       on.pointerdown={follow(event, event.button == 0)}
-      on.pointermove={follow(event, @is_pressing)}
+      on.pointermove={follow(event, @holder is not none)}
       on.pointerup={follow(event, false)}
       on.pointercancel={follow(event, false)}
     ></canvas>
