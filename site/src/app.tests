@@ -303,6 +303,13 @@ test "wherever a second finger goes, the first one's drag is one whole stroke" {
   expect not tab.is_disabled("Letter fold")
 }
 
+test "holding C down leaves the pastry in the fridge" {
+  tab = open_tab("/")
+  tab.key_down("c")
+  tab.key_repeat("c")
+  expect tab.is_visible("Take out")
+}
+
 test "flour hangs in the air behind the pin" {
   set_time_limit(5m)
   tab = open_kitchen()
