@@ -56,7 +56,9 @@ view Page() {
   <main
     class="dark"
     on.keydown={
-      if @keys.press(event, controls.allowed_commands) is some(move) { kitchen.make(move) }
+      if @keys.press(event, controls.allowed_commands) is some(move) and not event.repeat {
+        kitchen.make(move)
+      }
       if @keys.press(event, controls.nudges) is some(nudge) { kitchen.nudge_probe(nudge) }
     }
   >
