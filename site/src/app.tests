@@ -310,6 +310,14 @@ test "holding C down leaves the pastry in the fridge" {
   expect tab.is_visible("Take out")
 }
 
+test "a button that's disabled doesn't send the baker away" {
+  set_time_limit(5m)
+  tab = open_lesson()
+  expect tab.is_disabled("Book fold")
+  tab.press_in("Book fold", "enter")
+  expect tab.is_visible(css("#lesson"))
+}
+
 test "flour hangs in the air behind the pin" {
   set_time_limit(5m)
   tab = open_kitchen()
