@@ -318,6 +318,15 @@ test "a button that's disabled doesn't send the baker away" {
   expect tab.is_visible(css("#lesson"))
 }
 
+test "any button that's disabled leaves the page as it was, and any other takes over" {
+  tab = open_tab("/")
+  button = each("Roll", "Half fold", "Letter fold", "Book fold", "Chill", "Bake", "New block")
+  (was_disabled, before) = (tab.is_disabled(button), tab.texts(css("footer")))
+  tab.press_in(button, "enter")
+  expect (tab.texts(css("footer")) == before) == was_disabled
+  expect tab.is_visible("Next lesson") == was_disabled
+}
+
 test "flour hangs in the air behind the pin" {
   set_time_limit(5m)
   tab = open_kitchen()
