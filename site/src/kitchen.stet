@@ -34,6 +34,6 @@ pub fn point(uv: Vec2, is_pressing: Bool) {
 pub fn nudge_probe(nudge: Nudge) { @now.nudge_probe(nudge) }
 
 pub fn make(move: Move) {
-  @teacher = none
+  if @now.allows(move) { @teacher = none }
   @now.make(move)
 }
