@@ -356,6 +356,15 @@ test "the page fits a phone" {
   expect tab.bounding_box(css("canvas")).height > 400
 }
 
+test "on a phone, the count at the end of a long loaf doesn't run off the page" {
+  set_time_limit(5m)
+  tab = open_kitchen()
+  tab.resize(375, 700)
+  press_keys(tab, ["r", "r", "b"])
+  point(tab, 85, 74)
+  expect not tab.overflows_horizontally(css("html"))
+}
+
 test "a browser that has no GPU is told so" {
   expect open_tab("/").is_visible("This page needs a browser that has WebGPU.")
 }
