@@ -365,6 +365,19 @@ test "on a phone, the count at the end of a long loaf doesn't run off the page" 
   expect not tab.overflows_horizontally(css("html"))
 }
 
+test "the whole count stays on a narrow screen, wherever the needle is" {
+  set_time_limit(5m)
+  tab = open_kitchen()
+  tab.resize(360, 700)
+  press_keys(tab, ["r", "r"])
+  tab.press(each("c", "3", "b"))
+  for x in 10..=90 by 5 {
+    point(tab, F64(x), 74)
+    label = tab.bounding_box(css("#layers"))
+    expect label.x > -0.5 and label.x + label.width < 360.5
+  }
+}
+
 test "a browser that has no GPU is told so" {
   expect open_tab("/").is_visible("This page needs a browser that has WebGPU.")
 }
