@@ -17,7 +17,16 @@ main {
 .stage canvas:active { cursor: grabbing; }
 .stage .alert { inset: 40% 1rem auto; }
 
-#layers { top: 93.6%; translate: -50%; white-space: nowrap; font-size: clamp(0.8rem, 2.8cqh, 1.1rem); color: #fbeccb; }
+/* It's centered on the needle, unless that would take it past an edge of the picture. */
+#layers {
+  top: 93.6%;
+  left: 0;
+  translate: clamp(0cqw, var(--across) - 50%, 100cqw - 100%);
+  white-space: nowrap;
+  font-size: clamp(0.8rem, 2.8cqh, 1.1rem);
+  color: #fbeccb;
+}
+
 #loupe { top: 38.5cqmin; right: 0; width: 41cqmin; text-align: center; font-size: 0.78rem; color: #fbeccb; }
 
 hgroup { top: 4.5cqmin; left: 4.5cqmin; right: 41cqmin; text-shadow: 0 1px 6px #000a; }

@@ -45,7 +45,7 @@ view Scales() {
 pub view Labels() {
   live percent = kitchen.now.probe_across() * 100
 
-  <p id="layers" style.left="{@percent}%">{advice.layers_here(kitchen.now)}</p>
+  <p id="layers" style.--across="{@percent}cqw">{advice.layers_here(kitchen.now)}</p>
   <p id="loupe">
     if kitchen.now.is_baked() { "Before baking" } else { "Specks and bonds" }
   </p>
