@@ -21,7 +21,7 @@ view Thermometer() {
     <dt>
       if kitchen.now.is_baked() { "Butter went in at" } else { "Butter" }
     </dt>
-    <dd class="figure {@temper.name}">"{@celsius.to_fixed(1)} °C, {@temper.name}"</dd>
+    <dd class="figure {@temper.name}">{butter.reading(@celsius)}</dd>
     <dd class="thermometer" aria-hidden="true"><span style.left="{@percent}%"></span></dd>
   </div>
 }
