@@ -14,8 +14,16 @@ pub fn temper(celsius: F32) -> Temper {
   if celsius > warmest_pliable { :soft } else { :pliable }
 }
 
-// What the thermometer says.
-pub fn reading(celsius: F32) -> Text { "{celsius.to_fixed(1)} °C, {temper(celsius).name}" }
+// What the thermometer says. Its figure is never rounded into the pliable range.
+pub fn reading(celsius: F32) -> Text {
+  figure = match temper(celsius) {
+    :brittle => min(celsius, coldest_pliable - 0.1)
+    :pliable => celsius
+    :soft => max(celsius, warmest_pliable + 0.1)
+  }
+
+  "{figure.to_fixed(1)} °C, {temper(celsius).name}"
+}
 
 // These two are 0 for pliable butter, and grow to 1 as it gets colder or warmer than that.
 pub fn brittleness(celsius: F32) -> F32 { saturate((coldest_pliable - celsius) / 4) }
