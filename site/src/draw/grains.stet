@@ -1,4 +1,5 @@
 // Every speck as a bead, and the bonds between them.
+import gpu
 import graphics { RenderPass }
 import shading { Rgb, Vec2, fract, random, smoothstep, vec2 }
 import ../block { column_count, row_count }
@@ -73,7 +74,7 @@ pub fn draw_bonds(edit pass: RenderPass, cut: Section, span: Span) {
       (column, row) =
         (span.first + number / bond_count / row_count, number / bond_count % row_count)
       (other_column, other_row) = neighbor(column, row, rows_to_neighbors[number % bond_count])
-      if not can_bond(cut, column, row, other_column, other_row) { return none }
+      if not can_bond(cut.specks, column, row, other_column, other_row) { return none }
 
       // Bonds let go as they're stretched, except for those along the underside of a sheet.
       speck = speck_at(cut.specks, column, row)
@@ -98,11 +99,17 @@ pub fn draw_bonds(edit pass: RenderPass, cut: Section, span: Span) {
 }
 
 // Dough bonds to dough and butter to butter, but a mixed speck holds on to nothing.
-fn can_bond(cut: Section, column: Int, row: Int, other_column: Int, other_row: Int) -> Bool {
-  speck = speck_at(cut.specks, column, row)
+fn can_bond(
+  specks: gpu.Buffer<Speck>,
+  column: Int,
+  row: Int,
+  other_column: Int,
+  other_row: Int,
+) -> Bool {
+  speck = speck_at(specks, column, row)
   section.has_speck(other_column, other_row)
     and speck != :mixed
-    and speck == speck_at(cut.specks, other_column, other_row)
+    and speck == speck_at(specks, other_column, other_row)
 }
 
 // The column and the row of the nearest speck that's this many rows higher.
