@@ -98,7 +98,7 @@ pub fn draw_bonds(edit pass: RenderPass, cut: Section, span: Span) {
   )
 }
 
-// Dough bonds to dough and butter to butter, but a mixed speck holds on to nothing.
+// Dough bonds to dough and butter to its own sheet, but a mixed speck holds on to nothing.
 fn can_bond(
   specks: gpu.Buffer<Speck>,
   column: Int,
@@ -110,6 +110,25 @@ fn can_bond(
   section.has_speck(other_column, other_row)
     and speck != :mixed
     and speck == speck_at(specks, other_column, other_row)
+    and (speck != :butter or is_butter_between(specks, column, row, other_column, other_row))
+}
+
+// Whether butter fills the rows between two specks, going up the first one's column for as long as
+// it can, and then up the other's.
+fn is_butter_between(
+  specks: gpu.Buffer<Speck>,
+  column: Int,
+  row: Int,
+  other_column: Int,
+  other_row: Int,
+) -> Bool {
+  var side = column
+  for between in row + 1..other_row {
+    if speck_at(specks, side, between) != :butter { side = other_column }
+    if speck_at(specks, side, between) != :butter { return false }
+  }
+
+  true
 }
 
 // The column and the row of the nearest speck that's this many rows higher.
