@@ -108,11 +108,26 @@ pub fn Pastry.recenter(edit self, share: F32) { @slab.recenter(share) }
 // The layers that its folds would have made, had nothing gone wrong.
 pub fn Pastry.hoped_layers(self) -> Int {
   claim result >= 1
+  claim result == min(panels_multiplied(@folds), Int.max_value())
 
   var layers = 1
-  for fold in @folds {
+  for done, fold in @folds {
+    invariant layers == min(panels_multiplied(@folds[..done]), Int.max_value())
+
     layers = layers.checked_mul(fold.panels) else Int.max_value()
   }
 
   layers
+}
+
+spec fn panels_multiplied(recipe: [Fold]) -> Int {
+  claim result >= 1
+
+  last = recipe.last() else return 1
+  before = panels_multiplied(recipe[..recipe.size - 1])
+  match last {
+    :half => before * 2
+    :letter => before * 3
+    :book => before * 4
+  }
 }

@@ -128,6 +128,9 @@ pub fn World.step(edit self, seconds: F32) {
       and after.verdict == before.verdict
   }
 
+  // No speck moves in the fridge, however long it stays there.
+  claim if old @activity is :chilling { identical(@pastry.block, old @pastry.block) }
+
   @time += seconds
   if not @is_baked() {
     @pastry.rest(if @activity is :chilling { :fridge } else { :kitchen }, seconds)
