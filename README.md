@@ -6,14 +6,24 @@ A block of croissant dough, seen from the side and made of 31,104 bonded specks.
     stet test    # runs the tests, some of them in Chromium
     stet prove   # proves the claims
 
+## Questions for the owner
+
+SPEC.md doesn't settle these. Each says what the page does today, and then the alternative.
+
+- **Should folding restore a shattered pastry's lift?** A fold multiplies plates as it does sheets. Rolled at 3 °C, a third book fold triples the lift, so the loaf is "Overfolded" at 1.7× where pliable butter gives 1.2×. Past 54 layers, thick plates also crumble by the same share as thin sheets. Crumbling could go by each band's own thickness.
+- **Should a fold crack cold butter?** Only the pin does, so a pastry that's rolled at 12 °C and folded at 1 °C bakes perfectly. It could crack at the creases.
+- **Are touching specks "bonded" enough?** Bonds are worked out from where the specks lie, and pull on nothing. Springs would need a different simulation.
+- **Should the needle follow a resting pointer?** It stays with its specks, so rolling carries it and its label away from the pointer. During a fold, the count is the one from before. The needle could stay put, and count through the moving flaps.
+- **Should a visitor's work be kept?** A new block or a lesson discards a raw pastry without asking, the baker's loaves push the visitor's off the shelf, and a reload clears everything. There could be an undo, and a saved shelf.
+
 ## What you can do
 
 - **Watch.** A baker works through five lessons, three of which go wrong on purpose. Press anywhere in the picture to take over.
-- **Roll** by dragging the pin. Each stroke goes deeper than the last. `R` makes a whole stroke.
+- **Roll** by dragging the pin. Each stroke goes deeper than the last. `R` makes a whole stroke. A second finger is ignored, and a key that's held makes just one move.
 - **Fold** it in two, three or four (`2`, `3`, `4`), once it's thin enough.
 - **Chill** it (`C`), and take it out before it goes hard. The kitchen and the pin both warm it.
 - **Point** at it, or use the arrow keys, to count the layers there, and to see its specks and bonds in the loupe. The chart on the cupboard has the count all along it, with lost layers in red.
-- **Bake** it (`B`), and start a new block (`N`). The last three loaves stay on the shelf.
+- **Bake** it (`B`), and start a new block (`N`). The last three loaves stay on the shelf, even one that was still in the oven.
 
 ## Its rules
 
@@ -27,7 +37,7 @@ The specks stand in 144 columns of 216. Each is dough, butter, or butter that ha
 **The layer count at any point equals the separate butter bands crossed there.**
 - Proved: the count for the column that's being looked at is the number of times that a line up its specks goes into unmixed butter. Its bands are whole and in order, with none repeated and no unmixed butter left out (specks.stet, world.stet).
 - Proved: when a place picks a column, it lies between that column's edges (probe.stet). The needle then stays with that column until the pointer moves again.
-- Only tested: turning the pointer into a place, that every column can be picked, and that the page prints that count under those bands. While flaps are moving, the count and the chart are still those of the flat pastry, and the label says "before folding".
+- Only tested: turning the pointer into a place, that every column can be picked, by pointer or by keys, and that the page prints that count under those bands. While flaps are moving, the count and the chart are still those of the flat pastry, and the label says "before folding".
 
 **Butter that has mixed into the dough gives no lift.**
 - Proved: a loaf would have the very same shape, pockets and growth with dough in place of its mixed butter. So that butter neither lifts nor seals (steam.stet, loaf.stet).
@@ -36,7 +46,7 @@ The specks stand in 144 columns of 216. Each is dough, butter, or butter that ha
 - Only tested: that the loaf does rise between any two columns that lift, how much a band lifts, and where its pockets lie and how large they are. The crust evens out the rise of neighboring columns, and curves down to the loaf's ends and to any dead patch. The growth that's printed is a mean that leaves out those curves.
 
 **Cold butter snaps, and warm butter smears.**
-- Proved: a press of the pin moves no speck if the butter is from 10 to 18 °C, and mixes none in unless it's warmer. Up to 54 layers, a fold does nothing to the specks but lay them in their places (pastry.stet).
+- Proved: a press of the pin moves no speck if the butter is from 10 to 18 °C, and mixes none in unless it's warmer. Up to 54 layers, a fold does nothing to the specks but lay them in their places (pastry.stet). No speck moves in the fridge (world.stet).
 - Only tested: that cold butter does crack and warm butter does smear, and that neither leaves more layers than were folded.
 
 **The verdict agrees with the layers and the rise.** SPEC.md has no verdicts, so these lines are our own choice. The first row that fits applies, and lift is compared with what the same folds would give unspoiled.
@@ -50,10 +60,10 @@ The specks stand in 144 columns of 216. Each is dough, butter, or butter that ha
 | has 6 or more | Coarse flakes |
 | has fewer | Heavy |
 
-- Proved: the verdict follows this table, so "The sheets held" is only said if every column counts every layer. The cold is blamed if it lost over half of the missing layers, or if no butter mixed in, and otherwise the warmth (verdict.stet). The loaf and the verdict are those of the pastry that went into the oven, and don't change as time passes (world.stet).
-- Only tested: the figures that those claims share with the code, which are the layers that were folded, the size of the lift, the unspoiled lift and the layers that the cold lost. Also that the growth which is printed follows the lift.
+- Proved: the verdict follows this table, so "The sheets held" is only said if every column counts every layer that the folds multiply to. The cold is blamed if it lost over half of the missing layers, or if no butter mixed in, and otherwise the warmth (verdict.stet). The loaf and the verdict are those of the pastry that went into the oven, and don't change as time passes. A loaf only leaves for the front of the shelf (world.stet).
+- Only tested: the figures that those claims share with the code, which are the size of the lift, the unspoiled lift and the layers that the cold lost. Also that the growth which is printed follows the lift.
 
-The proofs are about calls that return, so they don't rule out a panic. The temperature, the shapes, the advice and the lessons are only tested. The page's tests run its shaders on a GPU that's drawn in software, and look for the dough, the butter, a smear, the pin, a flap, the loupe, the chart, the rooms, the crumb, the shelf and the flour. It hasn't been run on a real GPU.
+The proofs are about calls that return, so they don't rule out a panic. The temperature, the raw shapes, the loupe's bonds, the advice and the lessons are only tested. The page's tests run its shaders on a GPU that's drawn in software, and look for the dough, the butter, a smear, the pin, a flap, the loupe, the chart, the rooms, the crumb, the shelf and the flour. It hasn't been run on a real GPU.
 
 ## The code
 
