@@ -24,7 +24,7 @@ pub fn of_slab(slab: Slab) -> List<Rib> {
 
 // An upright rib near x. Within `radius` of the pastry's tip, ribs shrink toward it, and crowd
 // together so that the curve is smooth.
-pub fn rounded_rib(x: F32, height: F32, tip: Vec2, radius: F32) -> Rib {
+fn rounded_rib(x: F32, height: F32, tip: Vec2, radius: F32) -> Rib {
   inset = saturate((x - tip.x).abs() / radius)
   crowding = inset * (2 - inset)
   fullness = sqrt(max(1 - (1 - inset * crowding).powi(2), 0))

@@ -111,9 +111,7 @@ pub fn Pastry.hoped_layers(self) -> Int {
   claim result == min(panels_multiplied(@folds), Int.max_value())
 
   var layers = 1
-  for done, fold in @folds {
-    invariant layers == min(panels_multiplied(@folds[..done]), Int.max_value())
-
+  for fold in @folds {
     layers = layers.checked_mul(fold.panels) else Int.max_value()
   }
 

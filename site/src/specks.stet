@@ -80,7 +80,6 @@ pub fn reach(bands: [List<Band>], column: Int, band: Band, step: Int, most: Size
   neighbors = bands.get(column + step) else return 0
   var longest: Size = 0
   for at, next in neighbors {
-    invariant longest <= most
     invariant every distance in 1..=most {
       (longest >= distance) == any tried in 0..at {
         neighbors[tried].touches(band)
