@@ -378,6 +378,20 @@ test "the whole count stays on a narrow screen, wherever the needle is" {
   }
 }
 
+test "on a phone, a verdict of three lines isn't printed over the gauges" {
+  set_time_limit(5m)
+  tab = open_kitchen()
+  tab.resize(320, 700)
+  tab.press("c")
+  wait(12s)
+  press_keys(tab, ["c", "r", "b"])
+  wait(6s)
+
+  // A line is 20 pixels high.
+  expect tab.texts(css("#advice"))[0].starts_with("Shattered")
+  expect tab.bounding_box(css(".gauges")).y - tab.bounding_box(css("#advice")).y >= 60
+}
+
 test "a browser that has no GPU is told so" {
   expect open_tab("/").is_visible("This page needs a browser that has WebGPU.")
 }
