@@ -49,8 +49,8 @@ footer {
 
 #advice { width: 100%; margin: 0; text-align: center; font: italic 1.2rem / 1.25 var(--font-heading); color: #ffd97a; }
 
-/* These keep their sizes as their words change, so that the picture doesn't jump. */
-@media (width < 48rem) { #advice { height: 2lh; font-size: 1rem; } }
+/* These don't shrink as their words change, so that the picture doesn't jump. */
+@media (width < 48rem) { #advice { min-height: 2lh; font-size: 1rem; } }
 .controls .lesson { min-width: 10rem; }
 .controls .fridge { min-width: 6.8rem; }
 #specks { min-width: 12rem; }
