@@ -1,20 +1,10 @@
 # Butter Between the Folds
 
-A block of croissant dough, seen from the side and made of 31,104 bonded specks. Roll it, fold it and chill it, and try to keep the butter in unbroken sheets as the layers multiply. Below 10 °C the butter snaps into plates under the pin, and above 18 °C it smears into the dough. Past 54 layers the sheets are thinner than a speck, and fall apart. Then bake it, and the cut face shows an open honeycomb or a dense mistake.
+A block of croissant dough, seen from the side and made of 31,104 bonded specks. Roll it, fold it and chill it, and try to keep the butter in unbroken sheets as the layers multiply. Below 10 °C the butter snaps into plates under the pin and cracks in a fold, and above 18 °C it smears into the dough. Past 54 layers the sheets are thinner than a speck, and fall apart. Then bake it, and the cut face shows an open honeycomb or a dense mistake.
 
     stet run     # serves it at http://127.0.0.1:8080, for a browser that has WebGPU
     stet test    # runs the tests, some of them in Chromium
     stet prove   # proves the claims
-
-## Questions for the owner
-
-SPEC.md doesn't settle these. Each says what the page does today, and then the alternative.
-
-- **Should folding restore a shattered pastry's lift?** A fold multiplies plates as it does sheets. Rolled at 3 °C, a third book fold triples the lift, so the loaf is "Overfolded" at 1.7× where pliable butter gives 1.2×. Past 54 layers, thick plates also crumble by the same share as thin sheets. Crumbling could go by each band's own thickness.
-- **Should a fold crack cold butter?** Only the pin does, so a pastry that's rolled at 12 °C and folded at 1 °C bakes perfectly. It could crack at the creases.
-- **Are touching specks "bonded" enough?** Bonds are worked out from where the specks lie, and pull on nothing. Springs would need a different simulation.
-- **Should the needle follow a resting pointer?** It stays with its specks, so rolling carries it and its label away from the pointer. During a fold, the count is the one from before. The needle could stay put, and count through the moving flaps.
-- **Should a visitor's work be kept?** A new block or a lesson discards a raw pastry without asking, the baker's loaves push the visitor's off the shelf, and a reload clears everything. There could be an undo, and a saved shelf.
 
 ## What you can do
 
@@ -22,19 +12,21 @@ SPEC.md doesn't settle these. Each says what the page does today, and then the a
 - **Roll** by dragging the pin. Each stroke goes deeper than the last. `R` makes a whole stroke. A second finger is ignored, and a key that's held makes just one move.
 - **Fold** it in two, three or four (`2`, `3`, `4`), once it's thin enough.
 - **Chill** it (`C`), and take it out before it goes hard. The kitchen and the pin both warm it.
-- **Point** at it, or use the arrow keys, to count the layers there, and to see its specks and bonds in the loupe. The chart on the cupboard has the count all along it, with lost layers in red.
+- **Point** at it, or use the arrow keys, to count the layers there, and to see its specks and bonds in the loupe. The chart on the cupboard has the count all along it. Its words say so, mark its scale with 0 and its top, and explain that red is lost layers whenever there are any.
 - **Bake** it (`B`), and start a new block (`N`). The last three loaves stay on the shelf, even one that was still in the oven.
+
+Nothing is saved. A new block or a lesson discards a raw pastry, the shelf is shared with the baker, and a reload clears it.
 
 ## Its rules
 
-The specks stand in 144 columns of 216. Each is dough, butter, or butter that has mixed into the dough. The pin makes columns lower and wider, a crack or a smear makes specks trade places, and a fold deals them out and stacks them again. Bonds aren't stored, and aren't springs: butter is bonded to the butter that it touches.
+The specks stand in 144 columns of 216. Each is dough, butter, or butter that has mixed into the dough. The pin makes columns lower and wider, a crack or a smear makes specks trade places, and a fold deals them out and stacks them again. Touching specks count as bonded, so bonds aren't stored, and aren't springs. A fold multiplies plates as it does sheets, so an overfolded cold pastry may rise more than a pliable one.
 
 **Rolling and folding never change the number of butter or dough specks.**
 - Proved: every block has 7,776 specks of butter, counting those that have mixed in, and 23,328 of dough, with 216 in each column, whatever is done to it. The number that have mixed in never falls (block.stet).
 - Proved: a fold lays each speck in its place, with the panels in order, and each overturned one upside down and end for end (folds.stet).
 - Only tested: that this multiplies the layers, for all 76 recipes of up to 54 layers. Also that a flap is seen to land where its specks do, and that the page prints the totals.
 
-**The layer count at any point equals the separate butter bands crossed there.**
+**The layer count at any point equals the separate butter bands crossed there.** The needle stays with its specks, and says "before folding" during a fold.
 - Proved: the count for the column that's being looked at is the number of times that a line up its specks goes into unmixed butter. Its bands are whole and in order, with none repeated and no unmixed butter left out (specks.stet, world.stet).
 - Proved: when a place picks a column, it lies between that column's edges (probe.stet). The needle then stays with that column until the pointer moves again.
 - Only tested: turning the pointer into a place, that every column can be picked, by pointer or by keys, and that the page prints that count under those bands. While flaps are moving, the count and the chart are still those of the flat pastry, and the label says "before folding".
@@ -49,7 +41,11 @@ The specks stand in 144 columns of 216. Each is dough, butter, or butter that ha
 - Proved: a press of the pin moves no speck if the butter is from 10 to 18 °C, and mixes none in unless it's warmer. Up to 54 layers, a fold does nothing to the specks but lay them in their places (pastry.stet). No speck moves in the fridge (world.stet).
 - Only tested: that cold butter does crack and warm butter does smear, and that neither leaves more layers than were folded.
 
-**The verdict agrees with the layers and the rise.** SPEC.md has no verdicts, so these lines are our own choice. The first row that fits applies, and lift is compared with what the same folds would give unspoiled.
+**A fold cracks cold butter.** It goes by the temperature at which the fold begins. Below 10 °C it may break the sheets where it bends them, and more so the colder it is. At 6 °C or less it always breaks a sound sheet at each crease. The creases end up at the stack's right end for a half fold, and at both ends for the others, and the cracks stay within 24 columns of such an end. They mix no butter in, and their lost layers are put down to the cold.
+
+**Scraps of sheet bake into a close crumb.** It has small holes and thick walls. Where the sheets ran on unbroken, even in the same loaf, the crumb is open. This changes no loaf's lift or height.
+
+**The verdict agrees with the layers and the rise.** The first row that fits applies, and lift is compared with what the same folds would give unspoiled.
 
 | The pastry | Its verdict |
 |-|-|
@@ -62,6 +58,8 @@ The specks stand in 144 columns of 216. Each is dough, butter, or butter that ha
 
 - Proved: the verdict follows this table, so "The sheets held" is only said if every column counts every layer that the folds multiply to. The cold is blamed if it lost over half of the missing layers, or if no butter mixed in, and otherwise the warmth (verdict.stet). The loaf and the verdict are those of the pastry that went into the oven, and don't change as time passes. A loaf only leaves for the front of the shelf (world.stet).
 - Only tested: the figures that those claims share with the code, which are the size of the lift, the unspoiled lift and the layers that the cold lost. Also that the growth which is printed follows the lift.
+
+**The share of its lift that a loaf kept agrees with its verdict.** It's a whole number from 0 to 100, and an unspoiled pastry reads 100%. Shattered and Bready read 66% or less, and the others 67% or more, except that Overfolded gives no share.
 
 The proofs are about calls that return, so they don't rule out a panic. The temperature, the raw shapes, the loupe's bonds, the advice and the lessons are only tested. The page's tests run its shaders on a GPU that's drawn in software, and look for the dough, the butter, a smear, the pin, a flap, the loupe, the chart, the rooms, the crumb, the shelf and the flour. It hasn't been run on a real GPU.
 
