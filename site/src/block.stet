@@ -58,6 +58,12 @@ pub fn Block.layers(self, column: Int) -> Int {
   @bands(column).size
 }
 
+pub fn Block.layer_counts(self) -> List<Int> {
+  claim result == @columns.map(column => specks.crossings(column, column.size))
+
+  List.filled_by(column_count, column => @layers(column))
+}
+
 pub fn Block.fold(edit self, fold: Fold) {
   claim every kind: Speck { tally(@columns, kind) == tally(old @columns, kind) }
   claim every at, column in @columns { column == folds.stack_at(old @columns, fold, at) }

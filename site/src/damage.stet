@@ -2,7 +2,8 @@
 // scaled by how unfit its butter was for that.
 import random { Rng }
 import ./block { Block, Place, column_count, row_count }
-import ./folds { tally }
+import ./butter
+import ./folds { Fold, Side, tally }
 import ./specks { Band, reach }
 
 // A crack widens far more readily than a new one starts.
@@ -14,6 +15,9 @@ const plate_reach = 10
 
 // A plate that's shorter than this drifts along with the dough, and doesn't break again.
 const shortest_plate = 5
+
+// A crack at a crease is one column wider for each of these that the butter is too cold.
+const degrees_per_column: F32 = 2
 
 // Cold butter won't stretch. It parts at this column, and dough fills the gap. This returns how
 // many fewer bands that leaves, counting plates that grow together.
@@ -50,6 +54,49 @@ fn bands_around(block: Block, column: Int) -> Int {
   }
 
   bands
+}
+
+// Nor will it bend. This breaks sheets at the creases of a block that has just been folded, and
+// returns how many fewer bands that leaves.
+pub fn crack_creases(edit block: Block, fold: Fold, celsius: F32, edit rng: Rng) -> Int {
+  before = block.layer_counts().sum()
+  too_cold_by = butter.coldest_pliable - celsius
+  width = (too_cold_by / degrees_per_column).ceil().to_int_clamped(1, plate_reach)
+  rows = row_count / fold.panels
+  for crease, end in fold.creased_ends() {
+    for band in block.bands(tip_of(end)) {
+      is_bent = band.to > (crease + 1) * rows and band.from < (crease + 2) * rows
+      if is_bent and rng.float() < F64(butter.brittleness(celsius)) {
+        snap(edit block, end, band, width, edit rng)
+      }
+    }
+  }
+
+  before - block.layer_counts().sum()
+}
+
+table tip_of(end: Side) -> Int {
+  :left  => 0
+  :right => column_count - 1
+}
+
+// Follows a sheet in from its band at one end of the block, and opens a gap about halfway along.
+fn snap(edit block: Block, end: Side, band: Band, width: Int, edit rng: Rng) {
+  inward = if end == :left { 1 } else { -1 }
+  near = sheet_beside(block, tip_of(end), band, inward)
+  if near.size < shortest_plate { return }
+  last = near[near.size - 1]
+  sheet = near + sheet_beside(block, last.column, last.band, inward)
+
+  gap = min(width, sheet.size / 2)
+  from = (sheet.size - gap) / 2 + rng.below(3)
+  plates = sheet[..from] + sheet[from + gap..]
+
+  // Each column of the gap has its own part of the plates, or its butter would pile up in one lump.
+  part = plates.size / gap
+  for at, piece in sheet[from..from + gap] {
+    draw_back(edit block, piece.column, piece.band, plates[at * part..(at + 1) * part], edit rng)
+  }
 }
 
 // One column's part of a sheet.

@@ -17,17 +17,20 @@ const bend_reach: F32 = 7
 // panels. `outward` is 1 if the flap is on the right, and -1 if it's on the left.
 data Hinge { edge: Int, outward: Int, level: F32 }
 
+// `began_at` is the butter's temperature as the first flap was lifted.
 pub type Folding {
   pub readonly fold: Fold,
+  pub readonly began_at: F32,
   rolled: List<Rib>,
   even: List<Rib>,
   stacked: List<Rib>,
   age: F32 = 0,
 }
 
-pub fn Folding.new(fold: Fold, slab: Slab) -> Folding {
+pub fn Folding.new(fold: Fold, slab: Slab, began_at: F32) -> Folding {
   Folding {
     fold,
+    began_at,
     rolled: outline.of_slab(slab),
     even: outline.of_slab(Slab(slab.mean_thickness())),
     stacked: outline.of_slab(slab.stacked(fold.panels)),

@@ -2,7 +2,7 @@ import ./block { Block, Place, row_count }
 
 test "a fold starts from the slab as it lay" (fold: Fold) {
   flat = outline.of_slab(Slab(9))
-  for edge, rib in Folding(fold, Slab(9)).ribs() {
+  for edge, rib in Folding(fold, Slab(9), 12).ribs() {
     expect (rib.head - flat[edge].head).length() < 0.001
   }
 }
@@ -17,7 +17,7 @@ test "a speck is seen to land where the fold really puts it" {
   new_column = marked.columns.find_where(specks => specks.has(:mixed)) else panic("it's lost")
   new_row = marked.columns[new_column].find(:mixed) else panic("it's lost")
 
-  var folding = Folding(fold, Slab(9))
+  var folding = Folding(fold, Slab(9), 12)
   while not folding.is_done() { folding.step(0.1) }
   seen = speck_place(folding.ribs(), column, 20)
   expect (seen - speck_place(folding.stacked, new_column, new_row)).length() < 1
@@ -32,7 +32,7 @@ test "a flap with a lump in it still lands on top" {
   for x in -30..70 { _ = slab.press(vec2(F32(x), 19), 10) }
   expect slab.thicknesses[72] < 10 and slab.thicknesses[135] == 22
 
-  var folding = Folding(:half, slab)
+  var folding = Folding(:half, slab, 12)
   folding.step(swing_seconds)
   expect folding.ribs()[130].head.y > 9
 }

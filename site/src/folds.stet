@@ -22,6 +22,16 @@ pub fn Fold.creases(self) -> List<Side> {
   }
 }
 
+// The end of the stack at which each of those creases comes to lie. The first bends the stack's
+// second panel from the counter, the next its third, and so on.
+pub fn Fold.creased_ends(self) -> List<Side> {
+  match self {
+    :half => [:right]
+    :letter => [:left, :right]
+    :book => [:left, :left, :right]
+  }
+}
+
 pub spec fn tally(columns: [List<Speck>], kind: Speck) -> Int {
   columns.sum(column => column.count(speck => speck == kind))
 }

@@ -79,11 +79,12 @@ table thickest_to_fold(fold: Fold) -> F32 {
   :book   => 9.6
 }
 
-pub fn Pastry.fold(edit self, fold: Fold) {
+// A pastry warms as it's folded, and it's the temperature that it `began_at` that counts.
+pub fn Pastry.fold(edit self, fold: Fold, began_at: F32) {
   claim @folds == old @folds + [fold]
 
-  // Up to 54 layers, each speck is just where the fold laid it.
-  claim if @hoped_layers() <= 54 {
+  // Up to 54 layers, each speck is just where the fold laid it, unless the butter was cold.
+  claim if began_at >= 10 and @hoped_layers() <= 54 {
     every at, column in @block.columns { column == stack_at(old @block.columns, fold, at) }
   }
 
@@ -95,6 +96,10 @@ pub fn Pastry.fold(edit self, fold: Fold) {
   } else {
     // A fold multiplies the gaps in the sheets along with the sheets.
     @lost_to_cold *= fold.panels
+  }
+
+  if butter.temper(began_at) == :brittle {
+    @lost_to_cold += damage.crack_creases(edit @block, fold, began_at, edit @rng)
   }
 }
 

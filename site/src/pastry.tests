@@ -23,7 +23,7 @@ pub fn laminated(folds: [Fold], celsius: F32) -> Pastry {
   var pastry = Pastry(1, celsius)
   for fold in folds {
     roll_to(edit pastry, 9)
-    pastry.fold(fold)
+    pastry.fold(fold, pastry.celsius)
     pastry.celsius = celsius
   }
 
@@ -34,7 +34,7 @@ pub fn laminated(folds: [Fold], celsius: F32) -> Pastry {
 // A pastry that has been folded but never rolled, so it's sound, and still 22 thick.
 pub fn only_folded(folds: [Fold]) -> Pastry {
   var pastry = Pastry(1)
-  for fold in folds { pastry.fold(fold) }
+  for fold in folds { pastry.fold(fold, pastry.celsius) }
   pastry
 }
 
@@ -89,7 +89,7 @@ test "a crack leaves no slivers behind, even where a plate has grown to the past
   var pastry = Pastry(1)
   for fold in [Fold.half, :letter] {
     roll_at(edit pastry, 3)
-    pastry.fold(fold)
+    pastry.fold(fold, pastry.celsius)
   }
 
   roll_at(edit pastry, 3)
@@ -129,4 +129,97 @@ test "a fold with more panels needs a thinner slab" {
   expect not Fold.all.any(fold => pastry.can_fold(fold))
   roll_to(edit pastry, 11)
   expect Fold.all.filter(fold => pastry.can_fold(fold)) == [:half, :letter]
+}
+
+// Every order of folds that makes no more than this many layers.
+pub fn recipes(layers: Int) -> List<List<Fold>> {
+  var found: List<List<Fold>> = [[]]
+  for fold in Fold.all {
+    if fold.panels > layers { continue }
+    for rest in recipes(layers / fold.panels) { found.push(rest + [fold]) }
+  }
+
+  found
+}
+
+// A sound pastry whose last fold began at this temperature.
+fn creased_at(earlier: [Fold], fold: Fold, celsius: F32, seed: Int) -> Pastry {
+  var pastry = Pastry { ..only_folded(earlier), rng: random.new(seed) }
+  pastry.fold(fold, celsius)
+  pastry
+}
+
+// Each crease's first column, and the two panels that it joins, counted up from the counter.
+fn bends_of(fold: Fold) -> List<(Int, Int, Int)> {
+  match fold {
+    :half => [(120, 0, 1)]
+    :letter => [(0, 0, 1), (120, 0, 2)]
+    :book => [(0, 0, 1), (0, 2, 3), (120, 0, 3)]
+  }
+}
+
+fn layers_in_panel(column: [specks.Speck], fold: Fold, panel: Int) -> Int {
+  rows = 216 / fold.panels
+  specks.bands_in(column[panel * rows..(panel + 1) * rows]).size
+}
+
+test "at 6 °C or less, any recipe's last fold breaks a sheet at each crease, and nowhere else" {
+  set_time_limit(3m)
+  (fold, celsius) = (each(Fold.all), each(F32(6), 1))
+  for seed, earlier in recipes(54 / fold.panels) {
+    pastry = creased_at(earlier, fold, celsius, seed)
+    (counts, hoped) = (layer_counts(pastry), pastry.hoped_layers())
+    for (from, lower, upper) in bends_of(fold) {
+      expect pastry.block.columns[from..from + 24].any(column => {
+        layers_in_panel(column, fold, lower) + layers_in_panel(column, fold, upper)
+          < 2 * hoped / fold.panels
+      })
+    }
+
+    expect counts[(if fold == :half { 0 } else { 24 })..120].all(layers => layers == hoped)
+    expect counts.max() == hoped and pastry.block.count(:mixed) == 0
+    expect pastry.lost_to_cold == 144 * hoped - counts.sum()
+  }
+}
+
+test "the colder a fold begins, the more layers it loses" {
+  set_time_limit(3m)
+  fold = each(Fold.all)
+  losses = [F32(10), 9.5, 8.5, 7, 6, 5, 3, 1].map(celsius => {
+    [1, 2, 3, 4].sum(seed => creased_at([:letter, :letter], fold, celsius, seed).lost_to_cold)
+  })
+
+  expect losses[0] == 0
+  for at in 1..losses.size { expect losses[at - 1] < losses[at] }
+}
+
+test "a cold fold breaks what sound sheet a spoiled pastry has left at its creases" (
+  turns: [(u8, Fold); 2],
+  fold: Fold,
+  seed: u8,
+) {
+  set_time_limit(3m)
+  var cold = Pastry(seed)
+  for (warmth, earlier) in turns {
+    roll_at(edit cold, F32(warmth % 26 + 1))
+    cold.fold(earlier, cold.celsius)
+  }
+
+  var pliable = copy cold
+  cold.fold(fold, 6)
+  pliable.fold(fold, 10)
+  (cracked, whole) = (layer_counts(cold), layer_counts(pliable))
+  for column in 0..144 { expect cracked[column] <= whole[column] }
+
+  bands = pliable.block.columns.map(column => specks.bands_in(column))
+  for (from, _, upper) in bends_of(fold) {
+    (tip, step) = if from == 0 { (0, 1) } else { (143, -1) }
+    has_sound_sheet = bands[tip].any(band => {
+      band.from * fold.panels / 216 == upper and specks.reach(bands, tip, band, step, 5) == 5
+    })
+
+    if has_sound_sheet {
+      expect cracked[from..from + 24].sum() < whole[from..from + 24].sum()
+    }
+  }
 }

@@ -1,8 +1,8 @@
 import ./folds { Fold }
 import ./loaf { Loaf }
 import ./pastry {
-  laminated, layer_counts, mixed_where, only_folded, roll_at, whole_lift, with_butter_mixed,
-  with_sound_specks,
+  laminated, layer_counts, mixed_where, only_folded, recipes, roll_at, whole_lift,
+  with_butter_mixed, with_sound_specks,
 }
 import ./world { World, pass_time, play }
 
@@ -23,7 +23,7 @@ test "spoiled sheets are blamed on what spoiled them" {
 test "warmth that tore no sheet isn't blamed for the cold's cracks" {
   var pastry = Pastry(1)
   roll_at(edit pastry, 25)
-  pastry.fold(:letter)
+  pastry.fold(:letter, pastry.celsius)
   expect judge(pastry) == :heavy
   roll_at(edit pastry, 8)
   expect judge(pastry) == :shattered
@@ -38,7 +38,7 @@ test "a pastry that lost layers in every column isn't told that its sheets held"
   }
 
   counts = layer_counts(world.pastry)
-  expect (counts.min(), counts.max(), world.pastry.hoped_layers()) == (some(16), some(29), 32)
+  expect (counts.min(), counts.max(), world.pastry.hoped_layers()) == (some(17), some(29), 32)
   expect judge(world.pastry) == :cracked
 }
 
@@ -73,17 +73,6 @@ test "a loaf is called spoiled once it has lost a third of its rise" {
   expect judge(spoiled) == expected and (share < 2.0 / 3.0) == (expected == :smeared)
 }
 
-// Every order of folds that makes no more than this many layers.
-fn recipes(layers: Int) -> List<List<Fold>> {
-  var found: List<List<Fold>> = [[]]
-  for fold in Fold.all {
-    if fold.panels > layers { continue }
-    for rest in recipes(layers / fold.panels) { found.push(rest + [fold]) }
-  }
-
-  found
-}
-
 test "pliable butter survives every recipe of up to 54 layers" {
   set_time_limit(3m)
   for recipe in recipes(54) {
@@ -101,7 +90,7 @@ test "cold butter's plates are thick, so they keep a little lift when they're ov
   var pastry = Pastry(1)
   for _ in 0..3 {
     roll_at(edit pastry, celsius)
-    pastry.fold(:book)
+    pastry.fold(:book, pastry.celsius)
   }
 
   expect judge(pastry) == :overfolded and whole_lift(pastry) * 100 / sound_lift(54) == percent
@@ -125,7 +114,7 @@ test "a verdict agrees with the layers counted, the rise and the thermometer" (
   var pastry = Pastry(1)
   for (warmth, fold) in turns {
     roll_at(edit pastry, warmth.celsius)
-    if fold is some(chosen) { pastry.fold(chosen) }
+    if fold is some(chosen) { pastry.fold(chosen, pastry.celsius) }
   }
 
   (verdict, loaf) = (judge(pastry), Loaf.of(pastry))
@@ -157,8 +146,8 @@ test "the mistake that's blamed is the one that lost more layers" (turns: [(Warm
   for (warmth, fold) in turns {
     before = share_lost(pastry)
     roll_at(edit pastry, warmth.celsius)
+    if fold is some(chosen) { pastry.fold(chosen, pastry.celsius) }
     if warmth.celsius < 10 { by_cold += share_lost(pastry) - before }
-    if fold is some(chosen) { pastry.fold(chosen) }
   }
 
   by_warmth = share_lost(pastry) - by_cold
@@ -167,4 +156,11 @@ test "the mistake that's blamed is the one that lost more layers" (turns: [(Warm
     :worn | :smeared => expect by_warmth > by_cold - 1e-9
     else => {}
   }
+}
+
+test "a cold fold's cracks are put down to the cold, though some butter had mixed in" {
+  var pastry = Pastry(1)
+  roll_at(edit pastry, 25)
+  pastry.fold(each(Fold.all), 3)
+  expect pastry.block.count(:mixed) > 1000 and judge(pastry) == :cracked
 }

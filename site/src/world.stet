@@ -98,7 +98,7 @@ pub fn World.make(edit self, move: Move) {
   @hand = none
   match move {
     :roll => @activity = :rolling(Sweep(@pin))
-    :fold(fold) => @activity = :folding(Folding(fold, @pastry.slab))
+    :fold(fold) => @activity = :folding(Folding(fold, @pastry.slab, @pastry.celsius))
     :chill => @activity = :chilling
     :take_out => @activity = :resting
     :bake => @activity = :baking(Baking(@pastry))
@@ -160,7 +160,7 @@ fn World.carry_on(edit self, seconds: F32) {
     }
     :folding(folding) => {
       folding.step(seconds)
-      if folding.is_done() { @finish_fold(folding.fold) }
+      if folding.is_done() { @finish_fold(folding.fold, folding.began_at) }
     }
     :baking(bake) => {
       bake.step(seconds)
@@ -184,10 +184,10 @@ fn World.use_pin(edit self, hand: Hand, seconds: F32) {
   @dust.throw(:flour, @pin.center - vec2(0, pin.radius), stretch * 700)
 }
 
-fn World.finish_fold(edit self, fold: Fold) {
+fn World.finish_fold(edit self, fold: Fold, began_at: F32) {
   proved require @activity is :folding(_)
 
-  @pastry.fold(fold)
+  @pastry.fold(fold, began_at)
   @activity = :resting
   for rib in @ribs() { @dust.throw(:flour, rib.head, 1.5) }
 }

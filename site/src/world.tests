@@ -120,3 +120,63 @@ test "whatever a visitor does, the pastry stays whole and in order" (whims: [(Wh
     expect world.pastry.block.columns.all(column => column.size == 216)
   }
 }
+
+pub fn chill_to(edit world: World, celsius: F32) {
+  world.make(:chill)
+  while world.pastry.celsius > celsius { world.step(1.0 / 60.0) }
+  world.make(:take_out)
+}
+
+pub const turn: List<Move> = [:roll, :roll, :fold(:letter)]
+
+test "a letter fold at 3 °C cracks both ends, and mixes nothing in" {
+  var world = World()
+  play(edit world, [:roll, :roll])
+  chill_to(edit world, 3)
+  play(edit world, [:fold(:letter)])
+  counts = world.pastry.block.layer_counts()
+  expect counts[24..120].all(layers => layers == 3)
+  expect counts[..24].min() == 2 and counts[120..].min() == 2
+  expect specks.Speck.all.map(kind => world.pastry.block.count(kind)) == [23_328, 7776, 0]
+  expect verdict.judge(world.pastry) == :cracked
+}
+
+test "a half fold at 3 °C only cracks the right end" {
+  var world = World()
+  play(edit world, [:roll])
+  chill_to(edit world, 3)
+  play(edit world, [:fold(:half)])
+  counts = world.pastry.block.layer_counts()
+  expect counts[..120].all(layers => layers == 2) and counts[120..].min() == 1
+}
+
+test "butter that has warmed until it's pliable folds unharmed" {
+  var world = World()
+  play(edit world, [:roll, :roll])
+  chill_to(edit world, 3)
+  while not butter.reading(world.pastry.celsius).ends_with("pliable") { world.step(1.0 / 60.0) }
+  play(edit world, [:fold(:letter)])
+  expect world.pastry.block.layer_counts().all(layers => layers == 3)
+  expect verdict.judge(world.pastry) == :heavy
+}
+
+pub fn two_chilled_turns() -> World {
+  var world = World()
+  for _ in 0..2 {
+    play(edit world, turn)
+    chill_to(edit world, 12)
+  }
+
+  world
+}
+
+test "a last fold that begins cold cracks a honeycomb, even if it ends pliable" {
+  (celsius, temper) = each((F32(3), butter.Temper.brittle), (F32(9.6), butter.Temper.pliable))
+  var world = two_chilled_turns()
+  play(edit world, [:roll, :roll])
+  chill_to(edit world, celsius)
+  play(edit world, [:fold(:letter)])
+  expect butter.temper(world.pastry.celsius) == temper
+  expect world.pastry.block.layer_counts()[24..120].all(layers => layers == 27)
+  expect verdict.judge(world.pastry) == :cracked
+}
