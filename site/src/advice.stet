@@ -22,6 +22,8 @@ pub fn for_world(world: World) -> Text {
     :resting | :rolling(_) => on_counter(world.pastry)
     :folding(folding) if world.pastry.hoped_layers() > most_layers / folding.fold.panels =>
       "{folding.fold.label}: there isn't enough butter for so many sheets."
+    :folding(folding) if butter.temper(folding.began_at) == :brittle =>
+      "{folding.fold.label}: the cold butter may crack where it bends."
     :folding(folding) =>
       "{folding.fold.label}: every sheet of butter becomes {folding.fold.panels}."
     :chilling => in_fridge(butter.temper(world.pastry.celsius), world.pastry.celsius < 13.5)
@@ -33,7 +35,7 @@ pub fn for_world(world: World) -> Text {
 
 fn on_counter(pastry: Pastry) -> Text {
   match butter.temper(pastry.celsius) {
-    :brittle => "The butter is too cold, and will snap under the pin. Let it warm up a little."
+    :brittle => "The butter is too cold, and will snap under the pin or in a fold. Let it warm up."
     :soft => "The butter is too warm, and will smear under the pin. Chill it."
     :pliable if pastry.hoped_layers() > most_layers =>
       "That's too many folds, and the sheets have fallen apart. Bake it and see."
@@ -54,7 +56,7 @@ fn has_enough_layers(pastry: Pastry) -> Bool {
 }
 
 table in_fridge(temper: butter.Temper, is_cool: Bool) -> Str {
-  :brittle | _     => "It's too cold now, and the butter has gone hard."
+  :brittle | _     => "It's too cold now, and the butter is too hard to roll or fold."
   _        | true  => "It's cool, and still bends. Take it out."
   _        | false => "Let it cool to about 12 °C."
 }

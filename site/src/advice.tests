@@ -1,7 +1,7 @@
 import shading { vec2 }
 import ./folds { Fold }
 import ./pastry { layer_counts }
-import ./world { Move, pass_time, play }
+import ./world { Move, chill_to, pass_time, play }
 
 test "the advice follows a turn, and warns of a long chill" {
   var world = World()
@@ -16,6 +16,23 @@ test "the advice follows a turn, and warns of a long chill" {
   expect for_world(world).starts_with("It's too cold")
   world.make(:take_out)
   expect for_world(world).contains("will snap")
+}
+
+test "brittle butter gets a warning of folding, and a fold that begins so promises nothing" {
+  var world = World()
+  play(edit world, [:roll, :roll, :roll])
+  chill_to(edit world, each(3, 9.9))
+  expect for_world(world).contains("will snap under the pin or in a fold")
+  world.make(:chill)
+  expect for_world(world).contains("too hard to roll or fold")
+  world.make(:take_out)
+
+  fold = each(Fold.all)
+  world.make(:fold(fold))
+  while world.pastry.folds.is_empty() {
+    expect for_world(world) == "{fold.label}: the cold butter may crack where it bends."
+    world.step(0.1)
+  }
 }
 
 test "butter that's left on the counter gets a warning" {
