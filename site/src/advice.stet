@@ -1,4 +1,5 @@
 // What the page says of the pastry: its layers, what's happening to it, and what to do about it.
+import ./baking { Baking }
 import ./block { column_count, most_layers }
 import ./butter
 import ./pastry { Pastry }
@@ -28,9 +29,17 @@ pub fn for_world(world: World) -> Text {
       "{folding.fold.label}: every sheet of butter becomes {folding.fold.panels}."
     :chilling => in_fridge(butter.temper(world.pastry.celsius), world.pastry.celsius < 13.5)
     :baking(_) => "The butter melts, and its steam lifts the dough wherever a sheet holds it in."
-    :served(bake) =>
-      "{bake.verdict.title}, at {bake.loaf.growth.to_fixed(1)}× its height. {bake.verdict.reason}"
+    :served(bake) => when_served(bake)
   }
+}
+
+fn when_served(bake: Baking) -> Text {
+  var said = "{bake.verdict.title}, at {bake.loaf.growth.to_fixed(1)}× its height. "
+  if bake.percent_kept is some(percent) {
+    said += "It kept {percent}% of the lift that these folds can give. "
+  }
+
+  said + bake.verdict.reason
 }
 
 fn on_counter(pastry: Pastry) -> Text {

@@ -1,7 +1,7 @@
 import shading { vec2 }
 import ./folds { Fold }
 import ./pastry { layer_counts }
-import ./world { Move, chill_to, pass_time, play }
+import ./world { Move, chill_to, pass_time, play, turn, two_chilled_turns }
 
 test "the advice follows a turn, and warns of a long chill" {
   var world = World()
@@ -115,4 +115,58 @@ test "the label counts the bands that are drawn above it, or says when it counte
     drawn = bands_drawn_at(world, world.camera.place_at(vec2(world.probe_across(), 0)).x)
     expect label == "{drawn.with_noun("layer", "layers")} here"
   }
+}
+
+fn once_baked(take world: World) -> Text {
+  world.make(:bake)
+  pass_time(edit world, 9)
+  for_world(world)
+}
+
+test "one fold keeps all of its lift if the butter has warmed first, and less if it hasn't" {
+  var cold = World()
+  play(edit cold, [:roll, :roll])
+  chill_to(edit cold, 3)
+  var warmed = copy cold
+  make_pliable(edit warmed)
+  play(edit cold, [:fold(:letter)])
+  play(edit warmed, [:fold(:letter)])
+  expect once_baked(cold).cut_text(" of the lift").0
+    == "Cracked in places, at 1.4× its height. It kept 95%"
+  expect once_baked(warmed).cut_text(" of the lift").0 == "Heavy, at 1.4× its height. It kept 100%"
+}
+
+test "a cold last fold costs a honeycomb a little of its lift" {
+  var world = two_chilled_turns()
+  play(edit world, [:roll, :roll])
+  chill_to(edit world, 3)
+  play(edit world, [:fold(:letter)])
+  expect once_baked(world).cut_text(" of the lift").0
+    == "Cracked in places, at 2.1× its height. It kept 95%"
+}
+
+test "three chilled turns keep all of their lift" {
+  var world = two_chilled_turns()
+  play(edit world, turn + [:roll])
+  expect once_baked(world).cut_text(" of the lift").0
+    == "Open honeycomb, at 2.6× its height. It kept 100%"
+}
+
+test "three turns with no chilling are told their height, their share and the reason" {
+  var world = World()
+  play(edit world, turn + turn + turn + [:roll])
+  expect once_baked(world)
+    == "Bready, at 1.9× its height. It kept 56% of the lift that these folds can give. "
+      + "Warm butter smeared into the dough, where it gives no lift."
+}
+
+test "an overfolded loaf is told its height, and no share" {
+  var world = World()
+  for _ in 0..3 {
+    chill_to(edit world, 12)
+    play(edit world, [:roll, :roll, :roll, :fold(:book)])
+  }
+
+  expect once_baked(world)
+    == "Overfolded, at 1.2× its height. The sheets were folded thinner than a speck, and fell apart."
 }

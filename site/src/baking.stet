@@ -10,14 +10,17 @@ const baking_seconds: F32 = 8
 pub type Baking {
   pub readonly loaf: Loaf,
   pub readonly verdict: Verdict,
+  pub readonly percent_kept: Int?,
   raw: List<Rib>,
   age: F32 = 0,
 }
+  claim verdict.agrees(@percent_kept, @verdict)
 
 pub fn Baking.new(pastry: Pastry) -> Baking {
   Baking {
     loaf: Loaf.of(pastry),
     verdict: verdict.judge(pastry),
+    percent_kept: verdict.percent_kept(pastry),
     raw: outline.of_slab(pastry.slab),
   }
 }

@@ -80,5 +80,34 @@ fn are_unbroken(columns: [List<Puff>], layers: Int) -> Bool {
     and columns[1..column_count - 1].all(puffs => puffs.all(puff => puff.lift() > 0))
 }
 
-// The whole lift of this many even, unbroken sheets. Real ones come within 1% of it.
+// How much of the lift that its folds can give a pastry has kept. An overfolded one has no such
+// share, since its folds can't be unspoiled.
+pub fn percent_kept(pastry: Pastry) -> Int? {
+  claim agrees(result, judge(pastry))
+
+  layers = pastry.hoped_layers()
+  if layers > most_layers { return none }
+  percent_of(steam.whole_lift(steam.puffs_in(pastry.block.columns)), sound_lift(layers))
+}
+
+pub spec fn agrees(kept: Int?, verdict: Verdict) -> Bool {
+  percent = kept else return verdict == :overfolded
+  match verdict {
+    :overfolded => false
+    :shattered | :smeared => 0 <= percent <= 66
+    else => 67 <= percent <= 100
+  }
+}
+
+// The nearest whole percent, up to 100, except that less than two thirds is never rounded up to 67.
+fn percent_of(lift: Size, sound: Int) -> Int {
+  require sound > 0
+  claim if lift <= sound { (result * sound - lift * 100).abs() < sound }
+  claim (result == 100) == (lift * 1000 >= sound * 995)
+
+  nearest = (lift * 200 + sound) / (sound * 2)
+  min(nearest, if lift * 3 < sound * 2 { 66 } else { 100 })
+}
+
+// The whole lift of this many even, unbroken sheets. Real ones come within half a percent of it.
 fn sound_lift(layers: Int) -> Int { steam.even_lift(layers, block.butter_rows, column_count) }

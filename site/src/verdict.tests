@@ -71,6 +71,18 @@ test "a loaf is called spoiled once it has lost a third of its rise" {
   spoiled = with_butter_mixed(sound, columns)
   share = (Loaf.of(spoiled).growth - 1) / (Loaf.of(sound).growth - 1)
   expect judge(spoiled) == expected and (share < 2.0 / 3.0) == (expected == :smeared)
+  expect percent_kept(spoiled) == (if expected == :smeared { 66 } else { 67 })
+}
+
+test percent_of {
+  0, 3000    => 0
+  1694, 3000 => 56
+  1695, 3000 => 57
+  1999, 3000 => 66
+  2000, 3000 => 67
+  2984, 3000 => 99
+  2985, 3000 => 100
+  3100, 3000 => 100
 }
 
 test "pliable butter survives every recipe of up to 54 layers" {
@@ -79,6 +91,8 @@ test "pliable butter survives every recipe of up to 54 layers" {
     pastry = only_folded(recipe)
     expect (recipe, judge(pastry)) is (_, :honeycomb | :coarse | :heavy)
     for column in 0..144 { expect pastry.block.layers(column) == pastry.hoped_layers() }
+
+    expect (recipe, percent_kept(pastry)) == (recipe, some(100))
 
     lift = whole_lift(pastry)
     expect (lift - sound_lift(pastry.hoped_layers())).abs() * 100 < lift
@@ -127,6 +141,7 @@ test "a verdict agrees with the layers counted, the rise and the thermometer" (
   // A sound pastry of the same shape shows how far this one could have risen.
   share = (loaf.growth - 1) / (Loaf.of(with_sound_specks(pastry)).growth - 1)
   expect if verdict is :shattered | :smeared { share < 0.675 } else { share > 0.66 }
+  expect percent_kept(pastry) is some(percent) and (F32(percent) - share * 100).abs() < 1
 
   counts = layer_counts(pastry)
   expect counts.all(layers => layers <= pastry.hoped_layers())

@@ -92,6 +92,7 @@ pub fn World.make(edit self, move: Move) {
     @activity is :baking(bake)
       and identical(bake.loaf, Loaf.of(@pastry))
       and bake.verdict == verdict.judge(@pastry)
+      and bake.percent_kept == verdict.percent_kept(@pastry)
   }
 
   if not @allows(move) { return }
@@ -126,6 +127,7 @@ pub fn World.step(edit self, seconds: F32) {
       and @activity is :baking(after) | :served(after)
       and identical(after.loaf, before.loaf)
       and after.verdict == before.verdict
+      and after.percent_kept == before.percent_kept
   }
 
   // No speck moves in the fridge, however long it stays there.
