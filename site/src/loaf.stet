@@ -4,6 +4,7 @@ import ./block { column_count, row_count }
 import ./crumb { Bubble, Pocket }
 import ./outline { Rib }
 import ./pastry { Pastry }
+import ./scraps
 import ./slab { Slab }
 import ./specks { Speck }
 import ./steam { Puff }
@@ -13,6 +14,10 @@ const rise_per_lift: F32 = 0.04
 
 // The crust curves up to its full height within this distance, which is half of the shortest slab.
 const widest_shoulder: F32 = 28
+
+// However far a close crumb rose, its holes take up at most this share of it, so its walls are
+// thick.
+const close_hollows: F32 = 0.09
 
 // `growth` is the raw dough's mean height plus its mean lift, as a multiple of that height.
 pub data Loaf { ribs: List<Rib>, pockets: List<Pocket>, growth: F32 }
@@ -73,11 +78,13 @@ fn risen(slab: Slab, puffs: [List<Puff>]) -> Loaf {
   doughs = slab.thicknesses
   ribs = domed(outline.of_slab(slab), puffs.map(column => steam.lift(column)))
 
+  are_scraps = scraps.find(puffs)
   var bubbles = List<Bubble>()
   for column in 0..column_count {
     invariant bubbles.is_empty() == every done in 0..column { none_lifts(puffs[done]) }
 
-    bubbles.append(bubbles_between(ribs[column], ribs[column + 1], puffs[column], doughs[column]))
+    (left, right) = (ribs[column], ribs[column + 1])
+    bubbles.append(bubbles_between(left, right, puffs[column], are_scraps[column], doughs[column]))
   }
 
   prove if is_flat {
@@ -153,7 +160,13 @@ fn shouldered(rise: F32, slack: F32) -> F32 {
 }
 
 // Each puff of a column lies on the dough and the puffs that are below it.
-fn bubbles_between(left: Rib, right: Rib, puffs: [Puff], dough: F32) -> List<Bubble> {
+fn bubbles_between(
+  left: Rib,
+  right: Rib,
+  puffs: [Puff],
+  are_scraps: [Bool],
+  dough: F32,
+) -> List<Bubble> {
   claim result.size == puffs.count(puff => puff.lift() != 0)
   claim result.is_empty() == none_lifts(puffs)
 
@@ -163,17 +176,20 @@ fn bubbles_between(left: Rib, right: Rib, puffs: [Puff], dough: F32) -> List<Bub
 
   // Where there's little steam, the weight of the dough keeps its bubbles small.
   openness = min((1 - dough / height) * 1.6 + 0.05, 1)
+  close_openness = min(openness, close_hollows / (1 - dough / height))
   var bubbles = List<Bubble>(), lifted: F32 = 0
-  for puff in puffs {
+  for at, puff in puffs {
     if puff.lift() == 0 { continue }
     gap = rise_of(puff.lift())
     below = dough * F32(puff.band.from + puff.band.to) / F32(2 * row_count) + lifted
     share = (below + gap / 2) / height
+    is_scrap = are_scraps[at]
     bubbles.push(Bubble {
       at: middle.at(share),
       along: (right.at(share) - left.at(share)).normalize_or_zero(),
       gap,
-      area: area * gap / height * openness,
+      area: area * gap / height * (if is_scrap { close_openness } else { openness }),
+      is_scrap,
     })
 
     lifted += gap

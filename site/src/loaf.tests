@@ -1,5 +1,6 @@
 import ./folds { Fold }
 import ./pastry { laminated, mixed_where, only_folded, roll_at, roll_to, with_butter_mixed }
+import ./world { World, play, turn, two_chilled_turns }
 
 const three_turns: List<Fold> = [:letter, :letter, :letter]
 
@@ -134,4 +135,43 @@ fn hollow_share(pastry: Pastry) -> F32 {
   }
 
   loaf.pockets.sum(pocket => pocket.area) / area
+}
+
+test "three chilled turns bake into large pockets all through" {
+  var world = two_chilled_turns()
+  play(edit world, turn + [:roll])
+  pockets = Loaf.of(world.pastry).pockets
+  expect pockets.size == 205 and pockets.count(pocket => pocket.area > 3) == 195
+  expect (pockets.sum(pocket => pocket.area) - 1928.43).abs() < 0.01
+}
+
+test "three turns with no chilling bake into a close crumb, whichever block it is" {
+  var world = World()
+  for _ in 0..each(0..4) { world.make(:start_over) }
+  play(edit world, turn + turn + turn + [:roll])
+  pockets = Loaf.of(world.pastry).pockets
+  expect pockets.count(pocket => pocket.area < 1) > 450
+  expect pockets.count(pocket => pocket.area > 3) < 30
+  expect hollow_share(world.pastry) < 0.17
+}
+
+test "a close crumb stands as high as its lift takes it" {
+  var world = World()
+  play(edit world, turn + turn + turn + [:roll])
+  loaf = Loaf.of(world.pastry)
+  expect (loaf.growth - 1.9228).abs() < 0.0001 and (loaf.size().y - 33.3054).abs() < 0.0001
+}
+
+test "one loaf is close where its sheets are scraps, and open where they run on" {
+  recipe: List<Fold> = each([Fold.book, :letter], three_turns, three_turns + [:half])
+  sound = laminated(recipe, 12)
+  loaf = Loaf.of(mixed_where(sound, place => place.column <= 72 and place.column % 18 == 0))
+  holes = loaf.pockets.filter(pocket => pocket.at.x < 0)
+  expect holes.size > 150 and holes.all(hole => hole.area < 1)
+
+  // The scraps take nothing from the other half, whose pockets are many times their size.
+  pockets = loaf.pockets.filter(pocket => pocket.at.x > 0)
+  area = pockets.sum(pocket => pocket.area)
+  expect area >= Loaf.of(with_butter_mixed(sound, 73)).pockets.sum(pocket => pocket.area)
+  expect area / F32(pockets.size) > 7
 }
