@@ -27,6 +27,37 @@ main {
   color: #fbeccb;
 }
 
+/* draw/marks.stet puts the chart from 84% to 93% of the way down. Its title, its scale and the count
+   each have their own strip of the picture, so that they can't meet. */
+#chart, #scale { white-space: nowrap; font-size: clamp(0.75rem, 2.4cqh, 1rem); color: #fbeccb; }
+
+#chart {
+  bottom: 16.6%;
+  left: 50%;
+  translate: -50%;
+  padding: 0 0.6em;
+  border-radius: 0.3em;
+  line-height: 1.25;
+  background: #1c120d;
+}
+
+#chart b { font-weight: 500; color: #ff8a7a; }
+
+/* It stands just left of the chart, unless that would take it past the edge of the picture. */
+#scale {
+  top: 84%;
+  height: 9%;
+  left: 0;
+  translate: max(0cqw, var(--across) - 100%);
+  display: grid;
+  align-content: space-between;
+  padding-right: 0.7em;
+  text-align: right;
+  line-height: 0.9;
+}
+
+#scale::after { content: ""; position: absolute; inset: 0 0 0 auto; width: 0.4em; border: 1px solid; border-left: 0; }
+
 #loupe { top: 38.5cqmin; right: 0; width: 41cqmin; text-align: center; font-size: 0.78rem; color: #fbeccb; }
 
 hgroup { top: 4.5cqmin; left: 4.5cqmin; right: 41cqmin; text-shadow: 0 1px 6px #000a; }
@@ -48,9 +79,10 @@ footer {
 }
 
 #advice { width: 100%; margin: 0; text-align: center; font: italic 1.2rem / 1.25 var(--font-heading); color: #ffd97a; }
+@media (width < 48rem) { #advice { font-size: 1rem; } }
 
 /* These don't shrink as their words change, so that the picture doesn't jump. */
-@media (width < 48rem) { #advice { min-height: 2lh; font-size: 1rem; } }
+#advice { min-height: 2lh; }
 .controls .lesson { min-width: 10rem; }
 .controls .fridge { min-width: 6.8rem; }
 #specks { min-width: 12rem; }

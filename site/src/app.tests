@@ -392,6 +392,109 @@ test "on a phone, a verdict of three lines isn't printed over the gauges" {
   expect tab.bounding_box(css(".gauges")).y - tab.bounding_box(css("#advice")).y >= 60
 }
 
+// Waits for each stroke or fold to end, and no longer, so that the butter has little time to warm.
+fn press_briskly(tab: BrowserTab, keys: [Str]) {
+  for key in keys {
+    tab.press(key)
+    while tab.is_disabled("Roll") { wait(200ms) }
+  }
+}
+
+fn chill_to(tab: BrowserTab, celsius: F64) {
+  tab.press("c")
+  while tab.texts(css("#butter .figure"))[0].cut(' ').0.to_float() is some(now) and now > celsius {
+    wait(200ms)
+  }
+
+  tab.press("c")
+}
+
+test "the chart speaks of red once a cold fold has cracked the sheets, and not before" {
+  set_time_limit(10m)
+  tab = open_kitchen()
+  press_briskly(tab, ["r", "r"])
+  chill_to(tab, 3)
+  expect tab.texts(css("#chart, #scale span")) == ["Layers along the pastry", "1", "0"]
+  press_briskly(tab, ["3"])
+  expect tab.texts(css("#chart, #scale span"))
+    == ["Layers along the pastry. Red is lost layers.", "3", "0"]
+  expect tab.texts(css("#specks dd")) == ["7,776 butter, 23,328 dough", "0 of the butter mixed in"]
+}
+
+// How many of 40 places along a line through the crumb show a wall, and not a hole.
+fn walls_seen(tab: BrowserTab) -> Int {
+  List.filled_by(40, step => color(tab, 30 + F64(step), 73)).count(seen => seen.b > 140)
+}
+
+test "three chilled turns chart 0 to 27, keep all of their lift, and are mostly pockets" {
+  set_time_limit(10m)
+  tab = open_kitchen()
+  for _ in 0..2 {
+    press_briskly(tab, ["r", "r", "3"])
+    chill_to(tab, 12)
+  }
+
+  press_briskly(tab, ["r", "r", "3", "r"])
+  tab.press("b")
+  wait(9s)
+  look(tab)
+  expect tab.texts(css("#chart, #scale span")) == ["Layers along the pastry", "27", "0"]
+  expect tab.texts(css("#advice"))[0]
+    .starts_with("Open honeycomb, at 2.6× its height. It kept 100% ")
+  expect walls_seen(tab) < 14
+
+  // The scale stands against the bars, and is as high as they are.
+  scale = tab.bounding_box(css("#scale"))
+  (x, bottom) = (scale.x + scale.width, scale.y + scale.height)
+  places = [(x + 3, scale.y - 2), (x + 3, scale.y + 2), (x + 3, bottom - 2), (x + 3, bottom + 2)]
+  expect places.map(at => tab.color_at(css("canvas"), at.0, at.1).r > 65)
+    == [false, true, true, false]
+}
+
+// The words around the chart and under it are all on the screen, and none covers another.
+fn expect_readable(tab: BrowserTab, width: F64) {
+  boxes = tab.bounding_boxes(css("#loupe, #chart, #scale span, #layers, #advice, .gauges dt"))
+  expect boxes.size == 8
+  for at, box in boxes {
+    expect box.x > -0.5 and box.x + box.width < width + 0.5
+    expect not boxes[..at].any(other => other.overlaps(box))
+  }
+
+  expect not tab.overflows_horizontally(css("html"))
+}
+
+test "three turns with no chilling are mostly walls, and all that's said of them fits a phone" {
+  set_time_limit(10m)
+  tab = open_kitchen()
+  press_briskly(tab, ["r", "r", "3", "r", "r", "3", "r", "r", "3", "r"])
+  tab.press("b")
+  wait(9s)
+  look(tab)
+  expect walls_seen(tab) > 26
+  expect tab.texts(css("#chart, #scale span"))
+    == ["Layers along the pastry. Red is lost layers.", "27", "0"]
+  expect tab.texts(css("#advice"))[0].starts_with("Bready, at 2.0× its height. It kept 58% ")
+
+  for (width, height) in [(360, 700), (360, 500), (640, 360)] {
+    tab.resize(width, height)
+    wait(200ms)
+    for x in [19.0, 33.0, 50.0, 81.0] {
+      point(tab, x, 74)
+      expect_readable(tab, F64(width))
+    }
+  }
+}
+
+test "on a phone, a scale with a long top stays on the screen" {
+  set_time_limit(10m)
+  tab = open_kitchen()
+  tab.resize(360, 700)
+  for _ in 0..7 { press_briskly(tab, ["r", "r", "r", "4"]) }
+  press_briskly(tab, ["r", "r", "r"])
+  expect tab.texts(css("#scale span")) == ["16,384", "0"]
+  expect_readable(tab, 360)
+}
+
 test "a browser that has no GPU is told so" {
   expect open_tab("/").is_visible("This page needs a browser that has WebGPU.")
 }

@@ -1,6 +1,7 @@
 // The figures under the picture.
 import ./advice
 import ./butter
+import ./chart { Chart }
 import ./kitchen
 
 const thermometer_top: F32 = 28
@@ -41,12 +42,27 @@ view Scales() {
   </div>
 }
 
-// These stand in the picture, under the probe's bar of the chart and under the loupe.
+// These stand in the picture, around the chart, under the probe's bar of it and under the loupe.
 pub view Labels() {
   live percent = kitchen.now.probe_across() * 100
 
+  <ChartLabels/>
   <p id="layers" style.--across="{@percent}cqw">{advice.layers_here(kitchen.now)}</p>
   <p id="loupe">
     if kitchen.now.is_baked() { "Before baking" } else { "Specks and bonds" }
+  </p>
+}
+
+view ChartLabels() {
+  live chart = Chart.of(kitchen.now.pastry)
+  live percent = kitchen.now.left_end_across() * 100
+
+  <p id="chart">
+    "Layers along the pastry"
+    if @chart.has_lost_layers() { ". " <b>"Red is lost layers."</b> }
+  </p>
+  <p id="scale" style.--across="{@percent}cqw">
+    <span>{@chart.top().with_commas()}</span>
+    <span>"0"</span>
   </p>
 }

@@ -232,6 +232,9 @@ pub fn World.layers_at_probe(self) -> Int {
 }
 
 // How far across the picture the probe's column stands, from 0 to 1.
-pub fn World.probe_across(self) -> F32 {
-  0.5 + @probe.place(@upright_ribs()).x / @camera.view().size.x
-}
+pub fn World.probe_across(self) -> F32 { @across(@probe.place(@upright_ribs())) }
+
+// The same for the pastry's left end, where the chart starts.
+pub fn World.left_end_across(self) -> F32 { @across(@upright_ribs()[0].foot) }
+
+fn World.across(self, place: Vec2) -> F32 { 0.5 + place.x / @camera.view().size.x }

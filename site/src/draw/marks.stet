@@ -3,7 +3,8 @@
 import gpu
 import graphics { RenderPass }
 import shading { Quad, Rgb, Rgba, Vec2, rgb, rgba, saturate, vec2 }
-import ../block { column_count, row_count }
+import ../block { row_count }
+import ../chart { Chart }
 import ../outline { Rib }
 import ../pastry { Pastry }
 import ../probe { Probe }
@@ -56,17 +57,21 @@ data Bar { left: F32, right: F32, height: F32, color: Rgb }
 
 // The chart stands on the front of the cupboard. Layers that have been lost show in red.
 pub fn draw_chart(edit pass: RenderPass, probe: Probe, pastry: Pastry, ribs: [Rib]) {
-  counts = List.filled_by(column_count, column => pastry.block.layers(column))
-  hoped = pastry.hoped_layers()
+  chart = Chart.of(pastry)
   picture_height = pass.camera.size.y.abs()
-  layer_height = picture_height * 0.09 / F32(max(counts.max() else 0, hoped))
+  layer_height = picture_height * 0.09 / F32(chart.top())
   base = picture_height * -0.15
 
   var bars = List<Bar>()
-  for column, count in counts {
+  for column, count in chart.counts {
     (left, right) = (ribs[column].foot.x, ribs[column + 1].foot.x)
     color = if column == probe.column { rgb(4, 3.5, 2.5) } else { rgb(0.9, 0.48, 0.05) }
-    bars.push(Bar { left, right, height: F32(hoped) * layer_height, color: rgb(0.5, 0.05, 0.03) })
+    bars.push(Bar {
+      left,
+      right,
+      height: F32(chart.hoped) * layer_height,
+      color: rgb(0.5, 0.05, 0.03),
+    })
 
     bars.push(Bar { left, right, height: F32(count) * layer_height, color })
   }
