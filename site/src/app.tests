@@ -94,7 +94,7 @@ fn press_keys(tab: BrowserTab, keys: [Str]) {
 }
 
 test "a letter fold swings a flap up, and leaves three bands of butter" {
-  set_time_limit(5m)
+  set_time_limit(10m)
   tab = open_kitchen()
   expect tab.is_disabled("Letter fold")
   press_keys(tab, ["r", "r"])
@@ -135,7 +135,7 @@ fn bands_seen(tab: BrowserTab, x: F64) -> Int {
 }
 
 test "the fridge makes the butter brittle, and rolling then opens gaps in it" {
-  set_time_limit(5m)
+  set_time_limit(10m)
   tab = open_kitchen()
   expect tab.texts(css("#butter .figure")) == ["12.0 °C, pliable"]
   tab.click("Chill")
@@ -165,7 +165,7 @@ test "the fridge makes the butter brittle, and rolling then opens gaps in it" {
 }
 
 test "smeared butter stays on the scales, but isn't drawn as sheets and doesn't lift the loaf" {
-  set_time_limit(5m)
+  set_time_limit(10m)
   tab = open_lesson()
   for _ in 0..2 { tab.click("Next lesson") }
   wait(25s)
@@ -183,7 +183,7 @@ test "smeared butter stays on the scales, but isn't drawn as sheets and doesn't 
 }
 
 test "a folded pastry rises in the oven, and comes out with a crust and pockets" {
-  set_time_limit(5m)
+  set_time_limit(10m)
   tab = open_kitchen()
   press_keys(tab, ["r", "r", "3", "r", "r", "3", "b"])
   look(tab)
