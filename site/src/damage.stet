@@ -4,7 +4,7 @@ import random { Rng }
 import ./block { Block, Place, column_count, row_count }
 import ./butter
 import ./folds { Fold, Side, tally }
-import ./specks { Band, reach }
+import ./specks { Band, all_crossings, reach }
 
 // A crack widens far more readily than a new one starts.
 const crack_rate: F32 = 0.4
@@ -59,6 +59,12 @@ fn bands_around(block: Block, column: Int) -> Int {
 // Nor will it bend. This breaks sheets at the creases of a block that has just been folded, and
 // returns how many fewer bands that leaves.
 pub fn crack_creases(edit block: Block, fold: Fold, celsius: F32, edit rng: Rng) -> Int {
+  claim tally(block.columns, :mixed) == tally(old block.columns, :mixed)
+  claim result == all_crossings(old block.columns) - all_crossings(block.columns)
+  claim every at in (if fold == :half { 0 } else { 24 })..120 {
+    block.columns[at] == (old block.columns)[at]
+  }
+
   before = block.layer_counts().sum()
   too_cold_by = butter.coldest_pliable - celsius
   width = (too_cold_by / degrees_per_column).ceil().to_int_clamped(1, plate_reach)
@@ -82,6 +88,11 @@ table tip_of(end: Side) -> Int {
 
 // Follows a sheet in from its band at one end of the block, and opens a gap about halfway along.
 fn snap(edit block: Block, end: Side, band: Band, width: Int, edit rng: Rng) {
+  claim tally(block.columns, :mixed) == tally(old block.columns, :mixed)
+  claim every at in 0..column_count {
+    if (at - tip_of(end)).abs() >= 24 { block.columns[at] == (old block.columns)[at] }
+  }
+
   inward = if end == :left { 1 } else { -1 }
   near = sheet_beside(block, tip_of(end), band, inward)
   if near.size < shortest_plate { return }
@@ -104,6 +115,9 @@ data Piece { column: Int, band: Band }
 
 // Where the sheet forks, this follows its longest branch.
 fn sheet_beside(block: Block, from: Int, band: Band, step: Int) -> List<Piece> {
+  require step == 1 or step == -1
+  claim every piece in result { (piece.column - from).abs() <= plate_reach }
+
   columns = List
     .filled_by(plate_reach, at => from + step * (at + 1))
     .filter(column => 0 <= column < column_count)
@@ -120,6 +134,13 @@ fn sheet_beside(block: Block, from: Int, band: Band, step: Int) -> List<Piece> {
 
 // Each speck of the band trades places with one that lies against the plates, which so stay thick.
 fn draw_back(edit block: Block, column: Int, band: Band, take plates: List<Piece>, edit rng: Rng) {
+  claim tally(block.columns, :mixed) == tally(old block.columns, :mixed)
+  claim every at in 0..column_count {
+    if at != column and (old plates).all(plate => plate.column != at) {
+      block.columns[at] == (old block.columns)[at]
+    }
+  }
+
   plates.sort_by(piece => piece.band.thickness())
   for row in band.from..band.to {
     piece = plates[(row - band.from) % plates.size]

@@ -6,6 +6,7 @@ import ./butter
 import ./damage
 import ./folds { Fold, stack_at, tally }
 import ./slab { Slab }
+import ./specks { all_crossings }
 
 // `pull` is the share of the difference in temperature that a pastry takes up in a second.
 pub table Air | celsius: F32 | pull: F32 {
@@ -87,6 +88,25 @@ pub fn Pastry.fold(edit self, fold: Fold, began_at: F32) {
   claim if began_at >= 10 and @hoped_layers() <= 54 {
     every at, column in @block.columns { column == stack_at(old @block.columns, fold, at) }
   }
+
+  // However cold it was, that goes for all but the 24 columns at each creased end.
+  claim if @hoped_layers() <= 54 {
+    every at in (if fold == :half { 0 } else { 24 })..120 {
+      @block.columns[at] == stack_at(old @block.columns, fold, at)
+    }
+  }
+
+  // Its cracks mix nothing in, and each layer that they lose is put down to the cold.
+  claim if @hoped_layers() <= 54 {
+    tally(@block.columns, :mixed) == tally(old @block.columns, :mixed)
+      and @lost_to_cold
+        == old @lost_to_cold * fold.panels
+          + all_crossings(folds.folded(old @block.columns, fold))
+          - all_crossings(@block.columns)
+  }
+
+  // With any number of layers, only a fold that began cold can crack them.
+  claim if began_at >= 10 { damage.crack_creases never called }
 
   @block.fold(fold)
   @slab = @slab.stacked(fold.panels)

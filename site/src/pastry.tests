@@ -1,4 +1,3 @@
-import ./specks
 import ./steam
 
 // Rolls the pastry from end to end, in a few strokes.
@@ -58,9 +57,7 @@ pub fn mixed_where(take pastry: Pastry, is_mixed: fn(block.Place) -> Bool) -> Pa
   pastry
 }
 
-pub fn layer_counts(pastry: Pastry) -> List<Int> {
-  List.filled_by(column_count, column => pastry.block.layers(column))
-}
+pub fn layer_counts(pastry: Pastry) -> List<Int> { pastry.block.layer_counts() }
 
 pub fn whole_lift(pastry: Pastry) -> Int { steam.whole_lift(steam.puffs_in(pastry.block.columns)) }
 

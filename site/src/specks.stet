@@ -19,6 +19,10 @@ pub spec fn crossings(column: [Speck], rows: Int) -> Int {
     .count(row => column[row] == :butter and (row == 0 or column[row - 1] != :butter))
 }
 
+pub spec fn all_crossings(columns: [List<Speck>]) -> Int {
+  columns.sum(column => crossings(column, column.size))
+}
+
 // The separate bands of butter in a column, from the lowest to the highest.
 pub fn bands_in(column: [Speck]) -> List<Band> {
   claim result.size == crossings(column, column.size)

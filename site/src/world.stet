@@ -95,6 +95,12 @@ pub fn World.make(edit self, move: Move) {
       and bake.percent_kept == verdict.percent_kept(@pastry)
   }
 
+  claim if move is :fold(fold) and old @allows(move) {
+    @activity is :folding(folding)
+      and folding.fold == fold
+      and identical(folding.began_at, @pastry.celsius)
+  }
+
   if not @allows(move) { return }
   @hand = none
   match move {
@@ -132,6 +138,11 @@ pub fn World.step(edit self, seconds: F32) {
 
   // No speck moves in the fridge, however long it stays there.
   claim if old @activity is :chilling { identical(@pastry.block, old @pastry.block) }
+
+  // A fold goes by the temperature at which it began, however the pastry warms meanwhile.
+  claim if old @activity is :folding(before) and @activity is :folding(after) {
+    after.fold == before.fold and identical(after.began_at, before.began_at)
+  }
 
   @time += seconds
   if not @is_baked() {
@@ -187,7 +198,7 @@ fn World.use_pin(edit self, hand: Hand, seconds: F32) {
 }
 
 fn World.finish_fold(edit self, fold: Fold, began_at: F32) {
-  proved require @activity is :folding(_)
+  proved require @activity is :folding(folding) and identical(folding.began_at, began_at)
 
   @pastry.fold(fold, began_at)
   @activity = :resting
