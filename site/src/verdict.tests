@@ -161,8 +161,14 @@ test "the mistake that's blamed is the one that lost more layers" (turns: [(Warm
   for (warmth, fold) in turns {
     before = share_lost(pastry)
     roll_at(edit pastry, warmth.celsius)
-    if fold is some(chosen) { pastry.fold(chosen, pastry.celsius) }
     if warmth.celsius < 10 { by_cold += share_lost(pastry) - before }
+
+    // A fold's loss is the cold's only where pliable butter would have been spared it.
+    chosen = fold else continue
+    var pliable = copy pastry
+    pliable.fold(chosen, 12)
+    pastry.fold(chosen, pastry.celsius)
+    by_cold += share_lost(pastry) - share_lost(pliable)
   }
 
   by_warmth = share_lost(pastry) - by_cold
@@ -178,4 +184,18 @@ test "a cold fold's cracks are put down to the cold, though some butter had mixe
   roll_at(edit pastry, 25)
   pastry.fold(each(Fold.all), 3)
   expect pastry.block.count(:mixed) > 1000 and judge(pastry) == :cracked
+}
+
+test "sheets that were worn too thin for a fold are put down to the warmth" {
+  var pastry = Pastry(1)
+  for (warmth, fold) in [
+    (Warmth.chilly, Fold.book),
+    (Warmth.warm, Fold.letter),
+    (Warmth.chilly, Fold.book),
+  ] {
+    roll_at(edit pastry, warmth.celsius)
+    pastry.fold(fold, pastry.celsius)
+  }
+
+  expect pastry.lost_to_cold > 0 and judge(pastry) == :worn
 }
