@@ -38,12 +38,16 @@ The specks stand in 144 columns of 216. Each is dough, butter, or butter that ha
 - Only tested: that the loaf does rise between any two columns that lift, how much a band lifts, and where its pockets lie and how large they are. The crust evens out the rise of neighboring columns, and curves down to the loaf's ends and to any dead patch. The growth that's printed is a mean that leaves out those curves.
 
 **Cold butter snaps, and warm butter smears.**
-- Proved: a press of the pin moves no speck if the butter is from 10 to 18 °C, and mixes none in unless it's warmer. Up to 54 layers, a fold does nothing to the specks but lay them in their places (pastry.stet). No speck moves in the fridge (world.stet).
+- Proved: a press of the pin moves no speck if the butter is from 10 to 18 °C, and mixes none in unless it's warmer (pastry.stet). No speck moves in the fridge (world.stet).
 - Only tested: that cold butter does crack and warm butter does smear, and that neither leaves more layers than were folded.
 
-**A fold cracks cold butter.** It goes by the temperature at which the fold begins. Below 10 °C it may break the sheets where it bends them, and more so the colder it is. At 6 °C or less it always breaks a sound sheet at each crease. The creases end up at the stack's right end for a half fold, and at both ends for the others, and the cracks stay within 24 columns of such an end. They mix no butter in, and their lost layers are put down to the cold.
+**A fold cracks cold butter.** It goes by the temperature at which the fold begins. Below 10 °C it may break the sheets where it bends them, and more so the colder it is. At 6 °C or less it always breaks a sound sheet at each crease, if one runs five columns or more into the flap. The creases end up at the stack's right end for a half fold, and at both ends for the others, and the cracks stay within 24 columns of such an end. They mix no butter in, and their lost layers are put down to the cold. A sheet that has been worn too thin for a fold still comes apart anywhere, at any temperature.
+- Proved: a fold keeps the temperature at which it began (world.stet). If that's 10 °C or more, it makes no cracks, and up to 54 layers it does nothing to the specks but lay them in their places (pastry.stet).
+- Proved: up to 54 layers, however cold it is, the same goes for all but the 24 columns at each creased end, no butter mixes in, and the layers that the cracks lose are added to the cold's tally (pastry.stet).
+- Only tested: that a cold fold does break sheets, at each crease, and loses more layers the colder it is.
 
-**Scraps of sheet bake into a close crumb.** It has small holes and thick walls. Where the sheets ran on unbroken, even in the same loaf, the crumb is open. This changes no loaf's lift or height.
+**Scraps of sheet bake into a close crumb.** It has small holes and thick walls. Where the sheets ran on unbroken, even in the same loaf, the crumb is open. This changes no loaf's lift or height. A piece of sheet is a scrap if it spans under 36 columns, or under 72 where such a short piece lies within two bands of it. That goes by length alone, so short plates of cold butter make a close crumb too (scraps.stet).
+- Only tested: all of this. The proof that mixed butter bakes as dough does covers both kinds of crumb.
 
 **The verdict agrees with the layers and the rise.** The first row that fits applies, and lift is compared with what the same folds would give unspoiled.
 
@@ -59,9 +63,11 @@ The specks stand in 144 columns of 216. Each is dough, butter, or butter that ha
 - Proved: the verdict follows this table, so "The sheets held" is only said if every column counts every layer that the folds multiply to. The cold is blamed if it lost over half of the missing layers, or if no butter mixed in, and otherwise the warmth (verdict.stet). The loaf and the verdict are those of the pastry that went into the oven, and don't change as time passes. A loaf only leaves for the front of the shelf (world.stet).
 - Only tested: the figures that those claims share with the code, which are the size of the lift, the unspoiled lift and the layers that the cold lost. Also that the growth which is printed follows the lift.
 
-**The share of its lift that a loaf kept agrees with its verdict.** It's a whole number from 0 to 100, and an unspoiled pastry reads 100%. Shattered and Bready read 66% or less, and the others 67% or more, except that Overfolded gives no share.
+**The share of its lift that a loaf kept agrees with its verdict.** It's a whole number from 0 to 100, and an unspoiled pastry reads 100%. Shattered and Bready read 66% or less, and the others 67% or more, except that Overfolded gives no share. It's rounded to the nearest percent, but never up to 67 from under two thirds.
+- Proved: every loaf's share is in the range for its verdict, and is missing exactly when it's Overfolded (verdict.stet, baking.stet). It's the share of the pastry that went into the oven, and doesn't change (world.stet).
+- Only tested: that all 76 unspoiled recipes read 100%, that the share follows the rise, and that the page prints it.
 
-The proofs are about calls that return, so they don't rule out a panic. The temperature, the raw shapes, the loupe's bonds, the advice and the lessons are only tested. The page's tests run its shaders on a GPU that's drawn in software, and look for the dough, the butter, a smear, the pin, a flap, the loupe, the chart, the rooms, the crumb, the shelf and the flour. It hasn't been run on a real GPU.
+The proofs are about calls that return, so they don't rule out a panic. The temperature, the raw shapes, the loupe's bonds, the chart's scale and words, the advice and the lessons are only tested. The page's tests run its shaders on a GPU that's drawn in software, and look for the dough, the butter, a smear, the pin, a flap, the loupe, the chart, the rooms, the crumb, the shelf and the flour. It hasn't been run on a real GPU.
 
 ## The code
 
@@ -69,7 +75,7 @@ It's all in site/src. Start with world.stet.
 
 - The rules, in whole numbers: specks, folds, block and steam. The longer part of the proof about folds is in proofs/.
 - The raw pastry: pastry, slab, butter, damage, pin and sweep. outline and folding say where its columns appear.
-- The oven: baking, loaf, crumb and verdict.
-- The page: app, kitchen, controls, gauges, advice and baker. The shaders are in draw/.
+- The oven: baking, loaf, scraps, crumb and verdict.
+- The page: app, kitchen, controls, gauges, chart, advice and baker. The shaders are in draw/.
 
 The page uses Stet's look, icons, tooltips and shortcuts. It leaves out extra/zoomable, since the loupe draws the specks afresh and dragging is for the pin. It leaves out toasts too, since advice has to stay up for as long as it's true.
