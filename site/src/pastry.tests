@@ -146,12 +146,12 @@ fn creased_at(earlier: [Fold], fold: Fold, celsius: F32, seed: Int) -> Pastry {
   pastry
 }
 
-// Each crease's first column, and the two panels that it joins, counted up from the counter.
+// Each crease's first column, the panel that it holds and its flap, counted up from the counter.
 fn bends_of(fold: Fold) -> List<(Int, Int, Int)> {
   match fold {
     :half => [(120, 0, 1)]
     :letter => [(0, 0, 1), (120, 0, 2)]
-    :book => [(0, 0, 1), (0, 2, 3), (120, 0, 3)]
+    :book => [(0, 0, 1), (0, 3, 2), (120, 0, 3)]
   }
 }
 
@@ -166,9 +166,9 @@ test "at 6 °C or less, any recipe's last fold breaks a sheet at each crease, an
   for seed, earlier in recipes(54 / fold.panels) {
     pastry = creased_at(earlier, fold, celsius, seed)
     (counts, hoped) = (layer_counts(pastry), pastry.hoped_layers())
-    for (from, lower, upper) in bends_of(fold) {
+    for (from, held, flap) in bends_of(fold) {
       expect pastry.block.columns[from..from + 24].any(column => {
-        layers_in_panel(column, fold, lower) + layers_in_panel(column, fold, upper)
+        layers_in_panel(column, fold, held) + layers_in_panel(column, fold, flap)
           < 2 * hoped / fold.panels
       })
     }
@@ -209,10 +209,10 @@ test "a cold fold breaks what sound sheet a spoiled pastry has left at its creas
   for column in 0..144 { expect cracked[column] <= whole[column] }
 
   bands = pliable.block.columns.map(column => specks.bands_in(column))
-  for (from, _, upper) in bends_of(fold) {
+  for (from, _, flap) in bends_of(fold) {
     (tip, step) = if from == 0 { (0, 1) } else { (143, -1) }
     has_sound_sheet = bands[tip].any(band => {
-      band.from * fold.panels / 216 == upper and specks.reach(bands, tip, band, step, 5) == 5
+      band.from * fold.panels / 216 == flap and specks.reach(bands, tip, band, step, 5) == 5
     })
 
     if has_sound_sheet {
