@@ -14,15 +14,16 @@ A block of croissant dough, seen from the side and made of 31,104 bonded specks.
 - **Chill** it (`C`), and take it out before it goes hard. The kitchen and the pin both warm it.
 - **Point** at it, or use the arrow keys, to count the layers there, and to see its specks and bonds in the loupe. The chart on the cupboard has the count all along it. Its words say so, mark its scale with 0 and its top, and explain that red is lost layers whenever there are any.
 - **Bake** it (`B`), and start a new block (`N`). The last three loaves stay on the shelf, even one that was still in the oven.
+- **Go back** (`U`) to the start of the last line on the card of turns, or pick any line, and try that turn again. On a narrow screen the card opens from a button.
 
-Nothing is saved. A new block or a lesson discards a raw pastry, the shelf is shared with the baker, and a reload clears it.
+Nothing is saved. A new block or a lesson discards a raw pastry and its card, the shelf is shared with the baker, and a reload clears it.
 
 ## Its rules
 
 The specks stand in 144 columns of 216. Each is dough, butter, or butter that has mixed into the dough. The pin makes columns lower and wider, a crack or a smear makes specks trade places, and a fold deals them out and stacks them again. Touching specks count as bonded, so bonds aren't stored, and aren't springs. A fold multiplies plates as it does sheets, so an overfolded cold pastry may rise more than a pliable one.
 
 **Rolling and folding never change the number of butter or dough specks.**
-- Proved: every block has 7,776 specks of butter, counting those that have mixed in, and 23,328 of dough, with 216 in each column, whatever is done to it. The number that have mixed in never falls (block.stet).
+- Proved: every block has 7,776 specks of butter, counting those that have mixed in, and 23,328 of dough, with 216 in each column, whatever is done to it. The number that have mixed in never falls (block.stet). Only going back, which brings back an earlier pastry whole, returns mixed butter to a sheet.
 - Proved: a fold lays each speck in its place, with the panels in order, and each overturned one upside down and end for end (folds.stet).
 - Only tested: that this multiplies the layers, for all 76 recipes of up to 54 layers. Also that a flap is seen to land where its specks do, and that the page prints the totals.
 
@@ -66,6 +67,12 @@ The specks stand in 144 columns of 216. Each is dough, butter, or butter that ha
 **The share of its lift that a loaf kept agrees with its verdict.** It's a whole number from 0 to 100, and an unspoiled pastry reads 100%. Shattered and Bready read 66% or less, and the others 67% or more, except that Overfolded gives no share. It's rounded to the nearest percent, but never up to 67 from under two thirds.
 - Proved: every loaf's share is in the range for its verdict, and is missing exactly when it's Overfolded (verdict.stet, baking.stet). It's the share of the pastry that went into the oven, and doesn't change (world.stet).
 - Only tested: that all 76 unspoiled recipes read 100%, that the share follows the rise, and that the page prints it.
+
+**The card has a line for each turn.** A turn runs from a new block, or the end of a fold, to the end of the next fold. Its line gives the fold, the layers that the folds so far multiply to, and the coldest and warmest that the butter was as the pin stretched it or as the fold began. It's "cracked", "smeared" or both if the cold or the warmth moved or mixed in any speck, and otherwise "unharmed", but every line from the first fold past 54 layers is "overfolded". Its share is what baking at the end of that turn would have printed, and later work never changes it. Once the pin has stretched the pastry since the last fold, there's one more line, "Last rolling", which gets its share as it goes into the oven.
+
+**The verdict names the turn that did the most harm, and never an unharmed one.** A line's fall is how far its share is below the one before, starting from 100, and a rise counts as 0. A harmed line is charged with its own fall, and those of the unharmed lines up to the next harmed one. The one that's charged most is named, even if that's with 0, and the earliest wins a tie. A loaf whose sheets held and kept 100% names none, and an Overfolded one names the first fold past 54 layers. The card marks that line once the loaf is served.
+
+**Going back gives exactly the pastry that began that turn.** That line and all later ones go. It works at any time, takes over from the baker, and puts a loaf on the shelf. During a fold, "Go back" abandons the fold and goes to the start of that turn. The pastry's luck returns with it, and the pin goes back to where it lay, so the same keys at the same temperatures do the same harm. A pin that's held down presses nothing until it's let go and pressed again. When the same block is baked again, the verdict ends with how its previous bake came out, even if that one was still in the oven. A new block or a lesson forgets it.
 
 The proofs are about calls that return, so they don't rule out a panic. The temperature, the raw shapes, the loupe's bonds, the chart's scale and words, the advice and the lessons are only tested. The page's tests run its shaders on a GPU that's drawn in software, and look for the dough, the butter, a smear, the pin, a flap, the loupe, the chart, the rooms, the crumb, the shelf and the flour. It hasn't been run on a real GPU.
 
