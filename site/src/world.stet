@@ -4,9 +4,11 @@ import ./baking { Baking }
 import ./block { column_count }
 import ./butter
 import ./camera { Camera }
+import ./card { Card }
 import ./dust { Dust }
 import ./folding { Folding }
 import ./folds { Fold }
+import ./line { Line }
 import ./loaf { Loaf }
 import ./outline { Rib }
 import ./pastry { Pastry }
@@ -31,6 +33,7 @@ pub type Activity =
 
 pub type World {
   pub readonly pastry: Pastry,
+  pub readonly card: Card,
   pub readonly activity: Activity = :resting,
   pub readonly pin: Pin,
   pub readonly probe: Probe = Probe {},
@@ -55,7 +58,7 @@ pub type World {
   }
 
 pub fn World.new() -> World {
-  World { pastry: Pastry(1), pin: Pin(-40), dust: Dust(), camera: Camera() }
+  World { pastry: Pastry(1), card: Card(), pin: Pin(-40), dust: Dust(), camera: Camera() }
 }
 
 // ## Input
@@ -118,6 +121,7 @@ pub fn World.bring_new_block(edit self, celsius: F32) {
   @shelf.truncate(shelf_places)
   @pastries_begun += 1
   @pastry = Pastry(@pastries_begun, celsius)
+  @card = Card()
   @activity = :resting
   @hand = none
   @pin.end_stroke()
@@ -193,14 +197,14 @@ table room_of(activity: Activity) -> F32 {
 fn World.use_pin(edit self, hand: Hand, seconds: F32) {
   @pin.follow(hand, @pastry.slab, seconds)
   if not @pin.is_pressing() { return }
-  stretch = @pastry.press(@pin.center, pin.radius)
+  stretch = @card.press(edit @pastry, @pin.center, pin.radius)
   @dust.throw(:flour, @pin.center - vec2(0, pin.radius), stretch * 700)
 }
 
 fn World.finish_fold(edit self, fold: Fold, began_at: F32) {
   proved require @activity is :folding(folding) and identical(folding.began_at, began_at)
 
-  @pastry.fold(fold, began_at)
+  @card.fold(edit @pastry, fold, began_at)
   @activity = :resting
   for rib in @ribs() { @dust.throw(:flour, rib.head, 1.5) }
 }
@@ -234,6 +238,10 @@ pub fn World.raw_ribs(self) -> List<Rib> {
 }
 
 pub fn World.is_baked(self) -> Bool { @activity is :baking(_) | :served(_) }
+
+pub fn World.lines(self) -> List<Line> {
+  @card.lines(if @activity is :baking(bake) | :served(bake) { bake.percent_kept } else { none })
+}
 
 pub fn World.layers_at_probe(self) -> Int {
   spec column = @pastry.block.columns[@probe.column]

@@ -1,0 +1,57 @@
+// The card of turns. The pastry is pressed and folded through it, so that it sees all the work.
+import shading { Vec2 }
+import ./butter
+import ./folds { Fold }
+import ./line { Line }
+import ./pastry { Pastry }
+import ./verdict
+
+// `turns` are the finished ones, and `rolling` is the work since the last fold, if there's any.
+pub type Card { pub readonly turns: List<Line> = [], pub readonly rolling: Line? = none }
+
+pub fn Card.new() -> Card { Card {} }
+
+// `share` is the last rolling's, which it only has once it's baked.
+pub fn Card.lines(self, share: Int?) -> List<Line> {
+  if @rolling is some(last) { @turns + [Line { ..last, share }] } else { @turns }
+}
+
+// Presses the pastry under a pin, and returns how much that stretched it.
+pub fn Card.press(edit self, edit pastry: Pastry, center: Vec2, radius: F32) -> F32 {
+  var noted = @worked_at(pastry.celsius, pastry.hoped_layers())
+  temper = butter.temper(pastry.celsius)
+
+  // The specks are only copied while this press could add a harm to the line.
+  is_watched =
+    (temper == :brittle and not noted.is_cracked) or (temper == :soft and not noted.is_smeared)
+  before = if is_watched { some(copy pastry.block.columns) } else { none }
+  stretch = pastry.press(center, radius)
+  has_moved = before is some(columns) and columns != pastry.block.columns
+  if has_moved and temper == :brittle { noted.is_cracked = true }
+  if has_moved and temper == :soft { noted.is_smeared = true }
+  if has_moved or stretch > 0 { @rolling = noted }
+  stretch
+}
+
+// Folds the pastry, which finishes a turn.
+pub fn Card.fold(edit self, edit pastry: Pastry, fold: Fold, began_at: F32) {
+  is_cold = butter.temper(began_at) == :brittle
+  uncracked = if is_cold { some(folds.folded(pastry.block.columns, fold)) } else { none }
+  pastry.fold(fold, began_at)
+
+  var noted = @worked_at(began_at, pastry.hoped_layers())
+  if uncracked is some(columns) and columns != pastry.block.columns { noted.is_cracked = true }
+  @turns.push(Line { ..noted, fold, share: verdict.percent_kept(pastry) })
+  @rolling = none
+}
+
+// The unfinished turn's line, with one more piece of work at this temperature.
+fn Card.worked_at(self, celsius: F32, layers: Int) -> Line {
+  so_far = @rolling else return Line { layers, coldest: celsius, warmest: celsius }
+  Line {
+    ..so_far,
+    layers,
+    coldest: min(so_far.coldest, celsius),
+    warmest: max(so_far.warmest, celsius),
+  }
+}

@@ -1,0 +1,33 @@
+// What the card says of one turn.
+import ./block { most_layers }
+import ./folds { Fold }
+
+pub table Harm | words: Str {
+  unharmed     | "unharmed"
+  cracked      | "cracked"
+  smeared      | "smeared"
+  both         | "cracked and smeared"
+  overfolded   | "overfolded"
+}
+
+// The last rolling has no `fold`. `layers` is what the folds so far multiply to, and `coldest` and
+// `warmest` only count the moments when the butter was worked. `share` is a percentage of the lift.
+pub data Line {
+  fold: Fold? = none,
+  layers: Int,
+  coldest: F32,
+  warmest: F32,
+  is_cracked: Bool = false,
+  is_smeared: Bool = false,
+  share: Int? = none,
+}
+
+pub fn Line.harm(self) -> Harm { harm_of(@layers > most_layers, @is_cracked, @is_smeared) }
+
+table harm_of(is_overfolded: Bool, is_cracked: Bool, is_smeared: Bool) -> Harm {
+  true  | _     | _     => :overfolded
+  false | true  | true  => :both
+  false | true  | false => :cracked
+  false | false | true  => :smeared
+  false | false | false => :unharmed
+}
