@@ -29,7 +29,7 @@ pub fn for_world(world: World) -> Text {
       "{folding.fold.label}: every sheet of butter becomes {folding.fold.panels}."
     :chilling => in_fridge(butter.temper(world.pastry.celsius), world.pastry.celsius < 13.5)
     :baking(_) => "The butter melts, and its steam lifts the dough wherever a sheet holds it in."
-    :served(bake) => when_served(bake)
+    :served(bake) => when_served(bake) + blame_in(world)
   }
 }
 
@@ -40,6 +40,12 @@ fn when_served(bake: Baking) -> Text {
   }
 
   said + bake.verdict.reason
+}
+
+fn blame_in(world: World) -> Text {
+  at = world.blamed() else return ""
+  name = if at < world.card.turns.size { "Turn {at + 1}" } else { "The last rolling" }
+  " {name} did the most harm."
 }
 
 fn on_counter(pastry: Pastry) -> Text {

@@ -157,7 +157,7 @@ test "three turns with no chilling are told their height, their share and the re
   play(edit world, turn + turn + turn + [:roll])
   expect once_baked(world)
     == "Bready, at 1.9× its height. It kept 56% of the lift that these folds can give. "
-      + "Warm butter smeared into the dough, where it gives no lift."
+      + "Warm butter smeared into the dough, where it gives no lift. The last rolling did the most harm."
 }
 
 test "an overfolded loaf is told its height, and no share" {
@@ -168,5 +168,6 @@ test "an overfolded loaf is told its height, and no share" {
   }
 
   expect once_baked(world)
-    == "Overfolded, at 1.2× its height. The sheets were folded thinner than a speck, and fell apart."
+    == "Overfolded, at 1.2× its height. The sheets were folded thinner than a speck, and fell apart. "
+      + "Turn 3 did the most harm."
 }

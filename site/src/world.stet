@@ -1,6 +1,7 @@
 // The kitchen, and what's going on in it. It's all plain values, which the files in draw/ show.
 import shading { Vec2, vec2 }
 import ./baking { Baking }
+import ./blame
 import ./block { column_count }
 import ./butter
 import ./camera { Camera }
@@ -241,6 +242,12 @@ pub fn World.is_baked(self) -> Bool { @activity is :baking(_) | :served(_) }
 
 pub fn World.lines(self) -> List<Line> {
   @card.lines(if @activity is :baking(bake) | :served(bake) { bake.percent_kept } else { none })
+}
+
+// The position of the line that the verdict names, once there's a verdict to read.
+pub fn World.blamed(self) -> Int? {
+  :served(bake) = @activity else return none
+  blame.most_harmful(@lines(), bake.verdict, bake.percent_kept)
 }
 
 pub fn World.layers_at_probe(self) -> Int {

@@ -1,0 +1,98 @@
+import ./advice
+import ./card { chilled_turns, cracked_at_first, smeared_at_first }
+import ./world { World, pass_time, play, turn }
+
+// Each line is given as whether it was harmed, and its share.
+fn lines_of(turns: [(Bool, Int)]) -> List<Line> {
+  turns.map(((is_smeared, share)) => Line {
+    layers: 3,
+    coldest: 12,
+    warmest: 20,
+    is_smeared,
+    share,
+  })
+}
+
+fn named(turns: [(Bool, Int)], verdict: Verdict = :worn) -> Int? {
+  most_harmful(lines_of(turns), verdict, turns.last()?.1)
+}
+
+test "an unharmed line's fall is charged to the latest harmed one before it" {
+  expect named([(true, 100), (false, 95), (false, 70), (true, 50)]) == 0
+  expect named([(true, 90), (true, 89), (false, 79)]) == 1
+  expect named([(false, 40), (true, 39)]) == 1
+}
+
+test "the earliest wins a tie, even at no loss" {
+  expect named([(false, 100), (true, 90), (true, 85), (false, 80)]) == 1
+  expect named([(false, 100), (true, 100), (true, 100)]) == 1
+}
+
+test "a rise takes nothing off a charge, and the next fall starts from it" {
+  expect named([(true, 80), (false, 95), (true, 76)]) == 0
+  expect named([(true, 80), (false, 95), (true, 74)]) == 2
+}
+
+test "a loaf whose sheets held names none only if it kept 100%" {
+  verdict = each(Verdict.honeycomb, :coarse, :heavy)
+  expect named([(true, 90), (false, 100)], verdict) is none
+  expect named([(true, 100), (false, 99)], verdict) == 0
+}
+
+test "a card with no harmed line names none" {
+  expect named([]) is none and named([(false, 50)]) is none
+}
+
+test "the line that's named is the one that a tally of the falls picks" (drawn: [(Bool, u8); 6]) {
+  turns = drawn.map(((is_harmed, share)) => (is_harmed, 100 - Int(share % 5) * 10))
+  var charges = Map<Int, Int>(), latest: Int? = none, before = 100
+  for at, (is_harmed, share) in turns {
+    if is_harmed { latest = at }
+    if latest is some(harmed) { charges.get_or_insert(harmed, 0) += max(before - share, 0) }
+    before = share
+  }
+
+  expect named(turns) == charges.keys().min_by(at => (-(charges.get(at) else 0), at))
+}
+
+pub fn serve(edit world: World) {
+  play(edit world, [:bake])
+  while world.activity is :baking(_) { world.step(0.5) }
+}
+
+// The verdict's title, and all that the page says after its reason.
+pub fn outcome(world: World) -> (Text, Text) {
+  :served(bake) = world.activity else panic("it has been served")
+  said = advice.for_world(world)
+  (said.cut(',').0, (said.cut_text(bake.verdict.reason).1 else "").trim())
+}
+
+test "three chilled turns name none" {
+  var world = chilled_turns(3)
+  play(edit world, [:roll])
+  serve(edit world)
+  expect outcome(world) == ("Open honeycomb", "")
+}
+
+test "with no chilling the last rolling is named, but not until the loaf is served" {
+  var world = World()
+  play(edit world, turn + turn + turn + [:roll, :bake])
+  expect world.blamed() is none
+  pass_time(edit world, 9)
+  expect outcome(world) == ("Bready", "The last rolling did the most harm.")
+}
+
+test "a spoiled first turn is named, however late its loss shows" {
+  var smeared = smeared_at_first(), cracked = cracked_at_first()
+  serve(edit smeared)
+  serve(edit cracked)
+  expect outcome(smeared) == ("Bready", "Turn 1 did the most harm.")
+  expect outcome(cracked) == ("Cracked in places", "Turn 1 did the most harm.")
+}
+
+test "an overfolded loaf names the first fold past 54 layers, whatever else went wrong" {
+  var world = smeared_at_first()
+  play(edit world, turn + turn + [:roll])
+  serve(edit world)
+  expect outcome(world) == ("Overfolded", "Turn 5 did the most harm.")
+}
