@@ -320,7 +320,7 @@ test "a button that's disabled doesn't send the baker away" {
 
 test "any button that's disabled leaves the page as it was, and any other takes over" {
   tab = open_tab("/")
-  button = each("Roll", "Half fold", "Letter fold", "Book fold", "Chill", "Bake", "New block")
+  button = each("Roll", "Half fold", "Letter fold", "Book fold", "Chill", "Bake", "Go back", "New block")
   (was_disabled, before) = (tab.is_disabled(button), tab.texts(css("footer")))
   tab.press_in(button, "enter")
   expect (tab.texts(css("footer")) == before) == was_disabled

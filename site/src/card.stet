@@ -4,12 +4,23 @@ import ./butter
 import ./folds { Fold }
 import ./line { Line }
 import ./pastry { Pastry }
+import ./pin { Pin }
 import ./verdict
 
-// `turns` are the finished ones, and `rolling` is the work since the last fold, if there's any.
-pub type Card { pub readonly turns: List<Line> = [], pub readonly rolling: Line? = none }
+// How a turn began. Where the pin lay decides which way its first stroke goes.
+pub data Start { pastry: Pastry, pin: Pin }
 
-pub fn Card.new() -> Card { Card {} }
+// `turns` are the finished ones, and `rolling` is the work since the last fold, if there's any.
+// `starts` has one for each finished turn, and then one for the turn that's under way.
+pub type Card {
+  pub readonly turns: List<Line> = [],
+  pub readonly rolling: Line? = none,
+  pub readonly starts: List<Frozen<Start>>,
+}
+
+pub fn Card.new(pastry: Pastry, pin: Pin) -> Card {
+  Card { starts: [Frozen.of(Start { pastry, pin })] }
+}
 
 // `share` is the last rolling's, which it only has once it's baked.
 pub fn Card.lines(self, share: Int?) -> List<Line> {
@@ -33,8 +44,8 @@ pub fn Card.press(edit self, edit pastry: Pastry, center: Vec2, radius: F32) -> 
   stretch
 }
 
-// Folds the pastry, which finishes a turn.
-pub fn Card.fold(edit self, edit pastry: Pastry, fold: Fold, began_at: F32) {
+// Folds the pastry, which finishes a turn and begins the next.
+pub fn Card.fold(edit self, edit pastry: Pastry, fold: Fold, began_at: F32, pin: Pin) {
   is_cold = butter.temper(began_at) == :brittle
   uncracked = if is_cold { some(folds.folded(pastry.block.columns, fold)) } else { none }
   pastry.fold(fold, began_at)
@@ -43,6 +54,17 @@ pub fn Card.fold(edit self, edit pastry: Pastry, fold: Fold, began_at: F32) {
   if uncracked is some(columns) and columns != pastry.block.columns { noted.is_cracked = true }
   @turns.push(Line { ..noted, fold, share: verdict.percent_kept(pastry) })
   @rolling = none
+  @starts.push(Frozen.of(Start { pastry, pin }))
+}
+
+// Strikes out the line at this position and all later ones, and returns how its turn began.
+pub fn Card.go_back_to(edit self, at: Int) -> Start {
+  require 0 <= at <= @turns.size
+
+  @turns.truncate(at)
+  @rolling = none
+  @starts.truncate(at + 1)
+  @starts[at].value
 }
 
 // The unfinished turn's line, with one more piece of work at this temperature.

@@ -14,6 +14,7 @@ const commands: List<Command<Move>> = [
   Command { id: :chill, label: "Put it in the fridge", keys: "c" },
   Command { id: :take_out, label: "Take it out of the fridge", keys: "c" },
   Command { id: :bake, label: "Bake it, and see the crumb", keys: "b" },
+  Command { id: :go_back, label: "Go back to the start of the card's last line", keys: "u" },
   Command { id: :start_over, label: "Start again with a new block", keys: "n" },
 ]
 
@@ -39,6 +40,14 @@ pub view Controls() {
       if @is_chilling { "Take out" } else { "Chill" }
     </MoveButton>
     <MoveButton move={:bake} class="primary"><Icon name={icons.flame}/>"Bake"</MoveButton>
+    // Enter repeats a click while it's held, which here would strike out the whole card.
+    <MoveButton
+      move={:go_back}
+      class="ghost"
+      on.keydown.enter={if event.repeat { event.prevent_default() }}
+    >
+      <Icon name={icons.undo_2}/>"Go back"
+    </MoveButton>
     <MoveButton
       move={:start_over}
       class={if kitchen.now.activity is :served(_) { "primary" } else { "ghost" }}

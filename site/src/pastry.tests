@@ -57,6 +57,13 @@ pub fn mixed_where(take pastry: Pastry, is_mixed: fn(block.Place) -> Bool) -> Pa
   pastry
 }
 
+// Whether two pastries are alike in every way, down to their next luck.
+pub fn are_alike(take one: Pastry, take other: Pastry) -> Bool {
+  (one.block, one.slab, one.celsius) == (other.block, other.slab, other.celsius)
+    and (one.folds, one.lost_to_cold) == (other.folds, other.lost_to_cold)
+    and one.rng.float() == other.rng.float()
+}
+
 pub fn layer_counts(pastry: Pastry) -> List<Int> { pastry.block.layer_counts() }
 
 pub fn whole_lift(pastry: Pastry) -> Int { steam.whole_lift(steam.puffs_in(pastry.block.columns)) }

@@ -21,7 +21,8 @@ import ./verdict
 
 pub const shelf_places = 3
 
-pub type Move = roll | fold(Fold) | chill | take_out | bake | start_over
+// `pick` has the position of a line on the card, and `go_back` picks the last.
+pub type Move = roll | fold(Fold) | chill | take_out | bake | start_over | pick(Int) | go_back
 
 // While the pastry is `resting` on the counter, the pin follows the pointer.
 pub type Activity =
@@ -59,7 +60,8 @@ pub type World {
   }
 
 pub fn World.new() -> World {
-  World { pastry: Pastry(1), card: Card(), pin: Pin(-40), dust: Dust(), camera: Camera() }
+  (pastry, pin) = (Pastry(1), Pin(-40))
+  World { pastry, card: Card(pastry, pin), pin, dust: Dust(), camera: Camera() }
 }
 
 // ## Input
@@ -84,14 +86,22 @@ pub fn World.allows(self, move: Move) -> Bool {
     :take_out => @activity is :chilling
     :bake => @is_under_pin() or @activity is :chilling
     :start_over => true
+    :pick(at) => 0 <= at <= @last_line()
+    :go_back => @last_line() >= 0
   }
+}
+
+// The position of the card's last line, or -1 if it has none. A fold that's under way has a line.
+fn World.last_line(self) -> Int {
+  is_under_way = @card.rolling is not none or @activity is :folding(_)
+  if is_under_way { @card.turns.size } else { @card.turns.size - 1 }
 }
 
 fn World.is_under_pin(self) -> Bool { @activity is :resting | :rolling(_) }
 
 // A move that isn't allowed does nothing.
 pub fn World.make(edit self, move: Move) {
-  claim if move != :start_over { identical(@pastry, old @pastry) }
+  claim if move is not :start_over | :pick(_) | :go_back { identical(@pastry, old @pastry) }
   claim if move == :bake and old @allows(move) {
     @activity is :baking(bake)
       and identical(bake.loaf, Loaf.of(@pastry))
@@ -114,15 +124,28 @@ pub fn World.make(edit self, move: Move) {
     :take_out => @activity = :resting
     :bake => @activity = :baking(Baking(@pastry))
     :start_over => @bring_new_block(butter.ideal)
+    :pick(at) => @go_back_to(at)
+    :go_back => @go_back_to(@last_line())
   }
 }
 
 pub fn World.bring_new_block(edit self, celsius: F32) {
-  if @activity is :baking(bake) | :served(bake) { @shelf.insert(0, bake.loaf) }
-  @shelf.truncate(shelf_places)
+  @clear_counter()
   @pastries_begun += 1
   @pastry = Pastry(@pastries_begun, celsius)
-  @card = Card()
+  @card = Card(@pastry, @pin)
+}
+
+fn World.go_back_to(edit self, at: Int) {
+  @clear_counter()
+  start = @card.go_back_to(at)
+  @pastry = start.pastry
+  @pin = start.pin
+}
+
+fn World.clear_counter(edit self) {
+  if @activity is :baking(bake) | :served(bake) { @shelf.insert(0, bake.loaf) }
+  @shelf.truncate(shelf_places)
   @activity = :resting
   @hand = none
   @pin.end_stroke()
@@ -205,7 +228,7 @@ fn World.use_pin(edit self, hand: Hand, seconds: F32) {
 fn World.finish_fold(edit self, fold: Fold, began_at: F32) {
   proved require @activity is :folding(folding) and identical(folding.began_at, began_at)
 
-  @card.fold(edit @pastry, fold, began_at)
+  @card.fold(edit @pastry, fold, began_at, @pin)
   @activity = :resting
   for rib in @ribs() { @dust.throw(:flour, rib.head, 1.5) }
 }
