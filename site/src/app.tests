@@ -303,6 +303,22 @@ test "wherever a second finger goes, the first one's drag is one whole stroke" {
   expect not tab.is_disabled("Letter fold")
 }
 
+test "after U, a finger that's still down rolls nothing, and a new press does" {
+  set_time_limit(5m)
+  tab = open_kitchen()
+  tab.finger_down(css("canvas"), 450, 300)
+  wait(1s)
+  tab.press("u")
+  tab.finger_move(css("canvas"), 600, 300)
+  wait(1s)
+  expect tab.is_disabled("Go back")
+
+  tab.finger_up()
+  tab.finger_down(css("canvas"), 450, 300)
+  wait(1s)
+  expect not tab.is_disabled("Go back")
+}
+
 test "holding C down leaves the pastry in the fridge" {
   tab = open_tab("/")
   tab.key_down("c")

@@ -26,9 +26,9 @@ pub fn step(seconds: F32) {
 
 pub fn resize(aspect: F32) { @now.resize(aspect) }
 
-pub fn point(uv: Vec2, is_pressing: Bool) {
-  if is_pressing { @teacher = none }
-  @now.point(uv, is_pressing)
+pub fn point(uv: Vec2, is_down: Bool) {
+  @now.point(uv, is_down)
+  if @now.grip == :firm { @teacher = none }
 }
 
 pub fn nudge_probe(nudge: Nudge) { @now.nudge_probe(nudge) }

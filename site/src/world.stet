@@ -33,6 +33,9 @@ pub type Activity =
   | baking(Baking)
   | served(Baking)
 
+// Whether the pointer is down. A `spent` grip began before going back, and presses nothing.
+pub type Grip = open | firm | spent
+
 pub type World {
   pub readonly pastry: Pastry,
   pub readonly card: Card,
@@ -43,6 +46,7 @@ pub type World {
   pub readonly dust: Dust,
   pub readonly camera: Camera,
   pub readonly time: F64 = 0,
+  pub readonly grip: Grip = :open,
   hand: Hand? = none,
   pastries_begun: Int = 1,
 }
@@ -69,7 +73,9 @@ pub fn World.new() -> World {
 pub fn World.resize(edit self, aspect: F32) { @camera.aspect = aspect }
 
 // `uv` runs from (0, 0) to (1, 1) across the picture.
-pub fn World.point(edit self, uv: Vec2, is_pressing: Bool) {
+pub fn World.point(edit self, uv: Vec2, is_down: Bool) {
+  @grip = if not is_down { :open } else if @grip == :spent { :spent } else { :firm }
+  is_pressing = @grip == :firm
   at = @camera.place_at(uv)
   @hand = Hand { at, is_pressing }
   @probe = Probe.near(at, @upright_ribs()) else @probe
@@ -141,6 +147,7 @@ fn World.go_back_to(edit self, at: Int) {
   start = @card.go_back_to(at)
   @pastry = start.pastry
   @pin = start.pin
+  if @grip == :firm { @grip = :spent }
 }
 
 fn World.clear_counter(edit self) {
