@@ -29,7 +29,7 @@ pub fn for_world(world: World) -> Text {
       "{folding.fold.label}: every sheet of butter becomes {folding.fold.panels}."
     :chilling => in_fridge(butter.temper(world.pastry.celsius), world.pastry.celsius < 13.5)
     :baking(_) => "The butter melts, and its steam lifts the dough wherever a sheet holds it in."
-    :served(bake) => when_served(bake) + blame_in(world)
+    :served(bake) => when_served(bake) + blame_in(world) + last_try_in(world)
   }
 }
 
@@ -46,6 +46,12 @@ fn blame_in(world: World) -> Text {
   at = world.blamed() else return ""
   name = if at < world.card.turns.size { "Turn {at + 1}" } else { "The last rolling" }
   " {name} did the most harm."
+}
+
+fn last_try_in(world: World) -> Text {
+  last = world.last_try else return ""
+  share = if last.percent_kept is some(percent) { ", {percent}%" } else { "" }
+  " Last try: {last.verdict.title}{share}."
 }
 
 fn on_counter(pastry: Pastry) -> Text {

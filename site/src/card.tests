@@ -169,7 +169,8 @@ test "going back from a bready loaf shelves it, and a chill then saves the third
   chill_to(edit world, 12)
   play(edit world, [:roll])
   serve(edit world)
-  expect shares(world)[3] == shares(third)[2] and outcome(world).0 == "Open honeycomb"
+  expect shares(world)[3] == shares(third)[2]
+  expect outcome(world) == ("Open honeycomb", "Turn 3 did the most harm. Last try: Bready, 56%.")
 }
 
 test "picking the first turn gives the block as it came, and not as it had warmed" {
@@ -197,8 +198,28 @@ test "picking the fold too many gives back a honeycomb" {
   expect outcome(world) == ("Overfolded", "Turn 4 did the most harm.")
   play(edit world, [:pick(3)])
   serve(edit world)
-  expect outcome(world).0 == "Open honeycomb"
+  expect outcome(world) == ("Open honeycomb", "Last try: Overfolded.")
   expect world.activity is :served(bake) and bake.percent_kept == 100
+}
+
+test "the last try is the latest bake, even one that was cut short, until there's a new block" {
+  var world = chilled_turns(2)
+  serve(edit world)
+  play(edit world, [:go_back, :roll, :go_back])
+  serve(edit world)
+  expect outcome(world) == ("Heavy", "Last try: Coarse flakes, 100%.")
+
+  play(edit world, [:go_back])
+  chill_to(edit world, 3)
+  play(edit world, [:roll, :bake])
+  share = shares(world)[0] else panic("it's in the oven")
+  play(edit world, [:go_back])
+  serve(edit world)
+  expect outcome(world) == ("Heavy", "Last try: Shattered, {share}%.") and world.shelf.size == 3
+
+  if each(true, false) { world.make(:start_over) } else { _ = Baker.begin(:classic, edit world) }
+  serve(edit world)
+  expect outcome(world) == ("Heavy", "")
 }
 
 test "going back abandons a fold, and then goes on to the new block and no further" {

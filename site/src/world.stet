@@ -17,7 +17,7 @@ import ./pin { Hand, Pin }
 import ./probe { Nudge, Probe }
 import ./specks
 import ./sweep { Sweep }
-import ./verdict
+import ./verdict { Verdict }
 
 pub const shelf_places = 3
 
@@ -36,9 +36,14 @@ pub type Activity =
 // Whether the pointer is down. A `spent` grip began before going back, and presses nothing.
 pub type Grip = open | firm | spent
 
+// How a bake came out.
+pub data Outcome { verdict: Verdict, percent_kept: Int? }
+
+// `last_try` is the latest bake of this block that the baker went back from.
 pub type World {
   pub readonly pastry: Pastry,
   pub readonly card: Card,
+  pub readonly last_try: Outcome? = none,
   pub readonly activity: Activity = :resting,
   pub readonly pin: Pin,
   pub readonly probe: Probe = Probe {},
@@ -140,9 +145,14 @@ pub fn World.bring_new_block(edit self, celsius: F32) {
   @pastries_begun += 1
   @pastry = Pastry(@pastries_begun, celsius)
   @card = Card(@pastry, @pin)
+  @last_try = none
 }
 
 fn World.go_back_to(edit self, at: Int) {
+  if @activity is :baking(bake) | :served(bake) {
+    @last_try = Outcome { verdict: bake.verdict, percent_kept: bake.percent_kept }
+  }
+
   @clear_counter()
   start = @card.go_back_to(at)
   @pastry = start.pastry
