@@ -6,7 +6,7 @@ body { margin: 0; }
 
 main {
   display: grid;
-  grid-template: minmax(16rem, 1fr) auto / minmax(0, 1fr);
+  grid-template: "stage card" minmax(16rem, 1fr) "footer footer" auto / minmax(0, 1fr) auto;
   height: 100dvh;
   background: #1c120d;
 }
@@ -70,6 +70,7 @@ h1 {
 }
 
 footer {
+  grid-area: footer;
   display: flex;
   flex-wrap: wrap;
   align-items: center;
@@ -107,3 +108,65 @@ footer {
 }
 
 .thermometer span { position: absolute; top: -0.2rem; width: 3px; height: 0.8rem; background: white; outline: 2px solid #1c120d; }
+
+/* The card has a strip of walnut to itself, so that it covers none of the picture. */
+aside {
+  grid-area: card;
+  display: grid;
+  grid-template: minmax(0, 1fr) / minmax(0, 1fr);
+  align-items: start;
+  box-sizing: border-box;
+  width: 17rem;
+  padding: 1.3rem 0.9rem 0.9rem;
+  background: repeating-linear-gradient(90deg, #0000 0 7px, #0002 9px, #0000 12px 23px, #0001 25px), linear-gradient(#3d2617, #1c120d);
+  box-shadow: inset 6px 0 10px -4px #000a;
+}
+
+@media (width < 48rem) { aside { display: none; } }
+
+/* It's a ruled recipe card, held up by a piece of tape. */
+.turn-card {
+  position: relative;
+  display: flex;
+  flex-direction: column;
+  max-height: 100%;
+  border-radius: 3px;
+  background: #f8eed6;
+  color: #3a2414;
+  font: 0.86rem / 1.35 var(--font-heading);
+  box-shadow: 0 4px 12px #0009;
+  outline: none;
+}
+
+aside .turn-card::before { content: ""; position: absolute; top: -0.6rem; left: 36%; width: 28%; height: 1.2rem; rotate: -3deg; background: #e2c27ecc; }
+
+.turn-card header { padding: 0.7rem 0.7rem 0.45rem; border-bottom: 3px double #c8553d; }
+.turn-card h2 { margin: 0; font: italic 600 1.25rem / 1.2 var(--font-heading); color: inherit; }
+.turn-card header p { margin: 0.1rem 0 0; min-height: 2lh; font-size: 0.78rem; color: #6b5138; }
+.turn-card ol { flex: 0 1 auto; min-height: 2.5rem; margin: 0; padding: 0 0 0.5rem; overflow-y: auto; list-style: none; scrollbar-color: #b99c6e #0000; }
+.turn-card li { margin: 0; border-bottom: 1px solid #a9c3cf; }
+
+.turn-card li button {
+  display: grid;
+  grid-template-columns: minmax(0, 1fr) auto;
+  gap: 0 0.5rem;
+  width: 100%;
+  padding: 0.35rem 0.7rem;
+  border-radius: 0;
+  font: inherit;
+  color: inherit;
+  text-align: left;
+  white-space: normal;
+  overflow-wrap: anywhere;
+}
+
+.turn-card li button:hover { background: #f4c44340; }
+.turn-card li button:focus-visible { outline: 2px solid #3a2414; outline-offset: -3px; }
+.turn-card .share { font-weight: 600; font-variant-numeric: tabular-nums; }
+.turn-card .butter, .turn-card mark { grid-column: 1 / -1; font-size: 0.8rem; }
+.turn-card .butter { color: #6b5138; }
+.turn-card i:not(.unharmed) { font-weight: 600; color: #8a2a5e; }
+.turn-card i.cracked { color: #1d5c96; }
+.turn-card i.smeared { color: #a8420e; }
+.turn-card .blamed { background: #f6d9bd; box-shadow: inset 4px 0 #b3261e; }
+.turn-card mark { padding: 0; background: none; font-weight: 600; color: #b3261e; }

@@ -6,6 +6,7 @@ import shading { vec2 }
 import widgets/shortcuts
 import widgets/tooltips
 import ./advice
+import ./card_view { TurnCard }
 import ./controls { Controls }
 import ./draw/scene
 import ./gauges { Gauges, Labels }
@@ -68,6 +69,7 @@ view Page() {
       <Gauges/>
       <Controls/>
     </footer>
+    <aside><TurnCard id="card"/></aside>
     <tooltips.Tooltips/>
   </main>
 }

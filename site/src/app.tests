@@ -1,4 +1,4 @@
-import test_tabs { BrowserTab, TestColor, css, open_blank_tab, open_tab, wait }
+import test_tabs { BoundingBox, BrowserTab, TestColor, css, open_blank_tab, open_tab, wait }
 
 with test_tabs
 
@@ -11,8 +11,10 @@ fn open_lesson() -> BrowserTab {
   tab.visit("/")
   tab.set_gpu_drawing(false)
 
-  // The picture is 900 by 480, however much room the controls take.
-  tab.resize(900, 480 + tab.bounding_box(css("footer")).height.to_int_clamped(0, 500))
+  // The picture is 900 by 480, however much room the card and the controls take.
+  width = 900 + tab.bounding_box(css("aside")).width.to_int_clamped(0, 500)
+  tab.resize(width, 560)
+  tab.resize(width, 480 + tab.bounding_box(css("footer")).height.to_int_clamped(0, 500))
   wait(200ms)
   tab
 }
@@ -336,7 +338,8 @@ test "a button that's disabled doesn't send the baker away" {
 
 test "any button that's disabled leaves the page as it was, and any other takes over" {
   tab = open_tab("/")
-  button = each("Roll", "Half fold", "Letter fold", "Book fold", "Chill", "Bake", "Go back", "New block")
+  button =
+    each("Roll", "Half fold", "Letter fold", "Book fold", "Chill", "Bake", "Go back", "New block")
   (was_disabled, before) = (tab.is_disabled(button), tab.texts(css("footer")))
   tab.press_in(button, "enter")
   expect (tab.texts(css("footer")) == before) == was_disabled
@@ -509,6 +512,123 @@ test "on a phone, a scale with a long top stays on the screen" {
   press_briskly(tab, ["r", "r", "r"])
   expect tab.texts(css("#scale span")) == ["16,384", "0"]
   expect_readable(tab, 360)
+}
+
+// ## The card of turns
+
+fn card_lines(tab: BrowserTab) -> List<Text> { tab.texts(css(".turn-card li")) }
+
+fn serve(tab: BrowserTab) -> Text {
+  tab.press("b")
+  wait(8500ms)
+  tab.texts(css("#advice"))[0]
+}
+
+test "the card shows which line spoiled a loaf, and after U a chill saves it" {
+  set_time_limit(10m)
+  tab = open_kitchen()
+  expect card_lines(tab).is_empty() and tab.is_disabled("Go back")
+  press_briskly(tab, ["r", "r", "3", "r", "r", "3", "r", "r", "3"])
+  (turns, specks) = (card_lines(tab), tab.texts(css("#specks dd")))
+  press_briskly(tab, ["r"])
+  expect card_lines(tab).size == 4 and tab.count(css(".share")) == 3
+  expect serve(tab).ends_with("gives no lift. The last rolling did the most harm.")
+  expect card_lines(tab) == [
+    "1. Letter fold, 3 layers 100% 12.0 to 14.6 °C, unharmed",
+    "2. Letter fold, 9 layers 100% 15.0 to 17.5 °C, unharmed",
+    "3. Letter fold, 27 layers 97% 17.7 to 20.2 °C, smeared",
+    "Last rolling 58% 20.4 to 21.5 °C, smeared Did the most harm",
+  ]
+
+  tab.press("u")
+  look(tab)
+  expect card_lines(tab) == turns and tab.texts(css("#specks dd")) == specks
+  expect tab.has_text(css("#butter"), "soft")
+  expect color(tab, 7, 29).r > color(tab, 7, 29).b + 40  // This is the loaf on the shelf.
+
+  chill_to(tab, 12)
+  press_briskly(tab, ["r"])
+  said = serve(tab)
+  expect said.contains("It kept 97% ")
+    and said.ends_with("Turn 3 did the most harm. Last try: Bready, 58%.")
+  expect tab.texts(css(".blamed b")) == ["3. Letter fold"]
+}
+
+test "U abandons a fold, and Go back then gives the new block, with every speck on the scales" {
+  set_time_limit(10m)
+  tab = open_kitchen()
+  always(
+    () => tab.texts(css("#specks .figure")) == ["7,776 butter, 23,328 dough"],
+    () => {
+      press_briskly(tab, ["r", "r", "3"])
+      first = card_lines(tab)
+      chill_to(tab, 12)
+      press_briskly(tab, ["r", "r"])
+      tab.press("3")
+      wait(1s)
+      tab.press("u")
+      wait(3s)
+      expect card_lines(tab) == first and first.size == 1
+      expect tab.texts(css("#layers")) == ["3 layers here"] and tab.is_disabled("Half fold")
+
+      tab.click("Go back")
+      expect tab.texts(css("#layers, #butter .figure")) == ["1 layer here", "12.0 °C, pliable"]
+      expect card_lines(tab).is_empty() and tab.is_disabled("Go back")
+    },
+  )
+}
+
+test "picking a line of a lesson sends the baker away, and gives back that lesson's block" {
+  set_time_limit(10m)
+  tab = open_lesson()
+  for _ in 0..2 { tab.click("Next lesson") }
+  while tab.count(css(".share")) < 2 { wait(500ms) }
+  expect tab.is_visible(css("#lesson")) and tab.count(css(".smeared")) >= 2
+
+  tab.click(css(".turn-card li:first-child button"))
+  expect tab.texts(css("#butter .figure")) == ["19.0 °C, soft"]
+  wait(2s)
+  expect not tab.is_visible(css("#lesson")) and card_lines(tab).is_empty()
+  expect tab.texts(css("#specks dd")) == ["7,776 butter, 23,328 dough", "0 of the butter mixed in"]
+}
+
+fn is_within(inner: BoundingBox, outer: BoundingBox) -> Bool {
+  inner.x > outer.x - 1
+    and inner.y > outer.y - 1
+    and inner.x + inner.width < outer.x + outer.width + 1
+    and inner.y + inner.height < outer.y + outer.height + 1
+}
+
+fn after_twelve_turns() -> BrowserTab {
+  tab = open_kitchen()
+  for _ in 0..12 { press_briskly(tab, ["r", "2"]) }
+  tab
+}
+
+fn line_button(number: Int) -> Text { css(".turn-card li:nth-child({number}) button") }
+
+test "a long card scrolls beside the picture, and no held key or double click picks twice" {
+  set_time_limit(10m)
+  tab = after_twelve_turns()
+  (list, picture) = (tab.bounding_box(css(".turn-card ol")), tab.bounding_box(css("canvas")))
+  expect (picture.width, picture.height.ceil()) == (900, 480)
+  expect list.x >= picture.width and list.y + list.height <= picture.height
+  expect is_within(tab.bounding_box(line_button(12)), list)
+  expect not is_within(tab.bounding_box(line_button(1)), list)
+
+  tab.double_click(line_button(12))
+  expect card_lines(tab).size == 11
+  tab.focus("Go back")
+  tab.key_down("enter")
+  tab.key_repeat("enter")
+  tab.key_up("enter")
+  tab.key_down("u")
+  tab.key_repeat("u")
+  tab.key_up("u")
+  expect card_lines(tab).size == 9
+
+  tab.press_in(line_button(2), "enter")
+  expect card_lines(tab).size == 1 and tab.is_focused(css(".turn-card"))
 }
 
 test "a browser that has no GPU is told so" {

@@ -14,15 +14,18 @@ pub fn temper(celsius: F32) -> Temper {
   if celsius > warmest_pliable { :soft } else { :pliable }
 }
 
-// What the thermometer says. Its figure is never rounded into the pliable range.
-pub fn reading(celsius: F32) -> Text {
-  figure = match temper(celsius) {
+// What the thermometer says.
+pub fn reading(celsius: F32) -> Text { "{figure(celsius)} °C, {temper(celsius).name}" }
+
+// A temperature as it's printed, which is never rounded into the pliable range.
+pub fn figure(celsius: F32) -> Text {
+  shown = match temper(celsius) {
     :brittle => min(celsius, coldest_pliable - 0.1)
     :pliable => celsius
     :soft => max(celsius, warmest_pliable + 0.1)
   }
 
-  "{figure.to_fixed(1)} °C, {temper(celsius).name}"
+  shown.to_fixed(1)
 }
 
 // These two are 0 for pliable butter, and grow to 1 as it gets colder or warmer than that.

@@ -1,5 +1,6 @@
 // What the card says of one turn.
 import ./block { most_layers }
+import ./butter
 import ./folds { Fold }
 
 pub table Harm | words: Str {
@@ -30,4 +31,17 @@ table harm_of(is_overfolded: Bool, is_cracked: Bool, is_smeared: Bool) -> Harm {
   false | true  | false => :cracked
   false | false | true  => :smeared
   false | false | false => :unharmed
+}
+
+pub fn Line.range_in_words(self) -> Text {
+  "{butter.figure(@coldest)} to {butter.figure(@warmest)} °C"
+}
+
+// A pastry's count of layers stops at the largest Int, which takes 32 folds or more.
+pub fn Line.layers_in_words(self) -> Text {
+  if @layers == Int.max_value() {
+    "over 9 quintillion layers"
+  } else {
+    "{@layers.with_commas()} layers"
+  }
 }
