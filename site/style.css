@@ -80,7 +80,7 @@ footer {
 }
 
 #advice { width: 100%; margin: 0; text-align: center; font: italic 1.2rem / 1.25 var(--font-heading); color: #ffd97a; }
-@media (width < 48rem) { #advice { font-size: 1rem; } }
+@media (width < 62rem) { #advice { font-size: 1rem; } }
 
 /* These don't shrink as their words change, so that the picture doesn't jump. */
 #advice { min-height: 2lh; }
@@ -122,7 +122,18 @@ aside {
   box-shadow: inset 6px 0 10px -4px #000a;
 }
 
-@media (width < 48rem) { aside { display: none; } }
+@media (width >= 48rem) { .open-card { display: none; } }
+
+@media (width < 48rem) {
+  aside { display: none; }
+  .controls > button { padding-inline: 0.5rem; }
+  .controls .fridge { min-width: 6rem; }
+  .controls .lesson { min-width: 9rem; }
+}
+
+dialog.card-sheet { display: flex; flex-direction: column; gap: 0.4rem; max-height: 80dvh; padding: 0.8rem 0.8rem 0.4rem; background: #2c1b11; }
+.card-sheet .turn-card { min-height: 0; }
+.card-sheet > button { flex: none; }
 
 /* It's a ruled recipe card, held up by a piece of tape. */
 .turn-card {

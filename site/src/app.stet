@@ -69,7 +69,7 @@ view Page() {
       <Gauges/>
       <Controls/>
     </footer>
-    <aside><TurnCard id="card"/></aside>
+    <aside><TurnCard id="card" on.pick={kitchen.make(:pick(value))}/></aside>
     <tooltips.Tooltips/>
   </main>
 }

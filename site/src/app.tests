@@ -1,4 +1,4 @@
-import test_tabs { BoundingBox, BrowserTab, TestColor, css, open_blank_tab, open_tab, wait }
+import test_tabs { BoundingBox, BrowserTab, TestColor, css, open_blank_tab, open_tab, role, wait }
 
 with test_tabs
 
@@ -370,7 +370,7 @@ test "a pastry outlasts the loss of the GPU" {
 
 test "the page fits a phone" {
   tab = open_tab("/")
-  tab.resize(375, 700)
+  tab.resize(each(375, 360), 700)
   expect not tab.overflows_horizontally(css("html"))
   expect tab.bounding_box(css("canvas")).height > 400
 }
@@ -629,6 +629,47 @@ test "a long card scrolls beside the picture, and no held key or double click pi
 
   tab.press_in(line_button(2), "enter")
   expect card_lines(tab).size == 1 and tab.is_focused(css(".turn-card"))
+}
+
+test "at 360 pixels, the verdict on twelve turns can be read, and keys reach and pick each line" {
+  set_time_limit(10m)
+  tab = after_twelve_turns()
+  tab.resize(360, 700)
+  window = BoundingBox { x: 0, y: 0, width: 360, height: 700 }
+  expect serve(tab).ends_with("and fell apart. Turn 6 did the most harm.")
+  expect is_within(tab.bounding_box(css("#advice")), window)
+  expect_readable(tab, 360)
+
+  expect card_lines(tab).is_empty()
+  for _ in 0..8 { tab.press("tab") }
+  expect tab.is_focused("Card")
+  tab.key_down("enter")
+  tab.key_repeat("enter")
+  tab.key_up("enter")
+  wait(500ms)
+  expect card_lines(tab).size == 12 and card_lines(tab)[5].ends_with("overfolded Did the most harm")
+  list = tab.bounding_box(css("#sheet ol"))
+  expect is_within(list, window) and is_within(tab.bounding_box(css("#sheet .blamed")), list)
+  expect not tab.overflows_horizontally(css("#sheet ol"))
+
+  for at in 0..12 {
+    tab.press("tab")
+    button = css("#sheet-{at} button")
+    expect tab.is_focused(button) and is_within(tab.bounding_box(button), list)
+  }
+
+  // Picking a line closes the card, to show the pastry, and so does U.
+  tab.press("enter")
+  expect not tab.is_visible(role(:dialog)) and tab.is_focused("Card")
+  tab.press("enter")
+  expect tab.is_visible(role(:dialog)) and card_lines(tab).size == 11
+  tab.press("u")
+  expect not tab.is_visible(role(:dialog))
+
+  tab.press("enter")
+  tab.resize(900, 600)
+  wait(200ms)
+  expect not tab.is_visible(role(:dialog)) and card_lines(tab).size == 10
 }
 
 test "a browser that has no GPU is told so" {

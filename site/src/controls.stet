@@ -1,6 +1,7 @@
 // The buttons under the picture, and their keys.
 import icons { Icon }
 import widgets/shortcuts { Command }
+import ./card_view { CardButton }
 import ./folds { Fold }
 import ./kitchen
 import ./probe { Nudge }
@@ -48,6 +49,7 @@ pub view Controls() {
     >
       <Icon name={icons.undo_2}/>"Go back"
     </MoveButton>
+    <CardButton/>
     <MoveButton
       move={:start_over}
       class={if kitchen.now.activity is :served(_) { "primary" } else { "ghost" }}
