@@ -4,11 +4,34 @@ import ./verdict { Verdict }
 
 // The position of the line that a loaf's verdict names, where the loaf `kept` this share.
 pub fn most_harmful(lines: [Line], verdict: Verdict, kept: Int?) -> Int? {
+  // An unharmed turn is never blamed.
+  claim if result is some(at) { 0 <= at < lines.size and lines[at].harm() != :unharmed }
+
+  claim if verdict == :overfolded { result == lines.find_where(line => line.layers > 54) }
+
+  // Any other loaf names a line unless it's flawless, or has no harmed line to name.
+  spec is_flawless = verdict is :honeycomb | :coarse | :heavy and kept == 100
+  claim if verdict != :overfolded {
+    (result is none) == (is_flawless or lines.all(line => line.harm() == :unharmed))
+  }
+
+  claim if verdict != :overfolded and result is some(named) {
+    is_charged_most(lines, named, lines.size)
+  }
+
   if verdict == :overfolded { return lines.find_where(line => line.harm() == :overfolded) }
   if verdict is :honeycomb | :coarse | :heavy and kept == 100 { return none }
 
   var worst: Int? = none, most = 0
   for at, line in lines {
+    invariant (worst is none) == lines[..at].all(earlier => earlier.harm() == :unharmed)
+    invariant if worst is some(named) {
+      0 <= named < at
+        and lines[named].harm() != :unharmed
+        and most == owed(lines, named, lines.size)
+        and is_charged_most(lines, named, at)
+    }
+
     if line.harm() == :unharmed { continue }
     charged = charge(lines, at)
     if worst is none or charged > most { (worst, most) = (at, charged) }
@@ -17,10 +40,44 @@ pub fn most_harmful(lines: [Line], verdict: Verdict, kept: Int?) -> Int? {
   worst
 }
 
+// Of the first `count` lines, no harmed one owes more than this one, and no earlier one as much.
+spec fn is_charged_most(lines: [Line], named: Int, count: Int) -> Bool {
+  require 0 <= named, count <= lines.size
+
+  every other in 0..count {
+    if lines[other].harm() != :unharmed {
+      owed(lines, other, lines.size) + Int(other < named) <= owed(lines, named, lines.size)
+    }
+  }
+}
+
+// The falls of the first `count` lines that are charged to this one, as the latest harmed so far.
+spec fn owed(lines: [Line], harmed: Int, count: Int) -> Int {
+  require 0 <= harmed, count <= lines.size
+
+  if count <= harmed { return 0 }
+  at = count - 1
+  is_latest = every between in harmed + 1..=at { lines[between].harm() == :unharmed }
+  before = if at == 0 { some(100) } else { lines[at - 1].share }
+  drop = if before is some(higher) and lines[at].share is some(lower) and lower < higher {
+    higher - lower
+  } else {
+    0
+  }
+
+  owed(lines, harmed, at) + (if is_latest { drop } else { 0 })
+}
+
 // A harmed line bears its own fall, and those of the unharmed lines up to the next harmed one.
 fn charge(lines: [Line], harmed: Int) -> Int {
+  require 0 <= harmed < lines.size
+  claim result == owed(lines, harmed, lines.size)
+
   var total = fall(lines, harmed)
   for later in harmed + 1..lines.size {
+    invariant total == owed(lines, harmed, later)
+    invariant every between in harmed + 1..later { lines[between].harm() == :unharmed }
+
     if lines[later].harm() != :unharmed { break }
     total += fall(lines, later)
   }

@@ -23,7 +23,12 @@ pub data Line {
   share: Int? = none,
 }
 
-pub fn Line.harm(self) -> Harm { harm_of(@layers > most_layers, @is_cracked, @is_smeared) }
+pub fn Line.harm(self) -> Harm {
+  claim (result == :overfolded) == (@layers > 54)
+  claim (result == :unharmed) == (@layers <= 54 and not @is_cracked and not @is_smeared)
+
+  harm_of(@layers > most_layers, @is_cracked, @is_smeared)
+}
 
 table harm_of(is_overfolded: Bool, is_cracked: Bool, is_smeared: Bool) -> Harm {
   true  | _     | _     => :overfolded

@@ -34,10 +34,13 @@ pub fn Pastry.new(seed: Int, celsius: F32 = butter.ideal) -> Pastry {
 // Presses the pastry under a pin, and returns how much that stretched it as a whole.
 pub fn Pastry.press(edit self, center: Vec2, radius: F32) -> F32 {
   // Pliable butter comes to no harm, and only warm butter mixes in.
-  claim if 10 <= old @celsius <= 18 { identical(@block, old @block) }
+  claim if not (old @celsius < 10 or old @celsius > 18) { identical(@block, old @block) }
   claim if old @celsius <= 18 {
     tally(@block.columns, :mixed) == tally(old @block.columns, :mixed)
   }
+
+  // No mixed butter goes back into a sheet.
+  claim tally(@block.columns, :mixed) >= tally(old @block.columns, :mixed)
 
   // Nothing is put down to the cold unless the butter was cold.
   claim if old @celsius >= 10 { @lost_to_cold == old @lost_to_cold }
@@ -53,7 +56,7 @@ pub fn Pastry.press(edit self, center: Vec2, radius: F32) -> F32 {
 }
 
 fn Pastry.strain(edit self, column: Int, stretch: F32) {
-  claim if 10 <= old @celsius <= 18 { identical(@block, old @block) }
+  claim if not (old @celsius < 10 or old @celsius > 18) { identical(@block, old @block) }
 
   match butter.temper(@celsius) {
     :brittle => {
@@ -83,6 +86,7 @@ table thickest_to_fold(fold: Fold) -> F32 {
 // A pastry warms as it's folded, and it's the temperature that it `began_at` that counts.
 pub fn Pastry.fold(edit self, fold: Fold, began_at: F32) {
   claim @folds == old @folds + [fold]
+  claim tally(@block.columns, :mixed) >= tally(old @block.columns, :mixed)
 
   // Up to 54 layers, each speck is just where the fold laid it, unless the butter was cold.
   claim if began_at >= 10 and @hoped_layers() <= 54 {

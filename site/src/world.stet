@@ -8,7 +8,7 @@ import ./camera { Camera }
 import ./card { Card }
 import ./dust { Dust }
 import ./folding { Folding }
-import ./folds { Fold }
+import ./folds { Fold, tally }
 import ./line { Line }
 import ./loaf { Loaf }
 import ./outline { Rib }
@@ -61,6 +61,15 @@ pub type World {
   claim every method {
     if @pastries_begun != old @pastries_begun { not @pin.is_pressing() and @hand is none }
   }
+  // While it's the same block, no later work changes a finished turn's line or how a turn began.
+  claim every method {
+    if @pastries_begun == old @pastries_begun { @card.agrees_with(old @card) }
+  }
+  // No speck has moved since this turn began, unless the card says so.
+  claim @card.is_cracked()
+    or @card.is_smeared()
+    or @pastry.block.columns == @card.start().pastry.block.columns
+  claim if @grip == :spent and @hand is some(hand) { not hand.is_pressing }
   // A loaf only ever leaves for the front of the shelf.
   claim every method {
     if old @activity is :baking(bake) | :served(bake) and not @is_baked() {
@@ -112,7 +121,19 @@ fn World.is_under_pin(self) -> Bool { @activity is :resting | :rolling(_) }
 
 // A move that isn't allowed does nothing.
 pub fn World.make(edit self, move: Move) {
-  claim if move is not :start_over | :pick(_) | :go_back { identical(@pastry, old @pastry) }
+  claim if move is not :start_over | :pick(_) | :go_back or not old @allows(move) {
+    identical(@pastry, old @pastry) and identical(@card, old @card)
+  }
+
+  // Any line can be picked at any time. Going back picks the last, or abandons a fold.
+  spec was_folding = old @activity is :folding(_)
+  spec line_count = old @card.turns.size + Int(old @card.rolling is not none)
+  claim if move is :pick(at) and 0 <= at < line_count { @is_back_at(at, old self) }
+  claim if move == :go_back and was_folding { @is_back_at(old @card.turns.size, old self) }
+  claim if move == :go_back and not was_folding and line_count > 0 {
+    @is_back_at(line_count - 1, old self)
+  }
+
   claim if move == :bake and old @allows(move) {
     @activity is :baking(bake)
       and identical(bake.loaf, Loaf.of(@pastry))
@@ -140,7 +161,20 @@ pub fn World.make(edit self, move: Move) {
   }
 }
 
+// The counter has the very pastry that began this turn, and the card has only the lines before it.
+spec fn World.is_back_at(self, at: Int, before: World) -> Bool {
+  0 <= at < before.card.starts.size
+    and identical(@pastry, before.card.starts[at].pastry)
+    and @card.turns.size == at
+    and @card.rolling is none
+    and @activity is :resting
+    and @grip != :firm
+}
+
 pub fn World.bring_new_block(edit self, celsius: F32) {
+  claim @card.turns.is_empty() and @card.rolling is none and @last_try is none
+  claim identical(@card.start().pastry, @pastry)
+
   @clear_counter()
   @pastries_begun += 1
   @pastry = Pastry(@pastries_begun, celsius)
@@ -189,6 +223,16 @@ pub fn World.step(edit self, seconds: F32) {
     after.fold == before.fold and identical(after.began_at, before.began_at)
   }
 
+  // It takes going back to strike out a line, or to return mixed butter to a sheet.
+  claim @card.turns.size >= old @card.turns.size
+  claim tally(@pastry.block.columns, :mixed) >= tally(old @pastry.block.columns, :mixed)
+
+  // A pin that was held down while going back presses nothing.
+  claim if old @activity is :resting and old @grip == :spent {
+    identical(@pastry.block, old @pastry.block)
+      and identical(@pastry.slab.thicknesses, old @pastry.slab.thicknesses)
+  }
+
   @time += seconds
   if not @is_baked() {
     @pastry.rest(if @activity is :chilling { :fridge } else { :kitchen }, seconds)
@@ -207,6 +251,11 @@ pub fn World.step(edit self, seconds: F32) {
 }
 
 fn World.carry_on(edit self, seconds: F32) {
+  claim tally(@pastry.block.columns, :mixed) >= tally(old @pastry.block.columns, :mixed)
+  claim if old @activity is :folding(before) and @activity is :folding(after) {
+    after.fold == before.fold and identical(after.began_at, before.began_at)
+  }
+
   match edit @activity {
     :resting => @use_pin(@hand else Hand { at: @pin.center }, seconds)
     :rolling(sweep) => {
@@ -236,6 +285,8 @@ table room_of(activity: Activity) -> F32 {
 }
 
 fn World.use_pin(edit self, hand: Hand, seconds: F32) {
+  claim tally(@pastry.block.columns, :mixed) >= tally(old @pastry.block.columns, :mixed)
+
   @pin.follow(hand, @pastry.slab, seconds)
   if not @pin.is_pressing() { return }
   stretch = @card.press(edit @pastry, @pin.center, pin.radius)
@@ -244,6 +295,8 @@ fn World.use_pin(edit self, hand: Hand, seconds: F32) {
 
 fn World.finish_fold(edit self, fold: Fold, began_at: F32) {
   proved require @activity is :folding(folding) and identical(folding.began_at, began_at)
+  claim @card.turns.size == old @card.turns.size + 1 and identical(@card.start().pastry, @pastry)
+  claim @activity is :resting
 
   @card.fold(edit @pastry, fold, began_at, @pin)
   @activity = :resting
@@ -281,11 +334,17 @@ pub fn World.raw_ribs(self) -> List<Rib> {
 pub fn World.is_baked(self) -> Bool { @activity is :baking(_) | :served(_) }
 
 pub fn World.lines(self) -> List<Line> {
+  claim result.size == @card.turns.size + Int(@card.rolling is not none)
+  claim every at, line in @card.turns { identical(result[at], line) }
+  claim if @card.rolling is some(line) { result[@card.turns.size].harm() == line.harm() }
+
   @card.lines(if @activity is :baking(bake) | :served(bake) { bake.percent_kept } else { none })
 }
 
 // The position of the line that the verdict names, once there's a verdict to read.
 pub fn World.blamed(self) -> Int? {
+  claim if result is some(at) { @lines()[at].harm() != :unharmed }
+
   :served(bake) = @activity else return none
   blame.most_harmful(@lines(), bake.verdict, bake.percent_kept)
 }
