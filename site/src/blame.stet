@@ -75,6 +75,7 @@ fn charge(lines: [Line], harmed: Int) -> Int {
 
   var total = fall(lines, harmed)
   for later in harmed + 1..lines.size {
+    // Every line so far has been unharmed, so each fall has been this one's to bear.
     invariant total == owed(lines, harmed, later)
     invariant every between in harmed + 1..later { lines[between].harm() == :unharmed }
 

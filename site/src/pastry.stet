@@ -57,6 +57,7 @@ pub fn Pastry.press(edit self, center: Vec2, radius: F32) -> F32 {
 
 fn Pastry.strain(edit self, column: Int, stretch: F32) {
   claim if not (old @celsius < 10 or old @celsius > 18) { identical(@block, old @block) }
+  claim tally(@block.columns, :mixed) >= tally(old @block.columns, :mixed)
 
   match butter.temper(@celsius) {
     :brittle => {

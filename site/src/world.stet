@@ -286,6 +286,7 @@ table room_of(activity: Activity) -> F32 {
 
 fn World.use_pin(edit self, hand: Hand, seconds: F32) {
   claim tally(@pastry.block.columns, :mixed) >= tally(old @pastry.block.columns, :mixed)
+  claim if not hand.is_pressing { identical(@pastry, old @pastry) }
 
   @pin.follow(hand, @pastry.slab, seconds)
   if not @pin.is_pressing() { return }
