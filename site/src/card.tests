@@ -267,6 +267,7 @@ test "a pin that's held down does nothing after going back, until it's pressed a
   }
 
   expect world.pastry.slab.thicknesses.all(thickness => thickness == 22)
+  expect world.pin.center.x == World().pin.center.x
 
   // Nor does it cut short a stroke that's made by a key.
   world.make(:roll)

@@ -33,7 +33,7 @@ pub type Activity =
   | baking(Baking)
   | served(Baking)
 
-// Whether the pointer is down. A `spent` grip began before going back, and presses nothing.
+// Whether the pointer is down. A `spent` grip began before going back, and does nothing.
 pub type Grip = open | firm | spent
 
 // How a bake came out.
@@ -69,7 +69,8 @@ pub type World {
   claim @card.is_cracked()
     or @card.is_smeared()
     or @pastry.block.columns == @card.start().pastry.block.columns
-  claim if @grip == :spent and @hand is some(hand) { not hand.is_pressing }
+  // A spent grip has no hold on the pin.
+  claim if @grip == :spent { @hand is none }
   // A loaf only ever leaves for the front of the shelf.
   claim every method {
     if old @activity is :baking(bake) | :served(bake) and not @is_baked() {
@@ -89,11 +90,10 @@ pub fn World.resize(edit self, aspect: F32) { @camera.aspect = aspect }
 // `uv` runs from (0, 0) to (1, 1) across the picture.
 pub fn World.point(edit self, uv: Vec2, is_down: Bool) {
   @grip = if not is_down { :open } else if @grip == :spent { :spent } else { :firm }
-  is_pressing = @grip == :firm
   at = @camera.place_at(uv)
-  @hand = Hand { at, is_pressing }
+  if @grip != :spent { @hand = Hand { at, is_pressing: is_down } }
   @probe = Probe.near(at, @upright_ribs()) else @probe
-  if is_pressing and @activity is :rolling(_) { @activity = :resting }
+  if @grip == :firm and @activity is :rolling(_) { @activity = :resting }
 }
 
 pub fn World.nudge_probe(edit self, nudge: Nudge) { @probe = @probe.nudged(nudge) }
