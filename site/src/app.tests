@@ -532,7 +532,13 @@ test "the card shows which line spoiled a loaf, and after U a chill saves it" {
   (turns, specks) = (card_lines(tab), tab.texts(css("#specks dd")))
   press_briskly(tab, ["r"])
   expect card_lines(tab).size == 4 and tab.count(css(".share")) == 3
+
+  // In a low window the card has to scroll, to show the mark that its last line gains.
+  page = tab.bounding_box(css("main"))
+  tab.resize(800, 480)
   expect serve(tab).ends_with("gives no lift. The last rolling did the most harm.")
+  expect is_within(tab.bounding_box(css(".blamed")), tab.bounding_box(css(".turn-card ol")))
+  tab.resize(page.width.to_int_clamped(0, 2000), page.height.to_int_clamped(0, 2000))
   expect card_lines(tab) == [
     "1. Letter fold, 3 layers 100% 12.0 to 14.6 °C, unharmed",
     "2. Letter fold, 9 layers 100% 15.0 to 17.5 °C, unharmed",

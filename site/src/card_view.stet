@@ -51,13 +51,13 @@ pub view CardButton() {
 pub view TurnCard(id: Literal, on.pick: Int, ...section) {
   live lines = kitchen.now.lines()
   live blamed = kitchen.now.blamed()
-  live line_to_show = @blamed else (@lines.size - 1)
 
   task keep_in_view {
-    restart on @line_to_show
+    restart on @blamed, @lines.size
 
     await next_draw()
-    if @line_to_show >= 0 { Window.scroll_into_view("{id}-{@line_to_show}") }
+    at = @blamed else (@lines.size - 1)
+    if at >= 0 { Window.scroll_into_view("{id}-{at}") }
   }
 
   // It takes the focus when a line that had it is picked, and so goes.
