@@ -23,7 +23,7 @@ Nothing is saved. A new block or a lesson discards a raw pastry and its card, th
 The specks stand in 144 columns of 216. Each is dough, butter, or butter that has mixed into the dough. The pin makes columns lower and wider, a crack or a smear makes specks trade places, and a fold deals them out and stacks them again. Touching specks count as bonded, so bonds aren't stored, and aren't springs. A fold multiplies plates as it does sheets, so an overfolded cold pastry may rise more than a pliable one.
 
 **Rolling and folding never change the number of butter or dough specks.**
-- Proved: every block has 7,776 specks of butter, counting those that have mixed in, and 23,328 of dough, with 216 in each column, whatever is done to it. The number that have mixed in never falls (block.stet). Only going back, which brings back an earlier pastry whole, returns mixed butter to a sheet.
+- Proved: every block has 7,776 specks of butter, counting those that have mixed in, and 23,328 of dough, with 216 in each column, whatever is done to it. The number that have mixed in never falls, except by going back or taking a new block (block.stet, world.stet).
 - Proved: a fold lays each speck in its place, with the panels in order, and each overturned one upside down and end for end (folds.stet).
 - Only tested: that this multiplies the layers, for all 76 recipes of up to 54 layers. Also that a flap is seen to land where its specks do, and that the page prints the totals.
 
@@ -68,11 +68,18 @@ The specks stand in 144 columns of 216. Each is dough, butter, or butter that ha
 - Proved: every loaf's share is in the range for its verdict, and is missing exactly when it's Overfolded (verdict.stet, baking.stet). It's the share of the pastry that went into the oven, and doesn't change (world.stet).
 - Only tested: that all 76 unspoiled recipes read 100%, that the share follows the rise, and that the page prints it.
 
-**The card has a line for each turn.** A turn runs from a new block, or the end of a fold, to the end of the next fold. Its line gives the fold, the layers that the folds so far multiply to, and the coldest and warmest that the butter was as the pin stretched it or as the fold began. It's "cracked", "smeared" or both if the cold or the warmth moved or mixed in any speck, and otherwise "unharmed", but every line from the first fold past 54 layers is "overfolded". Its share is what baking at the end of that turn would have printed, and later work never changes it. Once the pin has stretched the pastry since the last fold, there's one more line, "Last rolling", which gets its share as it goes into the oven.
+**The card has a line for each turn.** A turn runs from a new block, or the end of a fold, to the end of the next fold. Its line gives the fold, the layers that the folds so far multiply to, and the coldest and warmest that the butter was as the pin stretched it or as the fold began. It's "cracked", "smeared" or both if the cold or the warmth moved or mixed in any speck, and otherwise "unharmed", but every line from the first fold past 54 layers is "overfolded". Its share is what baking at the end of that turn would have printed, and later work never changes it. Once the pin has stretched the pastry since the last fold, there's one more line, "Last rolling", which gets its share as it goes into the oven. A count of layers that passes 2⁶³ reads "over 9 quintillion".
+- Proved: a finished line's share and layers are those of the pastry that its turn left, and the share is worked out as the oven's is. The line never changes while it's on the card (card.stet, world.stet).
+- Proved: a press marks its turn exactly when it changes the specks, as cracked below 10 °C and as smeared above 18 °C. Up to 54 layers, a fold marks it as cracked exactly when it leaves them other than as it laid them. Until a turn is marked, its specks lie as they did when it began. A line is unharmed exactly when it has no mark and 54 layers or fewer, and overfolded exactly when it has more (card.stet, line.stet, world.stet).
+- Only tested: the temperatures, which word a mark gets, when "Last rolling" appears and its share, and that the page prints the lines, scrolls them and keeps them clear of the picture.
 
 **The verdict names the turn that did the most harm, and never an unharmed one.** A line's fall is how far its share is below the one before, starting from 100, and a rise counts as 0. A harmed line is charged with its own fall, and those of the unharmed lines up to the next harmed one. The one that's charged most is named, even if that's with 0, and the earliest wins a tie. A loaf whose sheets held and kept 100% names none, and an Overfolded one names the first fold past 54 layers. The card marks that line once the loaf is served.
+- Proved: the line that's picked from a card follows these rules (blame.stet), and the one that the kitchen names is never unharmed (world.stet).
+- Only tested: that it's picked by the served loaf's verdict and share, the sentence, and the mark.
 
-**Going back gives exactly the pastry that began that turn.** That line and all later ones go. It works at any time, takes over from the baker, and puts a loaf on the shelf. During a fold, "Go back" abandons the fold and goes to the start of that turn. The pastry's luck returns with it, and the pin goes back to where it lay, so the same keys at the same temperatures do the same harm. A pin that's held down presses nothing until it's let go and pressed again. When the same block is baked again, the verdict ends with how its previous bake came out, even if that one was still in the oven. A new block or a lesson forgets it.
+**Going back gives exactly the pastry that began that turn.** That line and all later ones go. It works at any time, takes over from the baker, and puts a loaf on the shelf. During a fold, "Go back" abandons the fold and goes to the start of that turn. The pastry's luck returns with it, and the pin goes back to where it lay, so the same keys at the same temperatures do the same harm. A pin that's held down does nothing until it's let go and pressed again. When the same block is baked again, the verdict ends with how its previous bake came out, even if that one was still in the oven. A new block or a lesson forgets it.
+- Proved: the card keeps the block as it came and the pastry as each fold left it, and nothing changes them. Whatever is going on, picking a line or going back puts that very pastry on the counter, with its specks, shape, temperature, folds, blame and luck, and keeps just the lines before it. A loaf goes to the shelf, and a new block has an empty card and no last try (card.stet, world.stet).
+- Only tested: that the same keys do the same harm, that a held pin stays idle until it's pressed again, that the baker stops, what the last try says, and the buttons and keys.
 
 The proofs are about calls that return, so they don't rule out a panic. The temperature, the raw shapes, the loupe's bonds, the chart's scale and words, the advice and the lessons are only tested. The page's tests run its shaders on a GPU that's drawn in software, and look for the dough, the butter, a smear, the pin, a flap, the loupe, the chart, the rooms, the crumb, the shelf and the flour. It hasn't been run on a real GPU.
 
@@ -83,6 +90,7 @@ It's all in site/src. Start with world.stet.
 - The rules, in whole numbers: specks, folds, block and steam. The longer part of the proof about folds is in proofs/.
 - The raw pastry: pastry, slab, butter, damage, pin and sweep. outline and folding say where its columns appear.
 - The oven: baking, loaf, scraps, crumb and verdict.
-- The page: app, kitchen, controls, gauges, chart, advice and baker. The shaders are in draw/.
+- The card of turns: card, line and blame.
+- The page: app, kitchen, controls, gauges, card_view, chart, advice and baker. The shaders are in draw/.
 
-The page uses Stet's look, icons, tooltips and shortcuts. It leaves out extra/zoomable, since the loupe draws the specks afresh and dragging is for the pin. It leaves out toasts too, since advice has to stay up for as long as it's true.
+The page uses Stet's look, icons, tooltips, shortcuts and dialog. It leaves out extra/zoomable, since the loupe draws the specks afresh and dragging is for the pin. It leaves out toasts too, since advice has to stay up for as long as it's true. The card is a list of buttons and not an extra/data_table, since each line is one thing to press, has only one order, and is too narrow for columns. It doesn't use extra/undo, which goes a step at a time, forgets its oldest, and hides the steps that the card's claims are about.
