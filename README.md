@@ -12,7 +12,7 @@ A block of croissant dough, seen from the side and made of 31,104 bonded specks.
 - **Roll** by dragging the pin. Each stroke goes deeper than the last. `R` makes a whole stroke. A second finger is ignored, and a key that's held makes just one move.
 - **Fold** it in two, three or four (`2`, `3`, `4`), once it's thin enough.
 - **Chill** it (`C`), and take it out before it goes hard. The kitchen and the pin both warm it.
-- **Point** at it, or use the arrow keys, to count the layers there, and to see its specks and bonds in the loupe. The chart on the cupboard has the count all along it. Its words say so, mark its scale with 0 and its top, and explain that red is lost layers whenever there are any.
+- **Point** at it, or use the arrow keys, to count the layers there, and to see its specks and bonds in the loupe. The chart on the cupboard has the good layers all along it in gold, and the lost or broken ones in red. Its scale is marked with 0 and its top.
 - **Bake** it (`B`), and start a new block (`N`). The last three loaves stay on the shelf, even one that was still in the oven.
 - **Go back** (`U`) to the start of the last line on the card of turns, or pick any line, and try that turn again. On a narrow screen the card opens from a button.
 
@@ -31,6 +31,10 @@ The specks stand in 144 columns of 216. Each is dough, butter, or butter that ha
 - Proved: the count for the column that's being looked at is the number of times that a line up its specks goes into unmixed butter. Its bands are whole and in order, with none repeated and no unmixed butter left out (specks.stet, world.stet).
 - Proved: when a place picks a column, it lies between that column's edges (probe.stet). The needle then stays with that column until the pointer moves again.
 - Only tested: turning the pointer into a place, that every column can be picked, by pointer or by keys, and that the page prints that count under those bands. While flaps are moving, the count and the chart are still those of the flat pastry, and the label says "before folding".
+
+**The gold in each bar of the chart is exactly that column's good layers.** A layer is good at a column if its sheet runs on for six columns to both sides, by any branch, as the oven judges it. For the chart alone, a sheet that reaches an end of the pastry runs on past it. The rest of the bar is red, up to the layers that were folded, and whenever there's any red the caption ends "Red is lost or broken." During a fold and once it's baked, the chart is that of the raw pastry as it last lay flat. The figure under the needle still counts every band. Where some of them aren't good it adds how many are, as in "25 layers here, 12 good", so its last number is always the height of the gold.
+
+**A pastry of up to 54 layers that was only worked from 10 to 18 °C has no red, even at its ends.**
 
 **Butter that has mixed into the dough gives no lift.**
 - Proved: a loaf would have the very same shape, pockets and growth with dough in place of its mixed butter. So that butter neither lifts nor seals (steam.stet, loaf.stet).
