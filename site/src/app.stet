@@ -47,7 +47,7 @@ task play {
       unspent -= step_seconds
     }
 
-    scene.draw(kitchen.now, canvas)
+    scene.draw(kitchen.now, kitchen.chart, canvas)
   }
 }
 

@@ -436,7 +436,7 @@ test "the chart speaks of red once a cold fold has cracked the sheets, and not b
   expect tab.texts(css("#chart, #scale span")) == ["Layers along the pastry", "1", "0"]
   press_briskly(tab, ["3"])
   expect tab.texts(css("#chart, #scale span"))
-    == ["Layers along the pastry. Red is lost layers.", "3", "0"]
+    == ["Layers along the pastry. Red is lost or broken.", "3", "0"]
   expect tab.texts(css("#specks dd")) == ["7,776 butter, 23,328 dough", "0 of the butter mixed in"]
 }
 
@@ -491,7 +491,7 @@ test "three turns with no chilling are mostly walls, and all that's said of them
   look(tab)
   expect walls_seen(tab) > 26
   expect tab.texts(css("#chart, #scale span"))
-    == ["Layers along the pastry. Red is lost layers.", "27", "0"]
+    == ["Layers along the pastry. Red is lost or broken.", "27", "0"]
   expect tab.texts(css("#advice"))[0].starts_with("Bready, at 2.0× its height. It kept 58% ")
 
   for (width, height) in [(360, 700), (360, 500), (640, 360)] {
@@ -512,6 +512,62 @@ test "on a phone, a scale with a long top stays on the screen" {
   press_briskly(tab, ["r", "r", "r"])
   expect tab.texts(css("#scale span")) == ["16,384", "0"]
   expect_readable(tab, 360)
+}
+
+// The share of the chart that's drawn in gold, at 9 heights in each of 12 bars. The rest has to be
+// red.
+fn gold_seen(tab: BrowserTab) -> F64 {
+  look(tab)
+  scale = tab.bounding_box(css("#scale"))
+  left = scale.x + scale.width
+  width = tab.bounding_box(css("canvas")).width - 2 * left
+  var gold = 0
+  for across in 0..12 {
+    for down in 0..9 {
+      (x, y) =
+        (left + width * (F64(across) + 0.5) / 12, scale.y + scale.height * (F64(down) + 0.5) / 9)
+      seen = tab.color_at(css("canvas"), x, y)
+      expect seen.r > 45
+      if seen.r < seen.g * 2 { gold += 1 }
+    }
+  }
+
+  F64(gold) / 108
+}
+
+test "the chart is half red before a bready loaf is baked, and gold again after U" {
+  set_time_limit(10m)
+  tab = open_kitchen()
+  expect gold_seen(tab) == 1 and tab.texts(css("#chart")) == ["Layers along the pastry"]
+  press_briskly(tab, ["r", "r", "3", "r", "r", "3", "r", "r", "3", "r"])
+  expect 0.25 < gold_seen(tab) < 0.6
+  expect tab.texts(css("#chart, #scale span"))
+    == ["Layers along the pastry. Red is lost or broken.", "27", "0"]
+
+  expect serve(tab).starts_with("Bready")
+  expect 0.25 < gold_seen(tab) < 0.6
+  tab.press("u")
+  expect gold_seen(tab) > 0.95
+}
+
+test "the chart turns red when a fourth letter fold ends, and gold when that turn is picked" {
+  set_time_limit(10m)
+  tab = open_kitchen()
+  for _ in 0..3 {
+    press_briskly(tab, ["r", "r", "3"])
+    chill_to(tab, 12)
+  }
+
+  press_briskly(tab, ["r", "r"])
+  tab.press("3")
+  wait(1s)
+  expect tab.texts(css("#chart, #scale span")) == ["Layers along the pastry", "27", "0"]
+  wait(6s)
+  expect gold_seen(tab) < 0.01 and tab.texts(css("#scale span")) == ["81", "0"]
+
+  tab.click(line_button(4))
+  expect gold_seen(tab) == 1
+  expect tab.texts(css("#chart, #scale span")) == ["Layers along the pastry", "27", "0"]
 }
 
 // ## The card of turns

@@ -1,7 +1,6 @@
 // The figures under the picture.
 import ./advice
 import ./butter
-import ./chart { Chart }
 import ./kitchen
 
 const thermometer_top: F32 = 28
@@ -54,15 +53,14 @@ pub view Labels() {
 }
 
 view ChartLabels() {
-  live chart = Chart.of(kitchen.now.pastry)
   live percent = kitchen.now.left_end_across() * 100
 
   <p id="chart">
     "Layers along the pastry"
-    if @chart.has_lost_layers() { ". " <b>"Red is lost layers."</b> }
+    if kitchen.chart.has_red() { ". " <b>"Red is lost or broken."</b> }
   </p>
   <p id="scale" style.--across="{@percent}cqw">
-    <span>{@chart.top().with_commas()}</span>
+    <span>{kitchen.chart.top().with_commas()}</span>
     <span>"0"</span>
   </p>
 }

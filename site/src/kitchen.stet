@@ -1,11 +1,15 @@
 // The page's state: the one world that all of its views show and change.
 import shading { Vec2 }
 import ./baker { Baker, Lesson }
+import ./chart { Chart }
 import ./probe { Nudge }
 import ./world { Move, World }
 
 // The world holds nothing on the GPU, so a pastry outlasts the loss of one.
 pub var now = World()
+
+// The picture and the words around it share this, so that it's only worked out once for a frame.
+pub live chart = Chart.of(@now.pastry)
 
 // The baker steps aside as soon as a visitor does anything to the pastry.
 var teacher: Baker? = none

@@ -150,7 +150,7 @@ test "a verdict agrees with the layers counted, the rise and the thermometer" (
   if verdict.reason.starts_with("Warm") { expect turns.any(turn => turn.0.celsius > 12) }
 }
 
-// The share of the chart that's red.
+// The share of the folded layers that can't be counted.
 fn share_lost(pastry: Pastry) -> F64 {
   1 - F64(layer_counts(pastry).sum()) / F64(144 * pastry.hoped_layers())
 }

@@ -1,5 +1,5 @@
 // What's drawn over the pastry to explain it: the probe's needle, with a dot in each band that it
-// crosses, and a bar under each column for its layers.
+// crosses, and a bar under each column for its good layers.
 import gpu
 import graphics { RenderPass }
 import shading { Quad, Rgb, Rgba, Vec2, rgb, rgba, saturate, vec2 }
@@ -55,15 +55,14 @@ fn Mark.distance_to(self, point: Vec2) -> F32 {
 
 data Bar { left: F32, right: F32, height: F32, color: Rgb }
 
-// The chart stands on the front of the cupboard. Layers that have been lost show in red.
-pub fn draw_chart(edit pass: RenderPass, probe: Probe, pastry: Pastry, ribs: [Rib]) {
-  chart = Chart.of(pastry)
+// The chart stands on the front of the cupboard. Layers that are lost or broken show in red.
+pub fn draw_chart(edit pass: RenderPass, probe: Probe, chart: Chart, ribs: [Rib]) {
   picture_height = pass.camera.size.y.abs()
   layer_height = picture_height * 0.09 / F32(chart.top())
   base = picture_height * -0.15
 
   var bars = List<Bar>()
-  for column, count in chart.counts {
+  for column, good in chart.gold {
     (left, right) = (ribs[column].foot.x, ribs[column + 1].foot.x)
     color = if column == probe.column { rgb(4, 3.5, 2.5) } else { rgb(0.9, 0.48, 0.05) }
     bars.push(Bar {
@@ -73,7 +72,7 @@ pub fn draw_chart(edit pass: RenderPass, probe: Probe, pastry: Pastry, ribs: [Ri
       color: rgb(0.5, 0.05, 0.03),
     })
 
-    bars.push(Bar { left, right, height: F32(count) * layer_height, color })
+    bars.push(Bar { left, right, height: F32(good) * layer_height, color })
   }
 
   pass.draw_quads(

@@ -4,6 +4,7 @@ import gpu
 import graphics { Frame, RenderPass, Texture }
 import shading { Camera2d, black, vec2 }
 import ../camera
+import ../chart { Chart }
 import ../pin
 import ../world { World }
 import ./baked { Baked }
@@ -15,7 +16,7 @@ import ./rooms
 import ./section { Section }
 import ./shelf
 
-pub fn draw(world: World, canvas: HTMLCanvasElement) {
+pub fn draw(world: World, chart: Chart, canvas: HTMLCanvasElement) {
   var frame = Frame.new(canvas)
   view = world.camera.view()
   size = vec2(F32(frame.width), F32(frame.height))
@@ -36,14 +37,21 @@ pub fn draw(world: World, canvas: HTMLCanvasElement) {
     counter_view = slid(view, world.camera.slide)
     pass.camera = counter_view
     haze.draw_round_shadow(edit pass, world.pin.center, pin.radius)
-    draw_pastry(edit pass, world, raw, loaf, pixel_size)
+    draw_pastry(edit pass, world, chart, raw, loaf, pixel_size)
     pass.camera = counter_view
     rolling_pin.draw(edit pass, world.pin, pixel_size)
     loupe.draw(edit pass, close_up, size)
   })
 }
 
-fn draw_pastry(edit pass: RenderPass, world: World, raw: Section, loaf: Baked?, pixel_size: F32) {
+fn draw_pastry(
+  edit pass: RenderPass,
+  world: World,
+  chart: Chart,
+  raw: Section,
+  loaf: Baked?,
+  pixel_size: F32,
+) {
   ribs = world.ribs()
   pass.camera = world.camera.view()
   haze.draw_pastry_shadow(edit pass, ribs)
@@ -54,7 +62,7 @@ fn draw_pastry(edit pass: RenderPass, world: World, raw: Section, loaf: Baked?, 
     marks.draw_probe(edit pass, world.probe, world.pastry, ribs, pixel_size)
   }
 
-  marks.draw_chart(edit pass, world.probe, world.pastry, world.upright_ribs())
+  marks.draw_chart(edit pass, world.probe, chart, world.upright_ribs())
   haze.draw_motes(edit pass, world.dust.motes)
 }
 
