@@ -2,20 +2,24 @@
 import ./baking { Baking }
 import ./block { column_count, most_layers }
 import ./butter
+import ./chart { Chart }
 import ./pastry { Pastry }
 import ./world { World }
 
 const enough_layers = 24
 
-// The count is of the pastry as it last lay flat, so the label says if it has changed since.
-pub fn layers_here(world: World) -> Text {
+// The count is of the pastry as it last lay flat, so the label says if it has changed since. It
+// always counts every band that the needle crosses, and adds the height of the gold if that's less.
+pub fn layers_here(world: World, chart: Chart) -> Text {
   moment = match world.activity {
     :resting | :rolling(_) | :chilling => ""
     :folding(_) => " before folding"
     :baking(_) | :served(_) => " before baking"
   }
 
-  "{world.layers_at_probe().with_noun("layer", "layers")} here{moment}"
+  (layers, gold) = (world.layers_at_probe(), chart.gold[world.probe.column])
+  good = if gold == layers { "" } else { ", {gold} good" }
+  "{layers.with_noun("layer", "layers")} here{moment}{good}"
 }
 
 pub fn for_world(world: World) -> Text {

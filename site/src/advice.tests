@@ -1,7 +1,12 @@
 import shading { vec2 }
+import ./card { chilled_turns }
+import ./chart { after_cold_half_fold }
 import ./folds { Fold }
+import ./good { good_by_oven }
 import ./pastry { layer_counts }
 import ./world { Move, chill_to, pass_time, play, turn, two_chilled_turns }
+
+fn figure(world: World) -> Text { layers_here(world, Chart.of(world.pastry)) }
 
 test "the advice follows a turn, and warns of a long chill" {
   var world = World()
@@ -49,7 +54,7 @@ test "a pastry that's folded until no layer is left isn't told that it has plent
     world.make(:take_out)
   }
 
-  expect layers_here(world) == "0 layers here"
+  expect figure(world) == "0 layers here"
   expect for_world(world).starts_with("That's too many folds")
 }
 
@@ -108,13 +113,57 @@ test "the label counts the bands that are drawn above it, or says when it counte
     world.point(vec2(F32(x) / 255, 0.7), false)
     for _ in 0..steps { world.step(1.0 / 60.0) }
 
-    label = layers_here(world)
+    said = figure(world)
+    (label, good) = said.cut_text(", ")
+    gold = good_by_oven(world.pastry.block.columns)[world.probe.column]
+    if gold == world.layers_at_probe() { expect good is none } else { expect good == "{gold} good" }
+
     expect label.ends_with("before baking") == world.is_baked()
     if world.is_baked() { continue }
     if world.activity is :folding(_) and label.ends_with("before folding") { continue }
     drawn = bands_drawn_at(world, world.camera.place_at(vec2(world.probe_across(), 0)).x)
     expect label == "{drawn.with_noun("layer", "layers")} here"
   }
+}
+
+fn figure_at(take world: World, column: Int) -> Text {
+  while world.probe.column != column {
+    world.nudge_probe(if world.probe.column < column { :right } else { :left })
+  }
+
+  figure(world)
+}
+
+test "an unspoiled pastry's figure is just its layers, in the middle and at both ends" {
+  var world = chilled_turns(3)
+  play(edit world, [:roll])
+  for column in [0, 72, 143] {
+    expect figure_at(World(), column) == "1 layer here"
+    expect figure_at(world, column) == "27 layers here"
+  }
+
+  world.make(:bake)
+  for column in [0, 72, 143] {
+    expect figure_at(world, column) == "27 layers here before baking"
+  }
+}
+
+test "beside a gap, the figure counts both layers and says that one is good" {
+  world = after_cold_half_fold()
+  expect world.pastry.block.layer_counts()[129..135] == [2, 1, 1, 1, 1, 2]
+  expect [72, 123, 140].all(column => figure_at(world, column) == "2 layers here")
+  expect [124, 129, 134, 139].all(column => figure_at(world, column) == "2 layers here, 1 good")
+  expect figure_at(world, 130) == "1 layer here"
+}
+
+test "a smeared pastry's figure gives its good layers, flat, folding and baked" {
+  var world = World()
+  play(edit world, turn + turn + turn + [:roll])
+  expect figure(world) == "27 layers here, 11 good"
+  (move, moment) = each((Move.fold(:half), "folding"), (Move.bake, "baking"))
+  world.make(move)
+  pass_time(edit world, 1)
+  expect figure(world) == "27 layers here before {moment}, 11 good"
 }
 
 fn once_baked(take world: World) -> Text {

@@ -157,10 +157,14 @@ test "the fridge makes the butter brittle, and rolling then opens gaps in it" {
   for step, seen in along_sheet[..20] {
     x = 20 + F64(step) * 1.5
     point(tab, x, 71.5)
-    if is_butter(seen) { expect tab.texts(css("#layers")) == ["1 layer here"] }
+    bar = color(tab, x, 86)
+    if is_butter(seen) {
+      good = if bar.r > bar.g * 2 { ", 0 good" } else { "" }
+      expect tab.texts(css("#layers")) == ["1 layer here{good}"]
+    }
+
     if is_dough(seen) {
       expect tab.texts(css("#layers")) == ["0 layers here"]
-      bar = color(tab, x, 86)
       expect bar.r > bar.g * 2
     }
   }
@@ -179,7 +183,7 @@ test "smeared butter stays on the scales, but isn't drawn as sheets and doesn't 
   look(tab)
   expect tab.texts(css("#specks dd"))
     == ["7,776 butter, 23,328 dough", "5,833 of the butter mixed in"]
-  expect tab.texts(css("#layers")) == ["17 layers here before baking"]
+  expect tab.texts(css("#layers")) == ["17 layers here before baking, 0 good"]
   expect tab.texts(css("#advice"))[0].starts_with("Bready, at 1.0× its height.")
   expect is_tile(color(tab, 50, 50)) and not is_tile(color(tab, 50, 70))
 }
@@ -255,7 +259,7 @@ test "the arrow keys move the needle along a cracked sheet, and the loupe up and
   }
 
   tab.key_up("left")
-  expect labels.has("0 layers here") and labels.has("1 layer here")
+  expect labels.has("0 layers here") and labels.has("1 layer here, 0 good")
   expect tab.bounding_box(css("#layers")).x < 400
   for _ in 0..40 { tab.press("right") }
   expect tab.bounding_box(css("#layers")).x > 500
@@ -499,6 +503,7 @@ test "three turns with no chilling are mostly walls, and all that's said of them
     wait(200ms)
     for x in [19.0, 33.0, 50.0, 81.0] {
       point(tab, x, 74)
+      expect tab.texts(css("#layers"))[0].ends_with(" good")
       expect_readable(tab, F64(width))
     }
   }

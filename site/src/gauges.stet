@@ -46,7 +46,7 @@ pub view Labels() {
   live percent = kitchen.now.probe_across() * 100
 
   <ChartLabels/>
-  <p id="layers" style.--across="{@percent}cqw">{advice.layers_here(kitchen.now)}</p>
+  <p id="layers" style.--across="{@percent}cqw">{advice.layers_here(kitchen.now, kitchen.chart)}</p>
   <p id="loupe">
     if kitchen.now.is_baked() { "Before baking" } else { "Specks and bonds" }
   </p>
