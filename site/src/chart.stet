@@ -8,6 +8,18 @@ import ./specks
 pub data Chart { counts: List<Int>, gold: List<Int>, hoped: Int }
 
 pub fn Chart.of(pastry: Pastry) -> Chart {
+  spec columns = pastry.block.columns
+  claim result.gold.size == columns.size and result.hoped == pastry.hoped_layers()
+  claim result.counts == pastry.block.layer_counts()
+
+  // The gold in each bar is exactly that column's good layers.
+  claim every at, height in result.gold {
+    height == good.layers_at(columns.map(column => specks.bands_in(column)), at)
+  }
+
+  // It never shows a layer that the needle wouldn't cross.
+  claim every at, height in result.gold { 0 <= height <= specks.crossings(columns[at], columns[at].size) }
+
   bands = pastry.block.columns.map(column => specks.bands_in(column))
   Chart {
     counts: bands.map(found => found.size),
