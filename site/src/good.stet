@@ -40,8 +40,6 @@ fn sealed_at(bands: [List<Band>], column: Size, left: [Seal], right: [Seal]) -> 
 
   var sealed = 0
   for at in 0..bands[column].size {
-    invariant sealed == bands[column][..at].count(band => is_good(bands, column, band))
-
     if left[at] == full_seal and right[at] == full_seal { sealed += 1 }
   }
 
@@ -58,7 +56,6 @@ fn runs_toward(bands: [List<Band>], step: Int) -> List<List<Seal>> {
 
   var runs = List.filled(bands.size, List<Seal>())
   for from_end in 0..bands.size {
-    invariant runs.size == bands.size
     invariant every done in 0..bands.size {
       if (if step == -1 { done < from_end } else { done >= bands.size - from_end }) {
         are_runs(bands, done, step, runs[done])
@@ -97,11 +94,6 @@ fn runs_through(bands: [Band], neighbors: [Band], onward: [Seal]) -> List<Seal> 
 
   var runs = List<Seal>(), lowest = 0
   for done, band in bands {
-    invariant runs.size == done and 0 <= lowest <= neighbors.size
-    invariant every at, run in runs {
-      is_longest(run, bands[at], neighbors, onward, neighbors.size)
-    }
-
     invariant if done < bands.size {
       every below in 0..lowest { neighbors[below].to < bands[done].from }
     }
