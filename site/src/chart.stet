@@ -18,7 +18,9 @@ pub fn Chart.of(pastry: Pastry) -> Chart {
   }
 
   // It never shows a layer that the needle wouldn't cross.
-  claim every at, height in result.gold { 0 <= height <= specks.crossings(columns[at], columns[at].size) }
+  claim every at, height in result.gold {
+    0 <= height <= specks.crossings(columns[at], columns[at].size)
+  }
 
   bands = pastry.block.columns.map(column => specks.bands_in(column))
   Chart {

@@ -1,5 +1,5 @@
 import ./folds { Fold }
-import ./pastry { mixed_where, only_folded, recipes, with_butter_mixed }
+import ./pastry { mixed_where, only_folded, recipes, roll_at, with_butter_mixed }
 import ./card { chilled_turns }
 import ./good { good_by_oven }
 import ./baker { Baker, Lesson }
@@ -31,6 +31,19 @@ test "all 76 recipes of up to 54 layers have no red, even at their ends" {
     pastry = only_folded(recipe)
     expect is_gold_to(Chart.of(pastry), pastry.hoped_layers())
   }
+}
+
+test "rolling from 10 °C, and folding at 10 or 18, leaves even 54 layers with no red" {
+  var pastry = Pastry(1)
+  began_at = each(F32(10), 18)
+  for fold in [Fold.letter, :half, :letter, :letter] {
+    roll_at(edit pastry, 10)
+    pastry.fold(fold, began_at)
+    expect is_gold_to(Chart.of(pastry), pastry.hoped_layers())
+  }
+
+  roll_at(edit pastry, 15)
+  expect 17 < pastry.celsius <= 18 and is_gold_to(Chart.of(pastry), 54)
 }
 
 test "a sheet that's broken is red, though no column has lost a layer" {
