@@ -33,8 +33,13 @@ The specks stand in 144 columns of 216. Each is dough, butter, or butter that ha
 - Only tested: turning the pointer into a place, that every column can be picked, by pointer or by keys, and that the page prints that count under those bands. While flaps are moving, the count and the chart are still those of the flat pastry, and the label says "before folding".
 
 **The gold in each bar of the chart is exactly that column's good layers.** A layer is good at a column if its sheet runs on for six columns to both sides, by any branch, as the oven judges it. For the chart alone, a sheet that reaches an end of the pastry runs on past it. The rest of the bar is red, up to the layers that were folded, and whenever there's any red the caption ends "Red is lost or broken." During a fold and once it's baked, the chart is that of the raw pastry as it last lay flat. The figure under the needle still counts every band. Where some of them aren't good it adds how many are, as in "25 layers here, 12 good", so its last number is always the height of the gold.
+- Proved: the gold that's worked out for each column is the number of its bands whose sheets run on like that, and is never more than the layers counted there (chart.stet, good.stet).
+- Proved: six columns or more from the ends, a layer is good exactly when it holds all of its steam in the oven. Nearer to an end, a good layer holds as much as that end allows (good.stet).
+- Only tested: that the bars are drawn to those heights, the caption, the figure, and that they keep up with the pin, the lessons and going back.
 
 **A pastry of up to 54 layers that was only worked from 10 to 18 °C has no red, even at its ends.**
+- Proved: such work moves no speck, except to lay it where a fold puts it (pastry.stet). So the specks depend only on the recipe.
+- Only tested: that each of the 76 recipes is gold to the top in every column.
 
 **Butter that has mixed into the dough gives no lift.**
 - Proved: a loaf would have the very same shape, pockets and growth with dough in place of its mixed butter. So that butter neither lifts nor seals (steam.stet, loaf.stet).
@@ -95,6 +100,7 @@ It's all in site/src. Start with world.stet.
 - The raw pastry: pastry, slab, butter, damage, pin and sweep. outline and folding say where its columns appear.
 - The oven: baking, loaf, scraps, crumb and verdict.
 - The card of turns: card, line and blame.
-- The page: app, kitchen, controls, gauges, card_view, chart, advice and baker. The shaders are in draw/.
+- The chart: chart and good.
+- The page: app, kitchen, controls, gauges, card_view, advice and baker. The shaders are in draw/.
 
 The page uses Stet's look, icons, tooltips, shortcuts and dialog. It leaves out extra/zoomable, since the loupe draws the specks afresh and dragging is for the pin. It leaves out toasts too, since advice has to stay up for as long as it's true. The card is a list of buttons and not an extra/data_table, since each line is one thing to press, has only one order, and is too narrow for columns. It doesn't use extra/undo, which goes a step at a time, forgets its oldest, and hides the steps that the card's claims are about.
