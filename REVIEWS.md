@@ -1,0 +1,23 @@
+# Reviews
+
+## 2027-01-08, at 3195e59
+
+No bug was found. Some things are left for the owner to decide, below.
+
+### What was tried
+
+- **4,000 random recipes,** played through the world's own moves, with turns begun from 2 to 22 °C, and then baked. The gold always matched the oven's judgment, no column had more layers than were folded, and the verdict told of damage exactly when the chart had red.
+- **300 random sessions** of 150 drags, moves, resizes and goings back. None panicked, lost a speck of dough, or showed red beside a card that was all unharmed.
+- **A cold last fold** for every recipe of up to 54 layers, at ten temperatures. At 6 °C or less, each creased end always lost layers. Also 70 half folds in a row, cold, pliable and warm.
+- **The page in Chromium,** on a GPU drawn in software, from 360 to 1,200 pixels wide: the figure in all 144 columns of the ticket's case 4, held keys, double clicks on the narrow card, touch, losing the GPU, three whole lessons, 33 book folds and 150 random steps.
+
+### For the owner to decide
+
+None of these breaks a written rule. The ones most likely to hurt come first.
+
+1. **On a touch screen, reading the chart rolls the pastry.** A finger can't point without pressing, and a press on the chart works the pin too. At 360 pixels, roll twice, chill to 3 °C and make a half fold, which keeps 96%. Then slide a finger once along the chart to read it. The pin cracks the sheets, and the loaf is "Shattered", at 49%. Two short taps on the chart were enough to crack a sheet. "Go back" undoes it. Should a touch on the chart only move the needle?
+2. **The advice calls a ruined pastry ready.** Make three letter turns with no chilling, roll once, make a half fold, and chill to 12 °C. The chart is about 4% gold and the figure reads "42 layers here, 2 good", above "That's plenty of layers. It's ready to bake." It bakes "Bready", at 22%. Of the 510 random recipes that got this advice, 88 then lost over a third of their lift. The last ticket kept the advice as it was. Should it go by good layers too?
+3. **The verdict can name a turn that did next to no harm.** Roll once at 22 °C and make a half fold, and then make a letter turn at 19 °C. Roll twice at 12 °C, chill to 7 °C and make a letter fold. End with a letter turn at 12 °C. The card reads 100% smeared, 91% smeared, 90% cracked and 36% unharmed, and the verdict is "Bready … Warm butter smeared into the dough … Turn 3 did the most harm." But turn 3 was only cold, and with its fold at 12 °C the loaf is no better, at 33%. This is README.md's rule, which charges a late fall to the latest harmed line, and it sends the baker back to the wrong turn.
+4. **Cold butter does better than pliable butter once it's overfolded,** as README.md warns. Six half folds bake to 1.5× at 2 °C, and to 1.2× at 12 °C. Four letter folds and a last rolling give 1.3× and 1.0×. That's the opposite of the lesson.
+5. **The baker pushes a visitor's loaves off the shelf,** which README.md says they share. Bake a loaf and press "Watch the baker". The lessons run on by themselves, and within three minutes the shelf holds only the baker's.
+6. **Two trifles, after 33 book folds with no chilling.** The chart's scale reads "9,223,372,036,854,775,807", which isn't the number folded, where the card says "over 9 quintillion". And the butter has reached 50 °C, in a kitchen at 26 °C.
