@@ -29,16 +29,16 @@ The specks stand in 144 columns of 216. Each is dough, butter, or butter that ha
 
 **The layer count at any point equals the separate butter bands crossed there.** The needle stays with its specks, and says "before folding" during a fold.
 - Proved: the count for the column that's being looked at is the number of times that a line up its specks goes into unmixed butter. Its bands are whole and in order, with none repeated and no unmixed butter left out (specks.stet, world.stet).
-- Proved: when a place picks a column, it lies between that column's edges (probe.stet). The needle then stays with that column until the pointer moves again.
-- Only tested: turning the pointer into a place, that every column can be picked, by pointer or by keys, and that the page prints that count under those bands. While flaps are moving, the count and the chart are still those of the flat pastry, and the label says "before folding".
+- Proved: a place in the picture can only pick the column that's straight above or below it (probe.stet).
+- Only tested: which place the pointer is at, that the needle stays with the column that was picked, that the pointer and the keys can each reach every column, and that the page prints that count under those bands. While flaps are moving, the count and the chart are still those of the flat pastry, and the label says "before folding".
 
 **The gold in each bar of the chart is exactly that column's good layers.** A layer is good at a column if its sheet runs on for six columns to both sides, by any branch, as the oven judges it. For the chart alone, a sheet that reaches an end of the pastry runs on past it. The rest of the bar is red, up to the layers that were folded, and whenever there's any red the caption ends "Red is lost or broken." During a fold and once it's baked, the chart is that of the raw pastry as it last lay flat. The figure under the needle still counts every band. Where some of them aren't good it adds how many are, as in "25 layers here, 12 good", so its last number is always the height of the gold.
 - Proved: the gold that's worked out for each column is the number of its bands whose sheets run on like that, and is never more than the layers counted there (chart.stet, good.stet).
-- Proved: six columns or more from the ends, a layer is good exactly when it holds all of its steam in the oven. Nearer to an end, a good layer holds as much as that end allows (good.stet).
+- Proved: six columns or more from the ends, a layer is good exactly when it holds all of its steam in the oven. Nearer to an end, where some steam always leaks out, a good layer holds as much as any sheet could there (good.stet).
 - Only tested: that the bars are drawn to those heights, the caption, the figure, and that they keep up with the pin, the lessons and going back.
 
 **A pastry of up to 54 layers that was only worked from 10 to 18 °C has no red, even at its ends.**
-- Proved: such work moves no speck, except to lay it where a fold puts it (pastry.stet). So the specks depend only on the recipe.
+- Proved: such work moves no speck, except to lay it where a fold puts it (pastry.stet). So the specks depend only on the recipe, which is the folds and their order.
 - Only tested: that each of the 76 recipes is gold to the top in every column.
 
 **Butter that has mixed into the dough gives no lift.**
@@ -52,9 +52,10 @@ The specks stand in 144 columns of 216. Each is dough, butter, or butter that ha
 - Only tested: that cold butter does crack and warm butter does smear, and that neither leaves more layers than were folded.
 
 **A fold cracks cold butter.** It goes by the temperature at which the fold begins. Below 10 °C it may break the sheets where it bends them, and more so the colder it is. At 6 °C or less it always breaks a sound sheet at each crease, if one runs five columns or more into the flap. The creases end up at the stack's right end for a half fold, and at both ends for the others, and the cracks stay within 24 columns of such an end. They mix no butter in, and their lost layers are put down to the cold. A sheet that has been worn too thin for a fold still comes apart anywhere, at any temperature.
-- Proved: a fold keeps the temperature at which it began (world.stet). If that's 10 °C or more, it makes no cracks, and up to 54 layers it does nothing to the specks but lay them in their places (pastry.stet).
-- Proved: up to 54 layers, however cold it is, the same goes for all but the 24 columns at each creased end, no butter mixes in, and the layers that the cracks lose are added to the cold's tally (pastry.stet).
+- Proved: a fold that's made at 10 °C or more makes no cracks, and up to 54 layers it does nothing to the specks but lay them in their places (pastry.stet).
+- Proved: up to 54 layers, a colder fold can only disturb the 24 columns at each creased end. It mixes no butter in, and every layer that it loses is put down to the cold (pastry.stet).
 - Only tested: that a cold fold does break sheets, at each crease, and loses more layers the colder it is.
+- Only tested: that the fold which is made is the one that was chosen, at the temperature at which it began. Both are proved to be remembered while the flaps move (world.stet), but not to be used when they land. Every rule here about what a fold does rests on this.
 
 **Scraps of sheet bake into a close crumb.** It has small holes and thick walls. Where the sheets ran on unbroken, even in the same loaf, the crumb is open. This changes no loaf's lift or height. A piece of sheet is a scrap if it spans under 36 columns, or under 72 where such a short piece lies within two bands of it. That goes by length alone, so short plates of cold butter make a close crumb too (scraps.stet).
 - Only tested: all of this. The proof that mixed butter bakes as dough does covers both kinds of crumb.
@@ -70,8 +71,9 @@ The specks stand in 144 columns of 216. Each is dough, butter, or butter that ha
 | has 6 or more | Coarse flakes |
 | has fewer | Heavy |
 
-- Proved: the verdict follows this table, so "The sheets held" is only said if every column counts every layer that the folds multiply to. The cold is blamed if it lost over half of the missing layers, or if no butter mixed in, and otherwise the warmth (verdict.stet). The loaf and the verdict are those of the pastry that went into the oven, and don't change as time passes. A loaf only leaves for the front of the shelf (world.stet).
-- Only tested: the figures that those claims share with the code, which are the size of the lift, the unspoiled lift and the layers that the cold lost. Also that the growth which is printed follows the lift.
+- Proved: the verdict follows this table, so "The sheets held" is only said if every column counts every layer that the folds multiply to. Where a row has two verdicts, it's the first if the cold lost over half of the missing layers, or if no butter mixed in, and otherwise the second (verdict.stet).
+- Proved: the loaf and the verdict are those of the pastry that went into the oven, and don't change as time passes. When the loaf is cleared away, it goes to the front of the shelf (world.stet).
+- Only tested: the three figures that the verdict goes by, which are the lift, the unspoiled lift and the layers that the cold lost. Also that the growth which is printed follows the lift, and that the two loaves before it stay on the shelf.
 
 **The share of its lift that a loaf kept agrees with its verdict.** It's a whole number from 0 to 100, and an unspoiled pastry reads 100%. Shattered and Bready read 66% or less, and the others 67% or more, except that Overfolded gives no share. It's rounded to the nearest percent, but never up to 67 from under two thirds.
 - Proved: every loaf's share is in the range for its verdict, and is missing exactly when it's Overfolded (verdict.stet, baking.stet). It's the share of the pastry that went into the oven, and doesn't change (world.stet).
@@ -79,15 +81,15 @@ The specks stand in 144 columns of 216. Each is dough, butter, or butter that ha
 
 **The card has a line for each turn.** A turn runs from a new block, or the end of a fold, to the end of the next fold. Its line gives the fold, the layers that the folds so far multiply to, and the coldest and warmest that the butter was as the pin stretched it or as the fold began. It's "cracked", "smeared" or both if the cold or the warmth moved or mixed in any speck, and otherwise "unharmed", but every line from the first fold past 54 layers is "overfolded". Its share is what baking at the end of that turn would have printed, and later work never changes it. Once the pin has stretched the pastry since the last fold, there's one more line, "Last rolling", which gets its share as it goes into the oven. A count of layers that passes 2⁶³ reads "over 9 quintillion".
 - Proved: a finished line's share and layers are those of the pastry that its turn left, and the share is worked out as the oven's is. The line never changes while it's on the card (card.stet, world.stet).
-- Proved: a press marks its turn exactly when it changes the specks, as cracked below 10 °C and as smeared above 18 °C. Up to 54 layers, a fold marks it as cracked exactly when it leaves them other than as it laid them. Until a turn is marked, its specks lie as they did when it began. A line is unharmed exactly when it has no mark and 54 layers or fewer, and overfolded exactly when it has more (card.stet, line.stet, world.stet).
+- Proved: the pin marks a turn exactly when it changes the specks, as cracked below 10 °C and as smeared above 18 °C. Up to 54 layers, a fold marks it as cracked exactly when some speck ends up out of the place where the fold laid it. Until a turn is marked or folded, its specks lie as they did when it began. A line is unharmed exactly when it has no mark and 54 layers or fewer, and overfolded exactly when it has more (card.stet, line.stet, world.stet).
 - Only tested: the temperatures, which word a mark gets, when "Last rolling" appears and its share, and that the page prints the lines, scrolls them and keeps them clear of the picture.
 
 **The verdict names the turn that did the most harm, and never an unharmed one.** A line's fall is how far its share is below the one before, starting from 100, and a rise counts as 0. A harmed line is charged with its own fall, and those of the unharmed lines up to the next harmed one. The one that's charged most is named, even if that's with 0, and the earliest wins a tie. A loaf whose sheets held and kept 100% names none, and an Overfolded one names the first fold past 54 layers. The card marks that line once the loaf is served.
 - Proved: the line that's picked from a card follows these rules (blame.stet), and the one that the kitchen names is never unharmed (world.stet).
-- Only tested: that it's picked by the served loaf's verdict and share, the sentence, and the mark.
+- Only tested: that the kitchen applies these rules to the loaf that was served, and that the page names and marks that line.
 
 **Going back gives exactly the pastry that began that turn.** That line and all later ones go. It works at any time, takes over from the baker, and puts a loaf on the shelf. During a fold, "Go back" abandons the fold and goes to the start of that turn. The pastry's luck returns with it, and the pin goes back to where it lay, so the same keys at the same temperatures do the same harm. A pin that's held down does nothing until it's let go and pressed again. When the same block is baked again, the verdict ends with how its previous bake came out, even if that one was still in the oven. A new block or a lesson forgets it.
-- Proved: the card keeps the block as it came and the pastry as each fold left it, and nothing changes them. Whatever is going on, picking a line or going back puts that very pastry on the counter, with its specks, shape, temperature, folds, blame and luck, and keeps just the lines before it. A loaf goes to the shelf, and a new block has an empty card and no last try (card.stet, world.stet).
+- Proved: the card keeps the block as it came and the pastry as each fold left it, and nothing changes them. Whatever is going on, picking a line or going back puts that very pastry on the counter, with its specks, shape, temperature, folds, losses to the cold and luck, and keeps just the lines before it. A loaf goes to the shelf, and a new block has an empty card and no last try (card.stet, world.stet).
 - Only tested: that the same keys do the same harm, that a held pin stays idle until it's pressed again, that the baker stops, what the last try says, and the buttons and keys.
 
 The proofs are about calls that return, so they don't rule out a panic. The temperature, the raw shapes, the loupe's bonds, the chart's scale and words, the advice and the lessons are only tested. The page's tests run its shaders on a GPU that's drawn in software, and look for the dough, the butter, a smear, the pin, a flap, the loupe, the chart, the rooms, the crumb, the shelf and the flour. It hasn't been run on a real GPU.
