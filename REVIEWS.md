@@ -21,3 +21,30 @@ None of these breaks a written rule. The ones most likely to hurt come first.
 4. **Cold butter does better than pliable butter once it's overfolded,** as README.md warns. Six half folds bake to 1.5× at 2 °C, and to 1.2× at 12 °C. Four letter folds and a last rolling give 1.3× and 1.0×. That's the opposite of the lesson.
 5. **The baker pushes a visitor's loaves off the shelf,** which README.md says they share. Bake a loaf and press "Watch the baker". The lessons run on by themselves, and within three minutes the shelf holds only the baker's.
 6. **Two trifles, after 33 book folds with no chilling.** The chart's scale reads "9,223,372,036,854,775,807", which isn't the number folded, where the card says "over 9 quintillion". And the butter has reached 50 °C, in a kitchen at 26 °C.
+
+## 2027-01-08, at 6fcf2ba
+
+A second review, which looked where the first didn't. It found one small bug.
+
+### The bug
+
+**The needle leaves its specks when a fold lands.**
+- **Input:** take a new block and roll twice. Put the needle on the 11th column, by pressing the left arrow until it stops and then the right arrow ten times. Press `3`, and leave the pointer alone.
+- **The right answer:** the needle and the loupe ride the left flap over, and stay where it comes down, in the middle panel near the stack's right end. README.md says "The needle stays with its specks", and the owner asked for that rule.
+- **What it did:** they ride the flap to about the 113th column. Then, as the fold ends, they jump back to the 11th, across 72% of the stack. The loupe goes from the edge of the butter to plain dough, so a spot can't be followed through a fold. The count is right for the column that it jumps to.
+
+### What was tried
+
+- **The served page in Chromium,** on a GPU drawn in software: a drag let go outside the picture, the other mouse buttons, a canceled touch, the card opened during a drag, double taps, a held Enter, keys with Ctrl, Shift or Caps Lock, and no WebGPU. Also screens from 320 to 2,560 pixels wide, and phones on their sides.
+- **Loaves at the extremes,** by eye: unfolded, 54 layers rolled thin, one shattered sheet, and one dented in the middle.
+- **15 minutes of lessons** on the page, with no growth in the script's heap. Also 200 lessons through the world's own moves, half with a pointer wandering over them. Each ended as it's meant to.
+- **300 recipes replayed** after picking a line, half of them baked first. Each gave the same specks again.
+- **600 random loaves,** whose printed growth was never more than 1% over the rise of their highest point.
+
+### For the owner to decide
+
+1. **On a phone, a button can move from under the finger.** On a touch screen 375 pixels wide, tap "Go back" in the third turn of a lesson. The buttons wrap afresh, so a second tap on that spot is "New block", which discards the pastry and its card for good. At 390 pixels, "Chill" rearranges them too. These widths will vary with the font. Should each button keep its place?
+2. **A phone on its side shows no buttons.** At 844 by 390, they're all below the screen's edge. Swiping up on the picture to reach them doesn't scroll, and presses the pin into the pastry.
+3. **The verdict can blame the cold, and name a turn that was only warm.** Roll once at 14 °C and make a half fold. Make a letter turn at 22 °C. Then chill to 9 °C, roll three times, make a book fold, and roll once. The card reads 100% unharmed, 90% smeared, 91% cracked and 91% unharmed, and the verdict is "Cracked in places … Cold butter broke here and there … Turn 2 did the most harm." In 18 of the 600 loaves, the cause and the named turn disagreed. Each follows its own rule, since one goes by layers and the other by lift. Should they agree?
+4. **"The same temperatures" has to be closer than the thermometer reads.** Make three chilled letter turns, go back, chill to 5.9 °C, make that turn again, and bake. Tries that differed only by a short pause all read "5.9 to 8.7 °C", and kept 66%, 68% and 71%. The first was "Shattered" and the others "Cracked in places". So a few points against "Last try" may be luck.
+5. **A trifle.** At 360 pixels, late in a book fold, the chart runs off both sides of the picture, and its scale is printed over the bars.
