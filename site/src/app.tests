@@ -3,13 +3,19 @@ import test_tabs { BoundingBox, BrowserTab, TestColor, css, open_blank_tab, open
 with test_tabs
 
 // Drawing in software is slow, so the tab only draws when a test calls `look`.
-fn open_lesson() -> BrowserTab {
+fn open_screen(width: Int, height: Int, is_touched: Bool = false) -> BrowserTab {
   tab = open_blank_tab()
   tab.add_gpu()
-  tab.resize(900, 560)
+  if is_touched { tab.add_touch_screen() }
+  tab.resize(width, height)
   tab.set_frame_rate(10)
   tab.visit("/")
   tab.set_gpu_drawing(false)
+  tab
+}
+
+fn open_lesson() -> BrowserTab {
+  tab = open_screen(900, 560)
 
   // The picture is 900 by 480, however much room the card and the controls take.
   width = 900 + tab.bounding_box(css("aside")).width.to_int_clamped(0, 500)
@@ -741,4 +747,74 @@ test "at 360 pixels, the verdict on twelve turns can be read, and keys reach and
 
 test "a browser that has no GPU is told so" {
   expect open_tab("/").is_visible("This page needs a browser that has WebGPU.")
+}
+
+// ## Reading the chart
+
+// How many pixels the needle is from the picture's left edge.
+fn needle_x(tab: BrowserTab) -> F64 {
+  style = tab.attribute(css("#layers"), "style") else ""
+  percent = (style.cut(':').1 else "").cut('c').0.trim().to_float() else panic("it's placed")
+  tab.bounding_box(css("canvas")).width * percent / 100
+}
+
+test "a finger that reads the chart moves the needle, and leaves a cold pastry as it was" {
+  set_time_limit(10m)
+  tab = open_screen(360, 700, is_touched: true)
+  tab.press("n")
+  press_briskly(tab, ["r", "r"])
+  chill_to(tab, 3)
+  press_briskly(tab, ["2"])
+  wait(2s)
+  (picture, scale) = (css("canvas"), tab.bounding_box(css("#scale")))
+  (chart, pastry) = (scale.y + scale.height / 2, tab.bounding_box(picture).height * 0.7)
+
+  // The first slide stays on the chart, and the second goes up onto the pastry.
+  for y in [chart, pastry] {
+    tab.finger_down(picture, 80, chart)
+    for x in [90.0, 180.0, 270.0] {
+      tab.finger_move(picture, x, y)
+      wait(500ms)
+      expect (needle_x(tab) - x).abs() < 2
+    }
+
+    tab.finger_up()
+  }
+
+  for x in [130.0, 230.0] {
+    tab.finger_down(picture, x, chart)
+    wait(300ms)
+    tab.finger_up()
+    expect (needle_x(tab) - x).abs() < 2
+  }
+
+  expect (tab.bounding_box(css("#scale")).x - scale.x).abs() < 1
+  expect serve(tab).starts_with("Cracked in places") and tab.has_text(css("#advice"), "kept 96% ")
+  tab.tap("Card")
+  expect card_lines(tab).size == 1 and card_lines(tab)[0].starts_with("1. Half fold")
+}
+
+test "the baker rolls on while the chart is read, and a press from above rolls on over the chart" {
+  set_time_limit(10m)
+  tab = open_lesson()
+  while not tab.is_disabled("Roll") { wait(200ms) }
+  tab.finger_down(css("canvas"), 300, 425)
+  tab.finger_move(css("canvas"), 600, 425)
+  expect tab.is_disabled("Roll") and tab.is_visible(css("#lesson"))
+  wait(8s)
+  tab.finger_up()
+  expect tab.texts(css("#layers")) == ["3 layers here"] and tab.is_visible(css("#lesson"))
+
+  // This lesson's block is new, so it takes a whole stroke to make it thin enough to fold.
+  tab.click("Next lesson")
+  point(tab, 30, 60)
+  tab.pointer_down()
+  point(tab, 30, 88)
+  wait(1s)
+  expect not tab.is_visible(css("#lesson")) and tab.is_disabled("Half fold")
+  point(tab, 5, 88)
+  wait(1s)
+  point(tab, 99, 88)
+  wait(3s)
+  expect not tab.is_disabled("Half fold")
 }
