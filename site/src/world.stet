@@ -71,6 +71,11 @@ pub type World {
     or @pastry.block.columns == @card.start().pastry.block.columns
   // A spent grip has no hold on the pin.
   claim if @grip == :spent { @hand is none }
+  // Only a firm grip bears down on the pin, and only the pointer can begin one or end a press.
+  claim if @hand is some(hand) and hand.is_pressing { @grip == :firm }
+  claim every method except [point] {
+    @grip == old @grip or (old @grip == :firm and @grip == :spent)
+  }
   // A loaf only ever leaves for the front of the shelf.
   claim every method {
     if old @activity is :baking(bake) | :served(bake) and not @is_baked() {
@@ -89,6 +94,12 @@ pub fn World.resize(edit self, aspect: F32) { @camera.aspect = aspect }
 
 // `uv` runs from (0, 0) to (1, 1) across the picture.
 pub fn World.point(edit self, uv: Vec2, is_down: Bool) {
+  // The pin is only ever taken by a press that begins at the counter's top or above it.
+  claim (@grip == :firm)
+    == (is_down and (old @grip == :firm or (old @grip == :open and not (uv.y > camera.horizon))))
+  claim (@grip == :open) == not is_down
+  claim if @grip != :firm { identical(@activity, old @activity) }
+
   @grip = if not is_down { :open } else if @grip == :spent { :spent } else { :firm }
   at = @camera.place_at(uv)
   if @grip != :spent { @hand = Hand { at, is_pressing: is_down } }
@@ -227,8 +238,8 @@ pub fn World.step(edit self, seconds: F32) {
   claim @card.turns.size >= old @card.turns.size
   claim tally(@pastry.block.columns, :mixed) >= tally(old @pastry.block.columns, :mixed)
 
-  // A pin that was held down while going back presses nothing.
-  claim if old @activity is :resting and old @grip == :spent {
+  // It takes a firm grip for the pointer to press anything.
+  claim if old @activity is :resting and old @grip != :firm {
     identical(@pastry.block, old @pastry.block)
       and identical(@pastry.slab.thicknesses, old @pastry.slab.thicknesses)
   }

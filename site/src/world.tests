@@ -121,6 +121,38 @@ test "whatever a visitor does, the pastry stays whole and in order" (whims: [(Wh
   }
 }
 
+test "a press that begins below the counter's top does just what pointing does, wherever it goes" (
+  start: (u8, u8),
+  whims: [(Move?, u8, u8, u8); 6],
+) {
+  set_time_limit(5m)
+  var pressed = World()
+  pressed.bring_new_block(4)
+  play(edit pressed, [:roll])
+  var pointed = copy pressed
+  first = vec2(F32(start.0) / 255, 0.781 + F32(start.1) / 1170)
+  pressed.point(first, true)
+  pointed.point(first, false)
+  for (move, x, y, steps) in whims {
+    if move is some(chosen) {
+      pressed.make(chosen)
+      pointed.make(chosen)
+    }
+
+    uv = vec2(F32(x), F32(y)) / 200 - 0.1
+    pressed.point(uv, true)
+    pointed.point(uv, false)
+    for _ in 0..=steps {
+      pressed.step(1.0 / 60.0)
+      pointed.step(1.0 / 60.0)
+    }
+
+    expect pastry.are_alike(pressed.pastry, pointed.pastry)
+    expect (pressed.probe, pressed.pin) == (pointed.probe, pointed.pin)
+    expect pressed.activity == pointed.activity
+  }
+}
+
 pub fn chill_to(edit world: World, celsius: F32) {
   world.make(:chill)
   while world.pastry.celsius > celsius { world.step(1.0 / 60.0) }
