@@ -8,11 +8,11 @@ A block of croissant dough, seen from the side and made of 31,104 bonded specks.
 
 ## What you can do
 
-- **Watch.** A baker works through five lessons, three of which go wrong on purpose. Press anywhere in the picture to take over.
+- **Watch.** A baker works through five lessons, three of which go wrong on purpose. Press anywhere above the counter to take over.
 - **Roll** by dragging the pin. Each stroke goes deeper than the last. `R` makes a whole stroke. A second finger is ignored, and a key that's held makes just one move.
 - **Fold** it in two, three or four (`2`, `3`, `4`), once it's thin enough.
 - **Chill** it (`C`), and take it out before it goes hard. The kitchen and the pin both warm it.
-- **Point** at it, or use the arrow keys, to count the layers there, and to see its specks and bonds in the loupe. The chart on the cupboard has the good layers all along it in gold, and the lost or broken ones in red. Its scale is marked with 0 and its top.
+- **Point** at it, slide a finger along the chart, or use the arrow keys, to count the layers there, and to see its specks and bonds in the loupe. The chart on the cupboard has the good layers all along it in gold, and the lost or broken ones in red. Its scale is marked with 0 and its top.
 - **Bake** it (`B`), and start a new block (`N`). The last three loaves stay on the shelf, even one that was still in the oven.
 - **Go back** (`U`) to the start of the last line on the card of turns, or pick any line, and try that turn again. On a narrow screen the card opens from a button.
 
@@ -26,6 +26,10 @@ The specks stand in 144 columns of 216. Each is dough, butter, or butter that ha
 - Proved: every block has 7,776 specks of butter, counting those that have mixed in, and 23,328 of dough, with 216 in each column, whatever is done to it. The number that have mixed in never falls, except by going back or taking a new block (block.stet, world.stet).
 - Proved: a fold lays each speck in its place, with the panels in order, and each overturned one upside down and end for end (folds.stet).
 - Only tested: that this multiplies the layers, for all 76 recipes of up to 54 layers. Also that a flap is seen to land where its specks do, and that the page prints the totals.
+
+**A press that begins on the chart never presses the pastry.** Any press that begins below the counter's top only points, as a mouse does with no button down, until it's let go and wherever it moves. It stops neither the baker nor a stroke. A press that begins higher up rolls, even if it strays over the chart.
+- Proved: a press takes the pin exactly when it begins at the counter's top or above it. Any other press stops no stroke, and leaves the specks and thicknesses of a resting pastry as they are, whatever moves are made while it's held (world.stet).
+- Only tested: that the page tells the kitchen where a press is and when it ends, that the chart is drawn below the counter's top, that the needle follows the press, and that the baker goes on.
 
 **The layer count at any point equals the separate butter bands crossed there.** The needle stays with its specks, and says "before folding" during a fold.
 - Proved: the count for the column that's being looked at is the number of times that a line up its specks goes into unmixed butter. Its bands are whole and in order, with none repeated and no unmixed butter left out (specks.stet, world.stet).

@@ -33,8 +33,9 @@ pub type Activity =
   | baking(Baking)
   | served(Baking)
 
-// Whether the pointer is down. A `spent` grip began before going back, and does nothing.
-pub type Grip = open | firm | spent
+// Whether the pointer is down. A `light` grip began below the counter's top, where the chart is,
+// and only points. A `spent` one began before going back, and does nothing.
+pub type Grip = open | light | firm | spent
 
 // How a bake came out.
 pub data Outcome { verdict: Verdict, percent_kept: Int? }
@@ -100,9 +101,14 @@ pub fn World.point(edit self, uv: Vec2, is_down: Bool) {
   claim (@grip == :open) == not is_down
   claim if @grip != :firm { identical(@activity, old @activity) }
 
-  @grip = if not is_down { :open } else if @grip == :spent { :spent } else { :firm }
+  if not is_down {
+    @grip = :open
+  } else if @grip == :open {
+    @grip = if uv.y > camera.horizon { :light } else { :firm }
+  }
+
   at = @camera.place_at(uv)
-  if @grip != :spent { @hand = Hand { at, is_pressing: is_down } }
+  if @grip != :spent { @hand = Hand { at, is_pressing: @grip == :firm } }
   @probe = Probe.near(at, @upright_ribs()) else @probe
   if @grip == :firm and @activity is :rolling(_) { @activity = :resting }
 }
