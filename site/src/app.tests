@@ -818,3 +818,33 @@ test "the baker rolls on while the chart is read, and a press from above rolls o
   wait(3s)
   expect not tab.is_disabled("Half fold")
 }
+
+// ## Where the buttons are
+
+fn button_boxes(tab: BrowserTab) -> List<BoundingBox> {
+  tab.bounding_boxes(css(".controls > button"))
+}
+
+test "no button moves after Go back, Chill, Take out, or a verdict with a turn and a last try" {
+  set_time_limit(10m)
+  width = each(360, 375, 390, 412, 1100)
+  is_touched = width < 1100
+  tab = open_screen(width, 700, is_touched: is_touched)
+  while tab.is_disabled("Go back") { wait(200ms) }
+  expect tab.is_visible("Next lesson")
+  noted = button_boxes(tab)
+  for button in ["Go back", "Chill", "Take out"] {
+    if is_touched { tab.tap(button) } else { tab.click(button) }
+    wait(600ms)
+    expect button_boxes(tab) == noted
+  }
+
+  chill_to(tab, 7)
+  press_briskly(tab, ["r"])
+  tab.press("b")
+  tab.press("u")
+  chill_to(tab, 7)
+  press_briskly(tab, ["r"])
+  expect serve(tab).contains("The last rolling did the most harm. Last try: ")
+  expect button_boxes(tab) == noted
+}
