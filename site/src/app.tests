@@ -848,3 +848,48 @@ test "no button moves after Go back, Chill, Take out, or a verdict with a turn a
   expect serve(tab).contains("The last rolling did the most harm. Last try: ")
   expect button_boxes(tab) == noted
 }
+
+// Phones come in many widths, and the wider screens are where the gauges share the buttons' row.
+fn button_boxes_on_each_screen(tab: BrowserTab) -> List<List<BoundingBox>> {
+  var found = List<List<BoundingBox>>()
+  for step in 0..30 {
+    (width, height) = (360 + step * 3 + step * step * 3 / 2, if step % 3 == 2 { 1000 } else { 700 })
+    tab.resize(width, height)
+    window = BoundingBox { x: 0, y: 0, width: F64(width), height: F64(height) }
+    boxes = button_boxes(tab)
+    expect boxes.all(box => is_within(box, window))
+    expect not tab.overflows_horizontally(css(".controls > button"))
+    found.push(boxes)
+  }
+
+  tab.resize(360, 700)
+  found
+}
+
+test "on any screen, the buttons are in one place through all that the page can be doing" {
+  set_time_limit(15m)
+  tab = open_screen(360, 700, is_touched: each(true, false))
+  noted = button_boxes_on_each_screen(tab)
+
+  tab.press("c")
+  wait(5s)
+  expect tab.is_visible("Take out") and tab.is_visible("Watch the baker")
+  expect button_boxes_on_each_screen(tab) == noted
+
+  tab.press("n")
+  chill_to(tab, 8.5)
+  press_briskly(tab, ["r"])
+  tab.press("b")
+  expect tab.is_visible("Butter went in at") and button_boxes_on_each_screen(tab) == noted
+
+  // No advice is much longer than this.
+  tab.press("u")
+  chill_to(tab, 8.5)
+  press_briskly(tab, ["r"])
+  expect serve(tab).contains("The last rolling did the most harm. Last try: Cracked in places, ")
+  expect button_boxes_on_each_screen(tab) == noted
+
+  press_briskly(tab, ["u", "r"])
+  tab.press("2")
+  expect tab.is_disabled("Roll") and button_boxes_on_each_screen(tab) == noted
+}
