@@ -96,6 +96,9 @@ The specks stand in 144 columns of 216. Each is dough, butter, or butter that ha
 - Proved: the card keeps the block as it came and the pastry as each fold left it, and nothing changes them. Whatever is going on, picking a line or going back puts that very pastry on the counter, with its specks, shape, temperature, folds, losses to the cold and luck, and keeps just the lines before it. A loaf goes to the shelf, and a new block has an empty card and no last try (card.stet, world.stet).
 - Only tested: that the same keys do the same harm, that a held pin stays idle until it's pressed again, that the baker stops, what the last try says, and the buttons and keys.
 
+**Each button under the picture keeps its place and size until the screen's size changes,** on any screen of at least 360 by 700 pixels, whatever its label or the advice says. Long advice takes its room from the picture.
+- Only tested: all of this, on screens from 360 to 1,708 pixels wide, with a finger and with a mouse.
+
 The proofs are about calls that return, so they don't rule out a panic. The temperature, the raw shapes, the loupe's bonds, the chart's scale and words, the advice and the lessons are only tested. The page's tests run its shaders on a GPU that's drawn in software, and look for the dough, the butter, a smear, the pin, a flap, the loupe, the chart, the rooms, the crumb, the shelf and the flour. It hasn't been run on a real GPU.
 
 ## The code

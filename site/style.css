@@ -82,11 +82,16 @@ footer {
 #advice { width: 100%; margin: 0; text-align: center; font: italic 1.2rem / 1.25 var(--font-heading); color: #ffd97a; }
 @media (width < 62rem) { #advice { font-size: 1rem; } }
 
-/* These don't shrink as their words change, so that the picture doesn't jump. */
+/* This doesn't shrink as its words change, so that the picture doesn't jump. */
 #advice { min-height: 2lh; }
-.controls .lesson { min-width: 10rem; }
-.controls .fridge { min-width: 6.8rem; }
+
+/* No button moves, in any font. Nothing in the buttons' rows changes its size with its words or its
+   style, and long advice takes its room from the picture. */
+.either::after { content: attr(data-unshown); display: block; height: 0; overflow: hidden; visibility: hidden; }
+.controls > button { font-weight: 500; text-align: left; }
+#butter { flex: none; width: 8.5rem; }
 #specks { min-width: 12rem; }
+@media (height >= 700px) { main { grid-template-rows: minmax(0, 1fr) auto; } }
 
 .controls { display: flex; flex-wrap: wrap; justify-content: center; gap: 0.4rem; }
 
@@ -100,7 +105,6 @@ footer {
 /* The scale runs from 0 to 28 °C, and the middle band is where butter is pliable. */
 .gauges .thermometer {
   position: relative;
-  width: 8.5rem;
   height: 0.4rem;
   margin-top: 0.35rem;
   border-radius: 1rem;
@@ -126,9 +130,7 @@ aside {
 
 @media (width < 48rem) {
   aside { display: none; }
-  .controls > button { padding-inline: 0.5rem; }
-  .controls .fridge { min-width: 6rem; }
-  .controls .lesson { min-width: 9rem; }
+  .controls > button { gap: 0.25rem; padding-inline: 0.35rem; }
 }
 
 dialog.card-sheet { display: flex; flex-direction: column; gap: 0.4rem; max-height: 80dvh; padding: 0.8rem 0.8rem 0.4rem; background: #2c1b11; }

@@ -36,9 +36,9 @@ pub view Controls() {
     for fold in Fold.all {
       <MoveButton move={:fold(fold)}>{fold.label}</MoveButton>
     }
-    <MoveButton move={if @is_chilling { :take_out } else { :chill }} class="fridge">
+    <MoveButton move={if @is_chilling { :take_out } else { :chill }}>
       <Icon name={icons.snowflake}/>
-      if @is_chilling { "Take out" } else { "Chill" }
+      <Either is_first={@is_chilling} first="Take out" second="Chill"/>
     </MoveButton>
     <MoveButton move={:bake} class="primary"><Icon name={icons.flame}/>"Bake"</MoveButton>
     // Enter repeats a click while it's held, which here would strike out the whole card.
@@ -56,15 +56,18 @@ pub view Controls() {
     >
       <Icon name={icons.rotate_ccw}/>"New block"
     </MoveButton>
-    <button
-      class="ghost lesson"
-      data-tip="The baker starts on a new block"
-      on.click={kitchen.watch()}
-    >
+    <button class="ghost" data-tip="The baker starts on a new block" on.click={kitchen.watch()}>
       <Icon name={icons.chef_hat}/>
-      if kitchen.lesson is none { "Watch the baker" } else { "Next lesson" }
+      <Either is_first={kitchen.lesson is none} first="Watch the baker" second="Next lesson"/>
     </button>
   </div>
+}
+
+// A label that changes. It keeps room for the words that it isn't showing, so that no button moves.
+view Either(is_first: Bool, first: Str, second: Str) {
+  (shown, unshown) = if is_first { (first, second) } else { (second, first) }
+
+  <span class="either" data-unshown={unshown}>{shown}</span>
 }
 
 // It's only disabled through ARIA, so that it keeps the focus while its own move plays out.
