@@ -1,5 +1,5 @@
 import shading { vec2 }
-import ./card { chilled_turns }
+import ./card { chilled_turns, cracked_at_first }
 import ./chart { after_cold_half_fold }
 import ./folds { Fold }
 import ./good { good_by_oven }
@@ -78,6 +78,25 @@ test "the advice promises only the layers that can then be counted" {
     is_plenty = counts.all(layers => layers >= 24) and world.pastry.hoped_layers() <= 54
     expect for_world(world).contains("plenty") == is_plenty
   }
+}
+
+const ready = "That's plenty of layers. It's ready to bake."
+const not_ready = "That's enough folds, but it has lost layers on the way. Bake it and see."
+
+test "a pastry that has 24 bands in every column, but hardly any good ones, isn't called ready" {
+  var world = World()
+  play(edit world, turn + turn + turn + [:roll, :fold(:half)])
+  chill_to(edit world, 12)
+  expect layer_counts(world.pastry).all(layers => layers >= 24)
+  expect for_world(world) == not_ready
+  expect once_baked(world).cut_text(" of the lift").0.ends_with("It kept 21%")
+}
+
+test "three chilled turns are ready, even if the first fold was cold" {
+  expect for_world(chilled_turns(3)) == ready
+  var world = cracked_at_first()
+  chill_to(edit world, 12)
+  expect Chart.of(world.pastry).has_red() and for_world(world) == ready
 }
 
 fn make_pliable(edit world: World) {
