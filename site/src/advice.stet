@@ -3,7 +3,10 @@ import ./baking { Baking }
 import ./block { column_count, most_layers }
 import ./butter
 import ./chart { Chart }
+import ./good
 import ./pastry { Pastry }
+import ./specks
+import ./verdict
 import ./world { World }
 
 const enough_layers = 24
@@ -73,6 +76,17 @@ fn on_counter(pastry: Pastry) -> Text {
 }
 
 fn has_enough_layers(pastry: Pastry) -> Bool {
+  spec bands = pastry.block.columns.map(column => specks.bands_in(column))
+  claim result
+    == ((every at in 0..144 { good.layers_at(bands, at) >= 24 })
+      and verdict.percent_kept(pastry) is some(percent)
+      and percent >= 67)
+
+  // Nobody is told to bake a pastry that would then be a failure.
+  claim if result {
+    verdict.judge(pastry) is not :shattered | :smeared | :overfolded
+  }
+
   for column in 0..column_count {
     if pastry.block.layers(column) < enough_layers { return false }
   }

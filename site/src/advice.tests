@@ -3,7 +3,7 @@ import ./card { chilled_turns, cracked_at_first }
 import ./chart { after_cold_half_fold }
 import ./folds { Fold }
 import ./good { good_by_oven }
-import ./pastry { layer_counts }
+import ./pastry { layer_counts, mixed_where, only_folded }
 import ./world { Move, chill_to, pass_time, play, turn, two_chilled_turns }
 
 fn figure(world: World) -> Text { layers_here(world, Chart.of(world.pastry)) }
@@ -97,6 +97,41 @@ test "three chilled turns are ready, even if the first fold was cold" {
   var world = cracked_at_first()
   chill_to(edit world, 12)
   expect Chart.of(world.pastry).has_red() and for_world(world) == ready
+}
+
+// The advice on a pliable pastry, beside what the oven makes of it.
+fn expect_honest_advice(pastry: Pastry) {
+  bake = Baking(pastry)
+  is_ready = good_by_oven(pastry.block.columns).all(layers => layers >= 24)
+    and (bake.percent_kept else 0) >= 67
+  said = on_counter(pastry)
+  expect said == if is_ready { ready } else { not_ready }
+  if said == ready { expect bake.verdict is not :shattered | :smeared }
+}
+
+test "however its sheets are holed, a pastry is only ready if the oven agrees" (
+  has_54: Bool,
+  rows: u8,
+  spacing: u8,
+) {
+  set_time_limit(3m)
+  sound = only_folded(List.filled(3, Fold.letter) + if has_54 { [Fold.half] } else { [] })
+  expect_honest_advice(mixed_where(sound, place => {
+    place.row < rows / 2 and (place.column + place.row / 8 * 5) % (Int(spacing % 40) + 1) == 0
+  }))
+}
+
+test "it takes 24 good layers and 67% of the lift, and neither will do alone" {
+  (folds, columns, rows, expected) = each(
+    (3, 1, 24, (24, 100, ready)),
+    (3, 1, 32, (23, 100, not_ready)),
+    (4, 144, 72, (36, 67, ready)),
+    (4, 144, 76, (35, 65, not_ready)),
+  )
+  sound = only_folded([Fold.letter, :letter, :letter, :half][..folds])
+  pastry = mixed_where(sound, place => place.column < columns and place.row < rows)
+  (least, kept) = (Chart.of(pastry).gold.min() else 0, Baking(pastry).percent_kept else 0)
+  expect (least, kept, on_counter(pastry)) == expected
 }
 
 fn make_pliable(edit world: World) {
