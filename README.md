@@ -83,6 +83,10 @@ The specks stand in 144 columns of 216. Each is dough, butter, or butter that ha
 - Proved: every loaf's share is in the range for its verdict, and is missing exactly when it's Overfolded (verdict.stet, baking.stet). It's the share of the pastry that went into the oven, and doesn't change (world.stet).
 - Only tested: that all 76 unspoiled recipes read 100%, that the share follows the rise, and that the page prints it.
 
+**A pastry that the advice calls ready never bakes Shattered or Bready.** It's only called ready if every column has at least 24 good layers, and the loaf would keep 67% or more. Any other pliable pastry that was folded to 24 to 54 layers is told that it has lost layers on the way.
+- Proved: a pastry is judged ready exactly when it has those layers and that share, and such a pastry's verdict is never Shattered, Bready or Overfolded (advice.stet).
+- Only tested: that the advice follows that judgment, and that the page makes it afresh when a speck has moved.
+
 **The card has a line for each turn.** A turn runs from a new block, or the end of a fold, to the end of the next fold. Its line gives the fold, the layers that the folds so far multiply to, and the coldest and warmest that the butter was as the pin stretched it or as the fold began. It's "cracked", "smeared" or both if the cold or the warmth moved or mixed in any speck, and otherwise "unharmed", but every line from the first fold past 54 layers is "overfolded". Its share is what baking at the end of that turn would have printed, and later work never changes it. Once the pin has stretched the pastry since the last fold, there's one more line, "Last rolling", which gets its share as it goes into the oven. A count of layers that passes 2⁶³ reads "over 9 quintillion".
 - Proved: a finished line's share and layers are those of the pastry that its turn left, and the share is worked out as the oven's is. The line never changes while it's on the card (card.stet, world.stet).
 - Proved: the pin marks a turn exactly when it changes the specks, as cracked below 10 °C and as smeared above 18 °C. Up to 54 layers, a fold marks it as cracked exactly when some speck ends up out of the place where the fold laid it. Until a turn is marked or folded, its specks lie as they did when it began. A line is unharmed exactly when it has no mark and 54 layers or fewer, and overfolded exactly when it has more (card.stet, line.stet, world.stet).
@@ -99,7 +103,7 @@ The specks stand in 144 columns of 216. Each is dough, butter, or butter that ha
 **Each button under the picture keeps its place and size until the screen's size changes,** on any screen of at least 360 by 700 pixels, whatever its label or the advice says. Long advice takes its room from the picture.
 - Only tested: all of this, on screens from 360 to 1,708 pixels wide, with a finger and with a mouse.
 
-The proofs are about calls that return, so they don't rule out a panic. The temperature, the raw shapes, the loupe's bonds, the chart's scale and words, the advice and the lessons are only tested. The page's tests run its shaders on a GPU that's drawn in software, and look for the dough, the butter, a smear, the pin, a flap, the loupe, the chart, the rooms, the crumb, the shelf and the flour. It hasn't been run on a real GPU.
+The proofs are about calls that return, so they don't rule out a panic. The temperature, the raw shapes, the loupe's bonds, the chart's scale and words, the rest of the advice and the lessons are only tested. The page's tests run its shaders on a GPU that's drawn in software, and look for the dough, the butter, a smear, the pin, a flap, the loupe, the chart, the rooms, the crumb, the shelf and the flour. It hasn't been run on a real GPU.
 
 ## The code
 

@@ -1,6 +1,6 @@
 // What the page says of the pastry: its layers, what's happening to it, and what to do about it.
 import ./baking { Baking }
-import ./block { column_count, most_layers }
+import ./block { most_layers }
 import ./butter
 import ./chart { Chart }
 import ./good
@@ -10,6 +10,7 @@ import ./verdict
 import ./world { World }
 
 const enough_layers = 24
+const enough_percent = 67
 
 // The count is of the pastry as it last lay flat, so the label says if it has changed since. It
 // always counts every band that the needle crosses, and adds the height of the gold if that's less.
@@ -25,9 +26,11 @@ pub fn layers_here(world: World, chart: Chart) -> Text {
   "{layers.with_noun("layer", "layers")} here{moment}{good}"
 }
 
-pub fn for_world(world: World) -> Text {
+// The page passes an `is_ready` that remembers its answer, since finding it is too slow for a
+// frame.
+pub fn for_world(world: World, is_ready: fn(Pastry) -> Bool = is_ready_to_bake) -> Text {
   match world.activity {
-    :resting | :rolling(_) => on_counter(world.pastry)
+    :resting | :rolling(_) => on_counter(world.pastry, is_ready)
     :folding(folding) if world.pastry.hoped_layers() > most_layers / folding.fold.panels =>
       "{folding.fold.label}: there isn't enough butter for so many sheets."
     :folding(folding) if butter.temper(folding.began_at) == :brittle =>
@@ -61,13 +64,13 @@ fn last_try_in(world: World) -> Text {
   " Last try: {last.verdict.title}{share}."
 }
 
-fn on_counter(pastry: Pastry) -> Text {
+fn on_counter(pastry: Pastry, is_ready: fn(Pastry) -> Bool) -> Text {
   match butter.temper(pastry.celsius) {
     :brittle => "The butter is too cold, and will snap under the pin or in a fold. Let it warm up."
     :soft => "The butter is too warm, and will smear under the pin. Chill it."
     :pliable if pastry.hoped_layers() > most_layers =>
       "That's too many folds, and the sheets have fallen apart. Bake it and see."
-    :pliable if has_enough_layers(pastry) => "That's plenty of layers. It's ready to bake."
+    :pliable if is_ready(pastry) => "That's plenty of layers. It's ready to bake."
     :pliable if pastry.hoped_layers() >= enough_layers =>
       "That's enough folds, but it has lost layers on the way. Bake it and see."
     :pliable if pastry.can_fold(:letter) => "It's thin enough now. Fold it, and then chill it."
@@ -75,7 +78,7 @@ fn on_counter(pastry: Pastry) -> Text {
   }
 }
 
-fn has_enough_layers(pastry: Pastry) -> Bool {
+pub fn is_ready_to_bake(pastry: Pastry) -> Bool {
   spec bands = pastry.block.columns.map(column => specks.bands_in(column))
   claim result
     == ((every at in 0..144 { good.layers_at(bands, at) >= 24 })
@@ -87,11 +90,9 @@ fn has_enough_layers(pastry: Pastry) -> Bool {
     verdict.judge(pastry) is not :shattered | :smeared | :overfolded
   }
 
-  for column in 0..column_count {
-    if pastry.block.layers(column) < enough_layers { return false }
-  }
-
-  true
+  Chart.of(pastry).gold.all(layers => layers >= enough_layers)
+    and verdict.percent_kept(pastry) is some(kept)
+    and kept >= enough_percent
 }
 
 table in_fridge(temper: butter.Temper, is_cool: Bool) -> Str {

@@ -75,7 +75,7 @@ test "the advice promises only the layers that can then be counted" {
     }
 
     make_pliable(edit world)
-    is_plenty = counts.all(layers => layers >= 24) and world.pastry.hoped_layers() <= 54
+    is_plenty = would_bake_well(world.pastry)
     expect for_world(world).contains("plenty") == is_plenty
   }
 }
@@ -99,14 +99,9 @@ test "three chilled turns are ready, even if the first fold was cold" {
   expect Chart.of(world.pastry).has_red() and for_world(world) == ready
 }
 
-// The advice on a pliable pastry, beside what the oven makes of it.
-fn expect_honest_advice(pastry: Pastry) {
-  bake = Baking(pastry)
-  is_ready = good_by_oven(pastry.block.columns).all(layers => layers >= 24)
-    and (bake.percent_kept else 0) >= 67
-  said = on_counter(pastry)
-  expect said == if is_ready { ready } else { not_ready }
-  if said == ready { expect bake.verdict is not :shattered | :smeared }
+fn would_bake_well(pastry: Pastry) -> Bool {
+  good_by_oven(pastry.block.columns).all(layers => layers >= 24)
+    and (Baking(pastry).percent_kept else 0) >= 67
 }
 
 test "however its sheets are holed, a pastry is only ready if the oven agrees" (
@@ -116,9 +111,13 @@ test "however its sheets are holed, a pastry is only ready if the oven agrees" (
 ) {
   set_time_limit(3m)
   sound = only_folded(List.filled(3, Fold.letter) + if has_54 { [Fold.half] } else { [] })
-  expect_honest_advice(mixed_where(sound, place => {
+  pastry = mixed_where(sound, place => {
     place.row < rows / 2 and (place.column + place.row / 8 * 5) % (Int(spacing % 40) + 1) == 0
-  }))
+  })
+
+  said = on_counter(pastry, is_ready_to_bake)
+  expect said == if would_bake_well(pastry) { ready } else { not_ready }
+  if said == ready { expect verdict.judge(pastry) is not :shattered | :smeared }
 }
 
 test "it takes 24 good layers and 67% of the lift, and neither will do alone" {
@@ -131,7 +130,7 @@ test "it takes 24 good layers and 67% of the lift, and neither will do alone" {
   sound = only_folded([Fold.letter, :letter, :letter, :half][..folds])
   pastry = mixed_where(sound, place => place.column < columns and place.row < rows)
   (least, kept) = (Chart.of(pastry).gold.min() else 0, Baking(pastry).percent_kept else 0)
-  expect (least, kept, on_counter(pastry)) == expected
+  expect (least, kept, on_counter(pastry, is_ready_to_bake)) == expected
 }
 
 fn make_pliable(edit world: World) {

@@ -65,7 +65,7 @@ view Page() {
   >
     <Stage/>
     <footer>
-      <p id="advice" role="status">{advice.for_world(kitchen.now)}</p>
+      <p id="advice" role="status">{advice.for_world(kitchen.now, is_ready: _ => kitchen.is_ready)}</p>
       <Gauges/>
       <Controls/>
     </footer>

@@ -581,6 +581,29 @@ test "the chart turns red when a fourth letter fold ends, and gold when that tur
   expect tab.texts(css("#chart, #scale span")) == ["Layers along the pastry", "27", "0"]
 }
 
+test "the advice stops calling a pastry ready once it's smeared, and starts again after U" {
+  set_time_limit(10m)
+  tab = open_kitchen()
+  for _ in 0..3 {
+    press_briskly(tab, ["r", "r", "3"])
+    chill_to(tab, 12)
+  }
+
+  ready = "That's plenty of layers. It's ready to bake."
+  expect tab.is_visible(ready)
+  press_briskly(tab, ["r", "2"])
+  expect tab.is_visible(ready)
+
+  // It's the pin that does this harm, so no fold tells the page to look again.
+  while not tab.has_text(css("#butter"), "soft") { wait(1s) }
+  wait(8s)
+  press_briskly(tab, ["r"])
+  chill_to(tab, 12)
+  expect tab.is_visible("That's enough folds, but it has lost layers on the way. Bake it and see.")
+  tab.press("u")
+  expect tab.is_visible(ready)
+}
+
 // ## The card of turns
 
 fn card_lines(tab: BrowserTab) -> List<Text> { tab.texts(css(".turn-card li")) }

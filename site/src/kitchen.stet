@@ -1,5 +1,6 @@
 // The page's state: the one world that all of its views show and change.
 import shading { Vec2 }
+import ./advice
 import ./baker { Baker, Lesson }
 import ./chart { Chart }
 import ./probe { Nudge }
@@ -10,6 +11,9 @@ pub var now = World()
 
 // The picture and the words around it share this, so that it's only worked out once for a frame.
 pub live chart = Chart.of(@now.pastry)
+
+// This is only worked out when the advice asks for it, and then only if a speck has moved since.
+pub live is_ready = advice.is_ready_to_bake(@now.pastry)
 
 // The baker steps aside as soon as a visitor does anything to the pastry.
 var teacher: Baker? = none
