@@ -1,6 +1,6 @@
 import ./advice
-import ./card { chilled_turns, cracked_at_first, smeared_at_first }
-import ./world { World, pass_time, play, turn }
+import ./card { chilled_turns, cracked_at_first, harms, shares, smeared_at_first, warm_to }
+import ./world { World, chill_to, pass_time, play, turn }
 
 // Each line is given as whether it was harmed, and its share.
 fn lines_of(turns: [(Bool, Int)]) -> List<Line> {
@@ -95,4 +95,42 @@ test "an overfolded loaf names the first fold past 54 layers, whatever else went
   play(edit world, turn + turn + [:roll])
   serve(edit world)
   expect outcome(world) == ("Overfolded", "Turn 5 did the most harm.")
+}
+
+// The first turn is warm, the second begins at this temperature, and the third has a cold fold.
+fn served_after_warm_and_cold(second_turn: F32) -> World {
+  var world = World()
+  warm_to(edit world, 22)
+  play(edit world, [:roll, :fold(:half)])
+  chill_to(edit world, second_turn)
+  play(edit world, turn)
+  chill_to(edit world, 12)
+  play(edit world, [:roll, :roll])
+  chill_to(edit world, 7)
+  play(edit world, [:fold(:letter)])
+  warm_to(edit world, 12)
+  play(edit world, turn)
+  serve(edit world)
+  world
+}
+
+test "a bready loaf names a warm turn, and not the cold one that came before its loss showed" {
+  world = served_after_warm_and_cold(19)
+  expect harms(world) == [:smeared, :smeared, :cracked, :unharmed]
+  expect shares(world) == [100, 91, 90, 36]
+  expect outcome(world) == ("Bready", "Turn 2 did the most harm.") and world.blamed() == 1
+  expect outcome(served_after_warm_and_cold(12)).1 == "Turn 1 did the most harm."
+}
+
+test "a loaf that's cracked in places may still name a warm turn" {
+  var world = World()
+  warm_to(edit world, 14)
+  play(edit world, [:roll, :fold(:half)])
+  warm_to(edit world, 22)
+  play(edit world, turn)
+  chill_to(edit world, 9)
+  play(edit world, [:roll, :roll, :roll, :fold(:book), :roll])
+  serve(edit world)
+  expect harms(world) == [:unharmed, :smeared, :cracked, :unharmed]
+  expect outcome(world) == ("Cracked in places", "Turn 2 did the most harm.")
 }
