@@ -7,6 +7,11 @@ pub fn most_harmful(lines: [Line], verdict: Verdict, kept: Int?) -> Int? {
   // An unharmed turn is never blamed.
   claim if result is some(at) { 0 <= at < lines.size and lines[at].harm() != :unharmed }
 
+  // A baker who's told that the warmth did it is never sent back to a turn that was only cold.
+  claim if verdict is :smeared | :worn and result is some(at) {
+    lines[at].is_smeared or lines[at].layers > 54
+  }
+
   claim if verdict == :overfolded { result == lines.find_where(line => line.layers > 54) }
 
   // Any other loaf names a line unless it's flawless, or has no harmed line to name.

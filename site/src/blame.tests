@@ -43,16 +43,22 @@ test "a card with no harmed line names none" {
   expect named([]) is none and named([(false, 50)]) is none
 }
 
-test "the line that's named is the one that a tally of the falls picks" (drawn: [(Bool, u8); 6]) {
-  turns = drawn.map(((is_harmed, share)) => (is_harmed, 100 - Int(share % 5) * 10))
-  var charges = Map<Int, Int>(), latest: Int? = none, before = 100
-  for at, (is_harmed, share) in turns {
-    if is_harmed { latest = at }
+test "the line that's named is the one that a tally of the falls picks" (
+  drawn: [(Bool, Bool, u8); 6],
+) {
+  verdict = each(Verdict.all.filter(other => other != :overfolded))
+  blames_warmth = verdict.title is "Bready" | "Smeared in places"
+  var lines = List<Line>(), charges = Map<Int, Int>(), latest: Int? = none, before = 100
+  for at, (is_smeared, is_cracked, loss) in drawn {
+    share = 100 - Int(loss % 5) * 10
+    lines.push(Line { layers: 3, coldest: 5, warmest: 20, is_smeared, is_cracked, share })
+    if is_smeared or (is_cracked and not blames_warmth) { latest = at }
     if latest is some(harmed) { charges.get_or_insert(harmed, 0) += max(before - share, 0) }
     before = share
   }
 
-  expect named(turns) == charges.keys().min_by(at => (-(charges.get(at) else 0), at))
+  expect most_harmful(lines, verdict, 70)
+    == charges.keys().min_by(at => (-(charges.get(at) else 0), at))
 }
 
 pub fn serve(edit world: World) {
