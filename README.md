@@ -92,8 +92,8 @@ The specks stand in 144 columns of 216. Each is dough, butter, or butter that ha
 - Proved: the pin marks a turn exactly when it changes the specks, as cracked below 10 °C and as smeared above 18 °C. Up to 54 layers, a fold marks it as cracked exactly when some speck ends up out of the place where the fold laid it. Until a turn is marked or folded, its specks lie as they did when it began. A line is unharmed exactly when it has no mark and 54 layers or fewer, and overfolded exactly when it has more (card.stet, line.stet, world.stet).
 - Only tested: the temperatures, which word a mark gets, when "Last rolling" appears and its share, and that the page prints the lines, scrolls them and keeps them clear of the picture.
 
-**The verdict names the turn that did the most harm, and never an unharmed one.** A line's fall is how far its share is below the one before, starting from 100, and a rise counts as 0. A harmed line is charged with its own fall, and those of the unharmed lines up to the next harmed one. The one that's charged most is named, even if that's with 0, and the earliest wins a tie. A loaf whose sheets held and kept 100% names none, and an Overfolded one names the first fold past 54 layers. The card marks that line once the loaf is served.
-- Proved: the line that's picked from a card follows these rules (blame.stet), and the one that the kitchen names is never unharmed (world.stet).
+**The verdict names the turn that did the most harm, and never an unharmed one.** A line's fall is how far its share is below the one before, starting from 100, and a rise counts as 0. A harmed line is charged with its own fall, and those of the unharmed lines up to the next harmed one. When the verdict is Bready or Smeared in places, a line that's only cracked counts as unharmed for this, though its words and share stay. The one that's charged most is named, even if that's with 0, and the earliest wins a tie. A loaf whose sheets held and kept 100% names none, and an Overfolded one names the first fold past 54 layers. The card marks that line once the loaf is served. The named turn is a guide, and not always the best one to try again. A verdict that blames the cold may even name a turn that was only warm.
+- Proved: the line that's picked from a card follows these rules, so for Bready or Smeared in places it's never one that's only cracked (blame.stet). The one that the kitchen names is never unharmed (world.stet).
 - Only tested: that the kitchen applies these rules to the loaf that was served, and that the page names and marks that line.
 
 **Going back gives exactly the pastry that began that turn.** That line and all later ones go. It works at any time, takes over from the baker, and puts a loaf on the shelf. During a fold, "Go back" abandons the fold and goes to the start of that turn. The pastry's luck returns with it, and the pin goes back to where it lay, so the same keys at the same temperatures do the same harm. A pin that's held down does nothing until it's let go and pressed again. When the same block is baked again, the verdict ends with how its previous bake came out, even if that one was still in the oven. A new block or a lesson forgets it.

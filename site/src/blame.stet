@@ -17,11 +17,11 @@ pub fn most_harmful(lines: [Line], verdict: Verdict, kept: Int?) -> Int? {
   // Any other loaf names a line unless it's flawless, or has no harmed line to name.
   spec is_flawless = verdict is :honeycomb | :coarse | :heavy and kept == 100
   claim if verdict != :overfolded {
-    (result is none) == (is_flawless or lines.all(line => line.harm() == :unharmed))
+    (result is none) == (is_flawless or lines.all(line => not counts_as_harmed(line, verdict)))
   }
 
   claim if verdict != :overfolded and result is some(named) {
-    is_charged_most(lines, named, lines.size)
+    is_charged_most(lines, verdict, named, lines.size)
   }
 
   if verdict == :overfolded { return lines.find_where(line => line.harm() == :overfolded) }
@@ -29,40 +29,55 @@ pub fn most_harmful(lines: [Line], verdict: Verdict, kept: Int?) -> Int? {
 
   var worst: Int? = none, most = 0
   for at, line in lines {
-    invariant (worst is none) == lines[..at].all(earlier => earlier.harm() == :unharmed)
+    invariant (worst is none) == lines[..at].all(earlier => not counts_as_harmed(earlier, verdict))
     invariant if worst is some(named) {
       0 <= named < at
-        and lines[named].harm() != :unharmed
-        and most == owed(lines, named, lines.size)
-        and is_charged_most(lines, named, at)
+        and counts_as_harmed(lines[named], verdict)
+        and most == owed(lines, verdict, named, lines.size)
+        and is_charged_most(lines, verdict, named, at)
     }
 
-    if line.harm() == :unharmed { continue }
-    charged = charge(lines, at)
+    if not counts_as_harmed(line, verdict) { continue }
+    charged = charge(lines, verdict, at)
     if worst is none or charged > most { (worst, most) = (at, charged) }
   }
 
   worst
 }
 
+// Where the verdict blames the warmth, a line that's only cracked counts as unharmed.
+fn counts_as_harmed(line: Line, verdict: Verdict) -> Bool {
+  claim result
+    == (line.layers > 54
+      or line.is_smeared
+      or (line.is_cracked and verdict is not :smeared | :worn))
+
+  match line.harm() {
+    :unharmed => false
+    :cracked => verdict is not :smeared | :worn
+    :smeared | :both | :overfolded => true
+  }
+}
+
 // Of the first `count` lines, no harmed one owes more than this one, and no earlier one as much.
-spec fn is_charged_most(lines: [Line], named: Int, count: Int) -> Bool {
+spec fn is_charged_most(lines: [Line], verdict: Verdict, named: Int, count: Int) -> Bool {
   require 0 <= named, count <= lines.size
 
   every other in 0..count {
-    if lines[other].harm() != :unharmed {
-      owed(lines, other, lines.size) + Int(other < named) <= owed(lines, named, lines.size)
+    if counts_as_harmed(lines[other], verdict) {
+      owed(lines, verdict, other, lines.size) + Int(other < named)
+        <= owed(lines, verdict, named, lines.size)
     }
   }
 }
 
 // The falls of the first `count` lines that are charged to this one, as the latest harmed so far.
-spec fn owed(lines: [Line], harmed: Int, count: Int) -> Int {
+spec fn owed(lines: [Line], verdict: Verdict, harmed: Int, count: Int) -> Int {
   require 0 <= harmed, count <= lines.size
 
   if count <= harmed { return 0 }
   at = count - 1
-  is_latest = every between in harmed + 1..=at { lines[between].harm() == :unharmed }
+  is_latest = every between in harmed + 1..=at { not counts_as_harmed(lines[between], verdict) }
   before = if at == 0 { some(100) } else { lines[at - 1].share }
   drop = if before is some(higher) and lines[at].share is some(lower) and lower < higher {
     higher - lower
@@ -70,21 +85,21 @@ spec fn owed(lines: [Line], harmed: Int, count: Int) -> Int {
     0
   }
 
-  owed(lines, harmed, at) + (if is_latest { drop } else { 0 })
+  owed(lines, verdict, harmed, at) + (if is_latest { drop } else { 0 })
 }
 
 // A harmed line bears its own fall, and those of the unharmed lines up to the next harmed one.
-fn charge(lines: [Line], harmed: Int) -> Int {
+fn charge(lines: [Line], verdict: Verdict, harmed: Int) -> Int {
   require 0 <= harmed < lines.size
-  claim result == owed(lines, harmed, lines.size)
+  claim result == owed(lines, verdict, harmed, lines.size)
 
   var total = fall(lines, harmed)
   for later in harmed + 1..lines.size {
     // Every line so far has been unharmed, so each fall has been this one's to bear.
-    invariant total == owed(lines, harmed, later)
-    invariant every between in harmed + 1..later { lines[between].harm() == :unharmed }
+    invariant total == owed(lines, verdict, harmed, later)
+    invariant every between in harmed + 1..later { not counts_as_harmed(lines[between], verdict) }
 
-    if lines[later].harm() != :unharmed { break }
+    if counts_as_harmed(lines[later], verdict) { break }
     total += fall(lines, later)
   }
 
