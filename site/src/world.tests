@@ -212,3 +212,44 @@ test "a last fold that begins cold cracks a honeycomb, even if it ends pliable" 
   expect world.pastry.block.layer_counts()[24..120].all(layers => layers == 27)
   expect verdict.judge(world.pastry) == :cracked
 }
+
+// ## The needle in a fold
+
+// Columns count from 0 here, and from 1 in what a visitor is told.
+pub fn move_needle(edit world: World, column: Int) {
+  while world.probe.column != column {
+    world.nudge_probe(if world.probe.column < column { :right } else { :left })
+  }
+}
+
+// Which sheet the loupe is in, counting from 0 at the counter.
+fn sheet_in_loupe(world: World) -> Int? {
+  row = world.probe.height * 216
+  world.pastry.block.bands(world.probe.column)
+    .find_where(band => F32(band.from) <= row < F32(band.to))
+}
+
+test "the needle and the loupe stay where the 11th column's butter comes down" {
+  (fold, strokes, first, last, sheet) =
+    each((Fold.letter, 2, 112, 114, 1), (Fold.half, 2, 21, 22, 0), (Fold.book, 3, 101, 104, 1))
+  var world = World()
+  play(edit world, List.filled(strokes, Move.roll))
+  move_needle(edit world, 10)
+  for _ in 0..each(0, 3) { world.nudge_probe(:down) }
+  expect sheet_in_loupe(world) == 0
+  play(edit world, [:fold(fold)])
+  expect first <= world.probe.column + 1 <= last and sheet_in_loupe(world) == sheet
+}
+
+test "a half fold takes the needle from the right end to the left, unless it's abandoned" {
+  var world = World()
+  play(edit world, [:roll, :roll])
+  move_needle(edit world, 143)
+  before = world.probe
+  world.make(:fold(:half))
+  for _ in 0..30 { world.step(1.0 / 60.0) }
+  move = each(none, some(Move.go_back), some(Move.start_over))
+  if move is some(chosen) { world.make(chosen) }
+  pass_time(edit world, 3)
+  if move is none { expect world.probe.column is 0 | 1 } else { expect world.probe == before }
+}
