@@ -65,7 +65,9 @@ view Page() {
   >
     <Stage/>
     <footer>
-      <p id="advice" role="status">{advice.for_world(kitchen.now, is_ready: _ => kitchen.is_ready)}</p>
+      <p id="advice" role="status">
+        {advice.for_world(kitchen.now, is_ready: _ => kitchen.is_ready)}
+      </p>
       <Gauges/>
       <Controls/>
     </footer>

@@ -1,6 +1,7 @@
 // The spot in the pastry that's being looked at. It stays with its specks as they move.
 import shading { Vec2, clamp }
-import ./block { column_count }
+import ./block { Block, column_count, row_count }
+import ./folds { Fold }
 import ./outline { Rib }
 
 // `height` runs from 0 at the column's first speck to 1 at its last.
@@ -32,6 +33,17 @@ pub fn Probe.nudged(self, nudge: Nudge) -> Probe {
     column: (@column + nudge.columns).clamp(0, column_count - 1),
     height: clamp(@height + nudge.height, 0, 1),
   }
+}
+
+// The row of the speck that's in the middle of the loupe.
+pub fn Probe.row(self) -> Int { (@height * F32(row_count)).to_int_clamped(0, row_count - 1) }
+
+// Whether folding a block lays, under this probe, the speck that was under the one `before`.
+pub spec fn Probe.follows(self, before: Probe, block: Block, fold: Fold) -> Bool {
+  require 0 <= @column < column_count and 0 <= before.column < column_count
+
+  folds.stack_at(block.columns, fold, @column).get(@row())
+    == some(block.columns[before.column][before.row()])
 }
 
 // The line up the middle of its column, along which the layers are counted.

@@ -240,6 +240,13 @@ pub fn World.step(edit self, seconds: F32) {
     after.fold == before.fold and identical(after.began_at, before.began_at)
   }
 
+  // The needle keeps its place until a fold ends, and then it's over the speck that it was over.
+  claim if old @activity is :folding(folding) and @activity is not :folding(_) {
+    @probe.follows(old @probe, old @pastry.block, folding.fold)
+  } else {
+    identical(@probe, old @probe)
+  }
+
   // It takes going back to strike out a line, or to return mixed butter to a sheet.
   claim @card.turns.size >= old @card.turns.size
   claim tally(@pastry.block.columns, :mixed) >= tally(old @pastry.block.columns, :mixed)

@@ -253,3 +253,26 @@ test "a half fold takes the needle from the right end to the left, unless it's a
   pass_time(edit world, 3)
   if move is none { expect world.probe.column is 0 | 1 } else { expect world.probe == before }
 }
+
+test "wherever it's pointed during any fold, the loupe ends where it was seen to land" (
+  fold: folds.Fold,
+  x: u8,
+  y: u8,
+  steps: u8,
+) {
+  set_time_limit(3m)
+  var world = World()
+  play(edit world, [:roll, :roll, :roll])
+  world.make(:fold(fold))
+  for _ in 0..steps % 100 { world.step(1.0 / 60.0) }
+  world.point(vec2(0.1 + F32(x) / 320, 0.78 - F32(y) / 2000), false)
+
+  // A fold deals a column into as many as four, which are each 0.4 wide.
+  var seen = world.probe.place(world.ribs())
+  while world.activity is :folding(_) {
+    seen = world.probe.place(world.ribs())
+    world.step(1.0 / 60.0)
+  }
+
+  expect (world.probe.place(world.ribs()) - seen).length() < 1
+}
