@@ -36,6 +36,10 @@ The specks stand in 144 columns of 216. Each is dough, butter, or butter that ha
 - Proved: a place in the picture can only pick the column that's straight above or below it (probe.stet).
 - Only tested: which place the pointer is at, that the needle stays with the column that was picked, that the pointer and the keys can each reach every column, and that the page prints that count under those bands. While flaps are moving, the count and the chart are still those of the flat pastry, and the label says "before folding".
 
+**A fold leaves the needle in a column that got specks from the one that it was in.** The needle and the loupe ride the flap, and stay where the speck in the middle of the loupe comes down. A fold that's abandoned, going back and a new block leave the needle in the column with the same number.
+- Proved: as a fold ends, the needle and the loupe go to the place where the chosen fold lays a speck of their column. At any other moment, time passing leaves them in their column and at their height in it (block.stet, probe.stet, world.stet). A cold fold or one too many may then move the speck itself.
+- Only tested: that it's the speck in the middle of the loupe, and that they're seen to land there.
+
 **The gold in each bar of the chart is exactly that column's good layers.** A layer is good at a column if its sheet runs on for six columns to both sides, by any branch, as the oven judges it. For the chart alone, a sheet that reaches an end of the pastry runs on past it. The rest of the bar is red, up to the layers that were folded, and whenever there's any red the caption ends "Red is lost or broken." During a fold and once it's baked, the chart is that of the raw pastry as it last lay flat. The figure under the needle still counts every band. Where some of them aren't good it adds how many are, as in "25 layers here, 12 good", so its last number is always the height of the gold.
 - Proved: the gold that's worked out for each column is the number of its bands whose sheets run on like that, and is never more than the layers counted there (chart.stet, good.stet).
 - Proved: six columns or more from the ends, a layer is good exactly when it holds all of its steam in the oven. Nearer to an end, where some steam always leaks out, a good layer holds as much as any sheet could there (good.stet).

@@ -4,7 +4,7 @@ import ./chart { after_cold_half_fold }
 import ./folds { Fold }
 import ./good { good_by_oven }
 import ./pastry { layer_counts, mixed_where, only_folded }
-import ./world { Move, chill_to, pass_time, play, turn, two_chilled_turns }
+import ./world { Move, chill_to, move_needle, pass_time, play, turn, two_chilled_turns }
 
 fn figure(world: World) -> Text { layers_here(world, Chart.of(world.pastry)) }
 
@@ -180,10 +180,7 @@ test "the label counts the bands that are drawn above it, or says when it counte
 }
 
 fn figure_at(take world: World, column: Int) -> Text {
-  while world.probe.column != column {
-    world.nudge_probe(if world.probe.column < column { :right } else { :left })
-  }
-
+  move_needle(edit world, column)
   figure(world)
 }
 
@@ -212,6 +209,7 @@ test "beside a gap, the figure counts both layers and says that one is good" {
 test "a smeared pastry's figure gives its good layers, flat, folding and baked" {
   var world = World()
   play(edit world, turn + turn + turn + [:roll])
+  move_needle(edit world, 84)
   expect figure(world) == "27 layers here, 11 good"
   (move, moment) = each((Move.fold(:half), "folding"), (Move.bake, "baking"))
   world.make(move)

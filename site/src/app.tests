@@ -189,6 +189,10 @@ test "smeared butter stays on the scales, but isn't drawn as sheets and doesn't 
   look(tab)
   expect tab.texts(css("#specks dd"))
     == ["7,776 butter, 23,328 dough", "5,833 of the butter mixed in"]
+
+  // The folds have carried the needle off, so it's brought back to the 85th column.
+  for _ in 0..143 { tab.press("right") }
+  for _ in 0..59 { tab.press("left") }
   expect tab.texts(css("#layers")) == ["17 layers here before baking, 0 good"]
   expect tab.texts(css("#advice"))[0].starts_with("Bready, at 1.0× its height.")
   expect is_tile(color(tab, 50, 50)) and not is_tile(color(tab, 50, 70))
@@ -840,6 +844,23 @@ test "the baker rolls on while the chart is read, and a press from above rolls o
   point(tab, 99, 88)
   wait(3s)
   expect not tab.is_disabled("Half fold")
+}
+
+test "the needle rides a letter fold's flap, and stays with its butter where it comes down" {
+  set_time_limit(10m)
+  tab = open_kitchen()
+  press_keys(tab, ["r", "r"])
+  for _ in 0..74 { tab.press("left") }
+  for _ in 0..3 { tab.press("down") }
+  press_keys(tab, ["3"])
+  wait(2s)
+  look(tab)
+
+  // The block stands in the middle, and the 113th of its 144 columns is 78% of the way along it.
+  scale = tab.bounding_box(css("#scale"))
+  left = scale.x + scale.width
+  expect 111 < (needle_x(tab) - left) / (900 - 2 * left) * 144 < 114
+  expect loupe_colors(tab).any(is_butter)
 }
 
 // ## Where the buttons are

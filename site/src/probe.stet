@@ -1,6 +1,6 @@
 // The spot in the pastry that's being looked at. It stays with its specks as they move.
 import shading { Vec2, clamp }
-import ./block { Block, column_count, row_count }
+import ./block { Block, Place, column_count, row_count }
 import ./folds { Fold }
 import ./outline { Rib }
 
@@ -37,6 +37,18 @@ pub fn Probe.nudged(self, nudge: Nudge) -> Probe {
 
 // The row of the speck that's in the middle of the loupe.
 pub fn Probe.row(self) -> Int { (@height * F32(row_count)).to_int_clamped(0, row_count - 1) }
+
+// The probe that's over the same speck, once a fold has landed.
+pub fn Probe.after(self, fold: Fold) -> Probe {
+  require 0 <= @column < column_count
+  claim 0 <= result.column < column_count
+  claim every block: Block { result.follows(self, block, fold) }
+
+  place = Place { column: @column, row: @row() }.after(fold)
+  landed = Probe { column: place.column, height: (F32(place.row) + 0.5) / F32(row_count) }
+  prove landed.row() == place.row by { cases place.row }
+  landed
+}
 
 // Whether folding a block lays, under this probe, the speck that was under the one `before`.
 pub spec fn Probe.follows(self, before: Probe, block: Block, fold: Fold) -> Bool {

@@ -324,6 +324,7 @@ fn World.finish_fold(edit self, fold: Fold, began_at: F32) {
   claim @activity is :resting
 
   @card.fold(edit @pastry, fold, began_at, @pin)
+  @probe = @probe.after(fold)
   @activity = :resting
   for rib in @ribs() { @dust.throw(:flour, rib.head, 1.5) }
 }

@@ -267,12 +267,19 @@ test "wherever it's pointed during any fold, the loupe ends where it was seen to
   for _ in 0..steps % 100 { world.step(1.0 / 60.0) }
   world.point(vec2(0.1 + F32(x) / 320, 0.78 - F32(y) / 2000), false)
 
-  // A fold deals a column into as many as four, which are each 0.4 wide.
-  var seen = world.probe.place(world.ribs())
+  before = world.probe
+  var last_seen = world.ribs()
   while world.activity is :folding(_) {
-    seen = world.probe.place(world.ribs())
+    last_seen = world.ribs()
     world.step(1.0 / 60.0)
   }
 
-  expect (world.probe.place(world.ribs()) - seen).length() < 1
+  // The needle is inside its old column, as that was last drawn.
+  now = world.probe.place(world.ribs())
+  (one, other) = (last_seen[before.column].foot.x, last_seen[before.column + 1].foot.x)
+  expect min(one, other) - 0.05 < now.x < max(one, other) + 0.05
+
+  // The loupe is as high as it was, to within a speck. That can't be said of the 17 columns in each
+  // rounded end, where neighboring columns' specks lie at different heights.
+  if 17 <= world.probe.column < 127 { expect (now.y - before.place(last_seen).y).abs() < 0.1 }
 }
