@@ -26,8 +26,7 @@ pub fn layers_here(world: World, chart: Chart) -> Text {
   "{layers.with_noun("layer", "layers")} here{moment}{good}"
 }
 
-// The page passes an `is_ready` that remembers its answer, since finding it is too slow for a
-// frame.
+// The page passes an `is_ready` that remembers its answer, which is too slow to find on each frame.
 pub fn for_world(world: World, is_ready: fn(Pastry) -> Bool = is_ready_to_bake) -> Text {
   match world.activity {
     :resting | :rolling(_) => on_counter(world.pastry, is_ready)

@@ -35,13 +35,15 @@ pub fn Fold.creased_ends(self) -> List<Side> {
 // Where a panel comes to lie, if they're numbered from the left: how many panels are under it, and
 // whether it's turned over.
 pub table berth_of(fold: Fold, panel: Int) -> (Int, Bool) {
-  :half | 0 => (0, false)
-  :half | _ => (1, true)
-  _ | 0 => (1, true)
-  _ | 1 => (0, false)
+  :half   | 0 => (0, false)
+  :half   | _ => (1, true)
+  :letter | 0 => (1, true)
+  :letter | 1 => (0, false)
   :letter | _ => (2, true)
-  :book | 2 => (3, true)
-  :book | _ => (2, false)
+  :book   | 0 => (1, true)
+  :book   | 1 => (0, false)
+  :book   | 2 => (3, true)
+  :book   | _ => (2, false)
 }
 
 pub spec fn tally(columns: [List<Speck>], kind: Speck) -> Int {

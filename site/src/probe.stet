@@ -46,6 +46,8 @@ pub fn Probe.after(self, fold: Fold) -> Probe {
 
   place = Place { column: @column, row: @row() }.after(fold)
   landed = Probe { column: place.column, height: (F32(place.row) + 0.5) / F32(row_count) }
+
+  // Rounding takes no row's middle out of that row.
   prove landed.row() == place.row by { cases place.row }
   landed
 }
