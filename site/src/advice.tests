@@ -1,10 +1,12 @@
 import shading { vec2 }
-import ./card { chilled_turns, cracked_at_first }
-import ./chart { after_cold_half_fold }
 import ./folds { Fold }
 import ./good { good_by_oven }
-import ./pastry { layer_counts, mixed_where, only_folded }
-import ./world { Move, chill_to, move_needle, pass_time, play, turn, two_chilled_turns }
+import ./helpers {
+  chill_to, chilled_turns, cracked_at_first, move_needle, pass_time, play, play_cold_turn, serve,
+  turn, unchilled_recipe, warm_to, world_after,
+}
+import ./pastry { mixed_where, only_folded }
+import ./world { Move }
 
 fn figure(world: World) -> Text { layers_here(world, Chart.of(world.pastry)) }
 
@@ -65,16 +67,17 @@ test "the advice promises only the layers that can then be counted" {
   world.bring_new_block(celsius)
   for fold in [Fold.book, each(Fold.half, :letter), each(Fold.all), :half] {
     play(edit world, [:roll, :roll, :roll])
-    before = layer_counts(world.pastry).sum()
+    before = world.pastry.block.layer_counts().sum()
     world.make(:fold(fold))
     promise = for_world(world)
     while world.activity is :folding(_) { world.step(0.1) }
-    counts = layer_counts(world.pastry)
+    counts = world.pastry.block.layer_counts()
     if celsius == 12 {
       expect promise.contains("every sheet") == (counts.sum() == before * fold.panels)
     }
 
-    make_pliable(edit world)
+    chill_to(edit world, 12)
+    warm_to(edit world, 10)
     is_plenty = would_bake_well(world.pastry)
     expect for_world(world).contains("plenty") == is_plenty
   }
@@ -87,9 +90,10 @@ test "a pastry that has 24 bands in every column, but hardly any good ones, isn'
   var world = World()
   play(edit world, turn + turn + turn + [:roll, :fold(:half)])
   chill_to(edit world, 12)
-  expect layer_counts(world.pastry).all(layers => layers >= 24)
+  expect world.pastry.block.layer_counts().all(layers => layers >= 24)
   expect for_world(world) == not_ready
-  expect once_baked(world).cut_text(" of the lift").0.ends_with("It kept 21%")
+  serve(edit world)
+  expect for_world(world).cut_text(" of the lift").0.ends_with("It kept 21%")
 }
 
 test "three chilled turns are ready, even if the first fold was cold" {
@@ -131,13 +135,6 @@ test "it takes 24 good layers and 67% of the lift, and neither will do alone" {
   pastry = mixed_where(sound, place => place.column < columns and place.row < rows)
   (least, kept) = (Chart.of(pastry).gold.min() else 0, Baking(pastry).percent_kept else 0)
   expect (least, kept, on_counter(pastry, is_ready_to_bake)) == expected
-}
-
-fn make_pliable(edit world: World) {
-  world.make(:chill)
-  while world.pastry.celsius > 12 { world.step(0.1) }
-  world.make(:take_out)
-  while world.pastry.celsius < 10 { world.step(0.1) }
 }
 
 // The bands that an upright line passes through at x, wherever the columns are drawn just now.
@@ -199,7 +196,8 @@ test "an unspoiled pastry's figure is just its layers, in the middle and at both
 }
 
 test "beside a gap, the figure counts both layers and says that one is good" {
-  world = after_cold_half_fold()
+  var world = World()
+  play_cold_turn(edit world, :half, 3)
   expect world.pastry.block.layer_counts()[129..135] == [2, 1, 1, 1, 1, 2]
   expect [72, 123, 140].all(column => figure_at(world, column) == "2 layers here")
   expect [124, 129, 134, 139].all(column => figure_at(world, column) == "2 layers here, 1 good")
@@ -207,8 +205,7 @@ test "beside a gap, the figure counts both layers and says that one is good" {
 }
 
 test "a smeared pastry's figure gives its good layers, flat, folding and baked" {
-  var world = World()
-  play(edit world, turn + turn + turn + [:roll])
+  var world = world_after(unchilled_recipe)
   move_needle(edit world, 84)
   expect figure(world) == "27 layers here, 11 good"
   (move, moment) = each((Move.fold(:half), "folding"), (Move.bake, "baking"))
@@ -217,45 +214,41 @@ test "a smeared pastry's figure gives its good layers, flat, folding and baked" 
   expect figure(world) == "27 layers here before {moment}, 11 good"
 }
 
-fn once_baked(take world: World) -> Text {
-  world.make(:bake)
-  pass_time(edit world, 9)
-  for_world(world)
-}
-
 test "one fold keeps all of its lift if the butter has warmed first, and less if it hasn't" {
   var cold = World()
   play(edit cold, [:roll, :roll])
   chill_to(edit cold, 3)
   var warmed = copy cold
-  make_pliable(edit warmed)
+  warm_to(edit warmed, 10)
   play(edit cold, [:fold(:letter)])
   play(edit warmed, [:fold(:letter)])
-  expect once_baked(cold).cut_text(" of the lift").0
+  serve(edit cold)
+  serve(edit warmed)
+  expect for_world(cold).cut_text(" of the lift").0
     == "Cracked in places, at 1.4× its height. It kept 95%"
-  expect once_baked(warmed).cut_text(" of the lift").0 == "Heavy, at 1.4× its height. It kept 100%"
+  expect for_world(warmed).cut_text(" of the lift").0 == "Heavy, at 1.4× its height. It kept 100%"
 }
 
 test "a cold last fold costs a honeycomb a little of its lift" {
-  var world = two_chilled_turns()
-  play(edit world, [:roll, :roll])
-  chill_to(edit world, 3)
-  play(edit world, [:fold(:letter)])
-  expect once_baked(world).cut_text(" of the lift").0
+  var world = chilled_turns(2)
+  play_cold_turn(edit world, :letter, 3)
+  serve(edit world)
+  expect for_world(world).cut_text(" of the lift").0
     == "Cracked in places, at 2.1× its height. It kept 95%"
 }
 
 test "three chilled turns keep all of their lift" {
-  var world = two_chilled_turns()
+  var world = chilled_turns(2)
   play(edit world, turn + [:roll])
-  expect once_baked(world).cut_text(" of the lift").0
+  serve(edit world)
+  expect for_world(world).cut_text(" of the lift").0
     == "Open honeycomb, at 2.6× its height. It kept 100%"
 }
 
 test "three turns with no chilling are told their height, their share and the reason" {
-  var world = World()
-  play(edit world, turn + turn + turn + [:roll])
-  expect once_baked(world)
+  var world = world_after(unchilled_recipe)
+  serve(edit world)
+  expect for_world(world)
     == "Bready, at 1.9× its height. It kept 56% of the lift that these folds can give. "
       + "Warm butter smeared into the dough, where it gives no lift. The last rolling did the most harm."
 }
@@ -267,7 +260,8 @@ test "an overfolded loaf is told its height, and no share" {
     play(edit world, [:roll, :roll, :roll, :fold(:book)])
   }
 
-  expect once_baked(world)
+  serve(edit world)
+  expect for_world(world)
     == "Overfolded, at 1.2× its height. The sheets were folded thinner than a speck, and fell apart. "
       + "Turn 3 did the most harm."
 }

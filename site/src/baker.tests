@@ -1,11 +1,11 @@
+import ./helpers { step_lesson }
 import ./verdict { Verdict }
 
-fn outcome_of(lesson: Lesson) -> Verdict? {
+fn verdict_of(lesson: Lesson) -> Verdict? {
   var world = World()
   var baker = Baker.begin(lesson, edit world)
   for _ in 0..120 * 60 {
-    baker.step(edit world, 1.0 / 60.0)
-    world.step(1.0 / 60.0)
+    step_lesson(edit baker, edit world)
     if world.activity is :served(bake) { return bake.verdict }
   }
 
@@ -14,6 +14,6 @@ fn outcome_of(lesson: Lesson) -> Verdict? {
 
 test "within two minutes, each lesson ends as it's meant to" {
   set_time_limit(120s)
-  expect Lesson.all.filter_map(outcome_of)
+  expect Lesson.all.filter_map(verdict_of)
     == [:honeycomb, :shattered, :smeared, :coarse, :overfolded]
 }

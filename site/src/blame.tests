@@ -1,6 +1,8 @@
-import ./advice
-import ./card { chilled_turns, cracked_at_first, harms, shares, smeared_at_first, warm_to }
-import ./world { World, chill_to, pass_time, play, turn }
+import ./helpers {
+  chill_to, chilled_turns, cracked_at_first, harms, outcome, pass_time, play, serve, shares,
+  smeared_at_first, turn, unchilled_recipe, warm_to, world_after,
+}
+import ./world { World }
 
 // Each line is given as whether it was harmed, and its share.
 fn lines_of(turns: [(Bool, Int)]) -> List<Line> {
@@ -61,18 +63,6 @@ test "the line that's named is the one that a tally of the falls picks" (
     == charges.keys().min_by(at => (-(charges.get(at) else 0), at))
 }
 
-pub fn serve(edit world: World) {
-  play(edit world, [:bake])
-  while world.activity is :baking(_) { world.step(0.5) }
-}
-
-// The verdict's title, and all that the page says after its reason.
-pub fn outcome(world: World) -> (Text, Text) {
-  :served(bake) = world.activity else panic("it has been served")
-  said = advice.for_world(world)
-  (said.cut(',').0, (said.cut_text(bake.verdict.reason).1 else "").trim())
-}
-
 test "three chilled turns name none" {
   var world = chilled_turns(3)
   play(edit world, [:roll])
@@ -81,8 +71,7 @@ test "three chilled turns name none" {
 }
 
 test "with no chilling the last rolling is named, but not until the loaf is served" {
-  var world = World()
-  play(edit world, turn + turn + turn + [:roll, :bake])
+  var world = world_after(unchilled_recipe + [:bake])
   expect world.blamed() is none
   pass_time(edit world, 9)
   expect outcome(world) == ("Bready", "The last rolling did the most harm.")

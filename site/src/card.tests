@@ -1,55 +1,14 @@
 import shading { vec2 }
 import ./baker { Baker, Lesson }
 import ./baking { Baking }
-import ./blame { outcome, serve }
+import ./block { distinct_layer_counts }
+import ./helpers {
+  chill_to, chilled_turns, cracked_at_first, harms, outcome, pass_time, play, serve, shares,
+  smeared_at_first, step_lesson, turn, unchilled_recipe, warm_to, world_after,
+}
 import ./line { Harm }
 import ./pastry { are_alike }
-import ./world { Move, World, chill_to, pass_time, play, turn }
-
-pub fn harms(world: World) -> List<Harm> { world.lines().map(line => line.harm()) }
-
-pub fn shares(world: World) -> List<Int?> { world.lines().map(line => line.share) }
-
-pub fn warm_to(edit world: World, celsius: F32) {
-  while world.pastry.celsius < celsius { world.step(1.0 / 60.0) }
-}
-
-// Makes this many letter turns, and chills after each.
-pub fn chilled_turns(count: Int) -> World {
-  var world = World()
-  for _ in 0..count {
-    play(edit world, turn)
-    chill_to(edit world, 12)
-  }
-
-  world
-}
-
-// The first turn is made at 21 °C, and the other three with well chilled butter.
-pub fn smeared_at_first() -> World {
-  var world = World()
-  warm_to(edit world, 21)
-  play(edit world, turn)
-  for moves in [turn, turn, [:roll, :fold(:half)]] {
-    chill_to(edit world, 12)
-    play(edit world, moves)
-  }
-
-  world
-}
-
-// The first fold is made at 3 °C, and the other two with pliable butter.
-pub fn cracked_at_first() -> World {
-  var world = World()
-  play(edit world, [:roll, :roll])
-  chill_to(edit world, 3)
-  play(edit world, [:fold(:letter)])
-  warm_to(edit world, 12)
-  play(edit world, turn)
-  chill_to(edit world, 12)
-  play(edit world, turn)
-  world
-}
+import ./world { Move, World }
 
 test "three chilled turns are unharmed, and the last rolling gets its share in the oven" {
   var world = chilled_turns(3)
@@ -64,8 +23,7 @@ test "three chilled turns are unharmed, and the last rolling gets its share in t
 }
 
 test "with no chilling, the third turn and the last rolling are smeared" {
-  var world = World()
-  play(edit world, turn + turn + turn + [:roll, :bake])
+  world = world_after(unchilled_recipe + [:bake])
   expect harms(world) == [:unharmed, :unharmed, :smeared, :smeared]
   expect world.lines().map(line => line.warmest > 18) == [false, false, true, true]
   expect shares(world) is [some(100), some(100), some(90..=100), some(56)]
@@ -141,10 +99,7 @@ test "a lesson fills the card, and a new block starts an empty one" {
   var world = chilled_turns(1)
   var baker = Baker.begin(Lesson.quick, edit world)
   expect world.lines().is_empty()
-  while not world.is_baked() {
-    baker.step(edit world, 1.0 / 60.0)
-    world.step(1.0 / 60.0)
-  }
+  while not world.is_baked() { step_lesson(edit baker, edit world) }
 
   expect world.lines().map(line => line.fold) == [:book, :letter, none]
   world.make(:start_over)
@@ -152,8 +107,6 @@ test "a lesson fills the card, and a new block starts an empty one" {
 }
 
 // ## Going back
-
-fn layers_everywhere(world: World) -> Set<Int> { Set.of(world.pastry.block.layer_counts()) }
 
 test "going back from a bready loaf shelves it, and a chill then saves the third turn's share" {
   var world = World()
@@ -177,7 +130,7 @@ test "picking the first turn gives the block as it came, and not as it had warme
   var world = smeared_at_first()
   serve(edit world)
   play(edit world, [:pick(0)])
-  expect world.lines().is_empty() and layers_everywhere(world) == Set.of([1])
+  expect world.lines().is_empty() and distinct_layer_counts(world.pastry.block) == Set.of([1])
   expect world.pastry.block.count(:mixed) == 0 and world.pastry.celsius == 12
 }
 
@@ -186,7 +139,7 @@ test "picking the turn after a cold fold keeps its cracks, its share and its bla
   first = shares(world)[0]
   serve(edit world)
   play(edit world, [:pick(1)])
-  expect layers_everywhere(world).has(2) and world.pastry.lost_to_cold > 0
+  expect distinct_layer_counts(world.pastry.block).has(2) and world.pastry.lost_to_cold > 0
   serve(edit world)
   expect outcome(world).0 == "Cracked in places" and world.blamed() == 0
   expect world.activity is :served(bake) and bake.percent_kept == first
@@ -233,7 +186,7 @@ test "going back abandons a fold, and then goes on to the new block and no furth
   play(edit world, [:go_back])
   expect are_alike(world.pastry, first.pastry) and world.lines() == first.lines()
   pass_time(edit world, 3)
-  expect layers_everywhere(world) == Set.of([3])
+  expect distinct_layer_counts(world.pastry.block) == Set.of([3])
 
   play(edit world, [:go_back])
   expect are_alike(world.pastry, World().pastry) and not world.allows(:go_back)

@@ -1,9 +1,11 @@
-import ./folds { Fold }
-import ./pastry { mixed_where, only_folded, recipes, roll_at, with_butter_mixed }
-import ./card { chilled_turns }
-import ./good { good_by_oven }
 import ./baker { Baker, Lesson }
-import ./world { World, chill_to, pass_time, play, turn }
+import ./folds { Fold }
+import ./good { good_by_oven }
+import ./helpers {
+  chilled_turns, pass_time, play, play_cold_turn, step_lesson, turn, unchilled_recipe, world_after,
+}
+import ./pastry { mixed_where, only_folded, recipes, roll_at, with_butter_mixed }
+import ./world { World }
 
 test "the top is the layers that were folded, and one column that lacks any is a loss" {
   spoiled = each(0, 1, 144)
@@ -66,8 +68,7 @@ test "three chilled turns are gold to 27, raw and baked" {
 }
 
 test "three turns with no chilling are about half red before the oven, and going back mends that" {
-  var world = World()
-  play(edit world, turn + turn + turn + [:roll])
+  var world = world_after(unchilled_recipe)
   raw = Chart.of(world.pastry)
   expect raw.top() == 27 and 0.25 < gold_share(raw) < 0.6 and raw.has_red()
 
@@ -79,16 +80,10 @@ test "three turns with no chilling are about half red before the oven, and going
   expect gold_share(Chart.of(world.pastry)) > 0.95
 }
 
-pub fn after_cold_half_fold() -> World {
-  var world = World()
-  play(edit world, [:roll, :roll])
-  chill_to(edit world, 3)
-  play(edit world, [:fold(:half)])
-  world
-}
-
 test "a cold half fold is gold to 1 over its gap and six columns each side, and to 2 elsewhere" {
-  chart = Chart.of(after_cold_half_fold().pastry)
+  var world = World()
+  play_cold_turn(edit world, :half, 3)
+  chart = Chart.of(world.pastry)
   first = chart.counts.find(1) else panic("there's a gap")
   last = chart.counts.find_last_where(count => count == 1) else panic("there's a gap")
   expect first >= 120 and chart.counts[first..=last].all(count => count == 1)
@@ -111,10 +106,7 @@ test "all through each lesson, the gold is what the oven finds sealed, and a fol
   while not world.is_baked() {
     before = Chart.of(world.pastry)
     was_folding = world.activity is :folding(_)
-    for _ in 0..60 {
-      baker.step(edit world, 1.0 / 60.0)
-      world.step(1.0 / 60.0)
-    }
+    for _ in 0..60 { step_lesson(edit baker, edit world) }
 
     chart = Chart.of(world.pastry)
     expect chart.gold == good_by_oven(world.pastry.block.columns)

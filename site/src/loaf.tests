@@ -1,6 +1,7 @@
 import ./folds { Fold }
+import ./helpers { chilled_turns, play, turn, unchilled_recipe, world_after }
 import ./pastry { laminated, mixed_where, only_folded, roll_at, roll_to, with_butter_mixed }
-import ./world { World, play, turn, two_chilled_turns }
+import ./world { World }
 
 const three_turns: List<Fold> = [:letter, :letter, :letter]
 
@@ -138,7 +139,7 @@ fn hollow_share(pastry: Pastry) -> F32 {
 }
 
 test "three chilled turns bake into large pockets all through" {
-  var world = two_chilled_turns()
+  var world = chilled_turns(2)
   play(edit world, turn + [:roll])
   pockets = Loaf.of(world.pastry).pockets
   expect pockets.size == 205 and pockets.count(pocket => pocket.area > 3) == 195
@@ -148,7 +149,7 @@ test "three chilled turns bake into large pockets all through" {
 test "three turns with no chilling bake into a close crumb, whichever block it is" {
   var world = World()
   for _ in 0..each(0..4) { world.make(:start_over) }
-  play(edit world, turn + turn + turn + [:roll])
+  play(edit world, unchilled_recipe)
   pockets = Loaf.of(world.pastry).pockets
   expect pockets.count(pocket => pocket.area < 1) > 450
   expect pockets.count(pocket => pocket.area > 3) < 30
@@ -156,9 +157,7 @@ test "three turns with no chilling bake into a close crumb, whichever block it i
 }
 
 test "a close crumb stands as high as its lift takes it" {
-  var world = World()
-  play(edit world, turn + turn + turn + [:roll])
-  loaf = Loaf.of(world.pastry)
+  loaf = Loaf.of(world_after(unchilled_recipe).pastry)
   expect (loaf.growth - 1.9228).abs() < 0.0001 and (loaf.size().y - 33.3054).abs() < 0.0001
 }
 

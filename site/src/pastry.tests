@@ -1,5 +1,9 @@
 import ./steam
 
+// ## Helpers
+
+// Other tests share these. They're here because only this file can set a pastry's private fields.
+
 // Rolls the pastry from end to end, in a few strokes.
 pub fn roll_to(edit pastry: Pastry, thickness: F32) {
   while pastry.slab.mean_thickness() > thickness + 0.2 {
@@ -64,20 +68,31 @@ pub fn are_alike(take one: Pastry, take other: Pastry) -> Bool {
     and one.rng.float() == other.rng.float()
 }
 
-pub fn layer_counts(pastry: Pastry) -> List<Int> { pastry.block.layer_counts() }
-
 pub fn whole_lift(pastry: Pastry) -> Int { steam.whole_lift(steam.puffs_in(pastry.block.columns)) }
+
+// Every order of folds that makes no more than this many layers.
+pub fn recipes(layers: Int) -> List<List<Fold>> {
+  var found: List<List<Fold>> = [[]]
+  for fold in Fold.all {
+    if fold.panels > layers { continue }
+    for rest in recipes(layers / fold.panels) { found.push(rest + [fold]) }
+  }
+
+  found
+}
+
+// ## Rolling
 
 test "pliable butter stays in unbroken sheets through three turns" {
   pastry = laminated([:letter, :letter, :letter], 12)
-  expect layer_counts(pastry).all(layers => layers == 27)
+  expect pastry.block.layer_counts().all(layers => layers == 27)
   expect pastry.hoped_layers() == 27 and pastry.block.count(:mixed) == 0
 }
 
 test "cold butter snaps into plates, which stay thick, and none of it mixes in" {
   var pastry = Pastry(1, 3)
   roll_to(edit pastry, 9)
-  plates = layer_counts(pastry)
+  plates = pastry.block.layer_counts()
     .map(layers => "{layers}")
     .join("")
     .split('0')
@@ -98,7 +113,7 @@ test "a crack leaves no slivers behind, even where a plate has grown to the past
 
   roll_at(edit pastry, 3)
   expect not every_band_is(pastry, band => 0 < band.from and band.to < block.row_count)
-  expect layer_counts(pastry).all(layers => layers <= 6)
+  expect pastry.block.layer_counts().all(layers => layers <= 6)
 }
 
 test "warm butter smears into the dough, which wears its sheet thin" {
@@ -135,16 +150,7 @@ test "a fold with more panels needs a thinner slab" {
   expect Fold.all.filter(fold => pastry.can_fold(fold)) == [:half, :letter]
 }
 
-// Every order of folds that makes no more than this many layers.
-pub fn recipes(layers: Int) -> List<List<Fold>> {
-  var found: List<List<Fold>> = [[]]
-  for fold in Fold.all {
-    if fold.panels > layers { continue }
-    for rest in recipes(layers / fold.panels) { found.push(rest + [fold]) }
-  }
-
-  found
-}
+// ## Folding cold butter
 
 // A sound pastry whose last fold began at this temperature.
 fn creased_at(earlier: [Fold], fold: Fold, celsius: F32, seed: Int) -> Pastry {
@@ -172,7 +178,7 @@ test "at 6 °C or less, any recipe's last fold breaks a sheet at each crease, an
   (fold, celsius) = (each(Fold.all), each(F32(6), 1))
   for seed, earlier in recipes(54 / fold.panels) {
     pastry = creased_at(earlier, fold, celsius, seed)
-    (counts, hoped) = (layer_counts(pastry), pastry.hoped_layers())
+    (counts, hoped) = (pastry.block.layer_counts(), pastry.hoped_layers())
     for (from, held, flap) in bends_of(fold) {
       expect pastry.block.columns[from..from + 24].any(column => {
         layers_in_panel(column, fold, held) + layers_in_panel(column, fold, flap)
@@ -212,7 +218,7 @@ test "a cold fold breaks what sound sheet a spoiled pastry has left at its creas
   var pliable = copy cold
   cold.fold(fold, 6)
   pliable.fold(fold, 10)
-  (cracked, whole) = (layer_counts(cold), layer_counts(pliable))
+  (cracked, whole) = (cold.block.layer_counts(), pliable.block.layer_counts())
   for column in 0..144 { expect cracked[column] <= whole[column] }
 
   bands = pliable.block.columns.map(column => specks.bands_in(column))

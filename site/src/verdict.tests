@@ -1,10 +1,11 @@
 import ./folds { Fold }
+import ./helpers { pass_time, play }
 import ./loaf { Loaf }
 import ./pastry {
-  laminated, layer_counts, mixed_where, only_folded, recipes, roll_at, whole_lift,
-  with_butter_mixed, with_sound_specks,
+  laminated, mixed_where, only_folded, recipes, roll_at, whole_lift, with_butter_mixed,
+  with_sound_specks,
 }
-import ./world { World, pass_time, play }
+import ./world { World }
 
 test "sound sheets are judged by how many there are" {
   expect judge(laminated([:letter], 12)) == :heavy
@@ -37,7 +38,7 @@ test "a pastry that lost layers in every column isn't told that its sheets held"
     play(edit world, [:take_out, :roll, :roll, :roll, :fold(fold)])
   }
 
-  counts = layer_counts(world.pastry)
+  counts = world.pastry.block.layer_counts()
   expect (counts.min(), counts.max(), world.pastry.hoped_layers()) == (some(17), some(29), 32)
   expect judge(world.pastry) == :cracked
 }
@@ -55,7 +56,7 @@ test "a sheet that has sheared apart hasn't held, though every column still coun
     place.row > 105
   })
 
-  expect layer_counts(sheared).all(layers => layers == 1) and judge(sheared) == :worn
+  expect sheared.block.layer_counts().all(layers => layers == 1) and judge(sheared) == :worn
 }
 
 test "a warm pastry that kept its sheets and its rise isn't called bready" {
@@ -143,7 +144,7 @@ test "a verdict agrees with the layers counted, the rise and the thermometer" (
   expect if verdict is :shattered | :smeared { share < 0.675 } else { share > 0.66 }
   expect percent_kept(pastry) is some(percent) and (F32(percent) - share * 100).abs() < 1
 
-  counts = layer_counts(pastry)
+  counts = pastry.block.layer_counts()
   expect counts.all(layers => layers <= pastry.hoped_layers())
   if verdict.reason.starts_with("The sheets held") { expect counts.min() == pastry.hoped_layers() }
   if verdict.reason.starts_with("Cold") { expect turns.any(turn => turn.0.celsius < 10) }
@@ -152,7 +153,7 @@ test "a verdict agrees with the layers counted, the rise and the thermometer" (
 
 // The share of the folded layers that can't be counted.
 fn share_lost(pastry: Pastry) -> F64 {
-  1 - F64(layer_counts(pastry).sum()) / F64(144 * pastry.hoped_layers())
+  1 - F64(pastry.block.layer_counts().sum()) / F64(144 * pastry.hoped_layers())
 }
 
 test "the mistake that's blamed is the one that lost more layers" (turns: [(Warmth, Fold?); 3]) {

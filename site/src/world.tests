@@ -1,6 +1,4 @@
-pub fn pass_time(edit world: World, seconds: Int) {
-  for _ in 0..seconds * 60 { world.step(1.0 / 60.0) }
-}
+import ./helpers { chill_to, chilled_turns, move_needle, pass_time, play, play_cold_turn }
 
 test "the pin only rolls the pastry out while it's pressed" {
   var world = World()
@@ -11,15 +9,6 @@ test "the pin only rolls the pastry out while it's pressed" {
   world.point(vec2(0, 0.5), true)
   pass_time(edit world, 2)
   expect world.pastry.slab.thicknesses.all(thickness => 14.9 < thickness < 15.1)
-}
-
-// Makes each move, and waits for a stroke or a fold to finish.
-pub fn play(edit world: World, moves: [Move]) {
-  for move in moves {
-    expect world.allows(move)
-    world.make(move)
-    while world.activity is :rolling(_) | :folding(_) { world.step(1.0 / 60.0) }
-  }
 }
 
 test "a block has to be rolled out before it's folded" {
@@ -153,19 +142,9 @@ test "a press that begins below the counter's top does just what pointing does, 
   }
 }
 
-pub fn chill_to(edit world: World, celsius: F32) {
-  world.make(:chill)
-  while world.pastry.celsius > celsius { world.step(1.0 / 60.0) }
-  world.make(:take_out)
-}
-
-pub const turn: List<Move> = [:roll, :roll, :fold(:letter)]
-
 test "a letter fold at 3 °C cracks both ends, and mixes nothing in" {
   var world = World()
-  play(edit world, [:roll, :roll])
-  chill_to(edit world, 3)
-  play(edit world, [:fold(:letter)])
+  play_cold_turn(edit world, :letter, 3)
   counts = world.pastry.block.layer_counts()
   expect counts[24..120].all(layers => layers == 3)
   expect counts[..24].min() == 2 and counts[120..].min() == 2
@@ -192,35 +171,16 @@ test "butter that has warmed until it's pliable folds unharmed" {
   expect verdict.judge(world.pastry) == :heavy
 }
 
-pub fn two_chilled_turns() -> World {
-  var world = World()
-  for _ in 0..2 {
-    play(edit world, turn)
-    chill_to(edit world, 12)
-  }
-
-  world
-}
-
 test "a last fold that begins cold cracks a honeycomb, even if it ends pliable" {
   (celsius, temper) = each((F32(3), butter.Temper.brittle), (F32(9.6), butter.Temper.pliable))
-  var world = two_chilled_turns()
-  play(edit world, [:roll, :roll])
-  chill_to(edit world, celsius)
-  play(edit world, [:fold(:letter)])
+  var world = chilled_turns(2)
+  play_cold_turn(edit world, :letter, celsius)
   expect butter.temper(world.pastry.celsius) == temper
   expect world.pastry.block.layer_counts()[24..120].all(layers => layers == 27)
   expect verdict.judge(world.pastry) == :cracked
 }
 
 // ## The needle in a fold
-
-// Columns count from 0 here, and from 1 in what a visitor is told.
-pub fn move_needle(edit world: World, column: Int) {
-  while world.probe.column != column {
-    world.nudge_probe(if world.probe.column < column { :right } else { :left })
-  }
-}
 
 // Which sheet the loupe is in, counting from 0 at the counter.
 fn sheet_in_loupe(world: World) -> Int? {
