@@ -1,63 +1,12 @@
-import test_tabs { BoundingBox, BrowserTab, TestColor, css, open_blank_tab, open_tab, role, wait }
+import test_tabs { BoundingBox, BrowserTab, TestColor, css, open_tab, role, wait }
+import ./page/helpers {
+  advice_on, bake_by_key, card_lines, chill_by_key, color, expect_readable, is_butter, is_dough,
+  is_tile, is_within, is_wood, line_button, look, loupe_colors, make_chilled_turns, needle_x,
+  open_kitchen, open_lesson, open_screen, point, press_briskly, press_keys, unchilled_keys,
+  walls_seen,
+}
 
 with test_tabs
-
-// Drawing in software is slow, so the tab only draws when a test calls `look`.
-fn open_screen(width: Int, height: Int, is_touched: Bool = false) -> BrowserTab {
-  tab = open_blank_tab()
-  tab.add_gpu()
-  if is_touched { tab.add_touch_screen() }
-  tab.resize(width, height)
-  tab.set_frame_rate(10)
-  tab.visit("/")
-  tab.set_gpu_drawing(false)
-  tab
-}
-
-fn open_lesson() -> BrowserTab {
-  tab = open_screen(900, 560)
-
-  // The picture is 900 by 480, however much room the card and the controls take.
-  width = 900 + tab.bounding_box(css("aside")).width.to_int_clamped(0, 500)
-  tab.resize(width, 560)
-  tab.resize(width, 480 + tab.bounding_box(css("footer")).height.to_int_clamped(0, 500))
-  wait(200ms)
-  tab
-}
-
-// The same, with the baker sent away.
-fn open_kitchen() -> BrowserTab {
-  tab = open_lesson()
-  tab.press("n")
-  tab
-}
-
-fn look(tab: BrowserTab) {
-  tab.set_gpu_drawing(true)
-  wait(200ms)
-  tab.set_gpu_drawing(false)
-}
-
-// In these helpers, x and y are percentages of the picture's width and height.
-fn point(tab: BrowserTab, x: F64, y: F64) {
-  box = tab.bounding_box(css("canvas"))
-  tab.point_at(css("canvas"), box.width * x / 100, box.height * y / 100)
-}
-
-fn color(tab: BrowserTab, x: F64, y: F64) -> TestColor {
-  box = tab.bounding_box(css("canvas"))
-  tab.color_at(css("canvas"), box.width * x / 100, box.height * y / 100)
-}
-
-fn is_butter(color: TestColor) -> Bool { color.r > 210 and color.g > 150 and color.b < 120 }
-
-fn is_dough(color: TestColor) -> Bool { color.r > 200 and color.b > 150 and color.r > color.b + 15 }
-
-fn is_tile(color: TestColor) -> Bool { color.g > color.r and color.g < 150 and color.b < 150 }
-
-fn is_wood(color: TestColor) -> Bool {
-  120 < color.r < 215 and color.r > color.g + 30 and color.g > color.b
-}
 
 test "the first picture has butter between dough, on a counter, beside a pin" {
   set_time_limit(5m)
@@ -88,17 +37,6 @@ test "the loupe shows the specks under the pointer, and the chart marks their co
   // Only a bead is this bright, and only the gaps between bonds are this dark.
   expect loupe_colors(tab).any(seen => seen.r > 222)
   expect loupe_colors(tab).any(seen => seen.r < 170)
-}
-
-fn loupe_colors(tab: BrowserTab) -> List<TestColor> {
-  List.filled_by(8, step => color(tab, 86 + F64(step) * 0.8, 18 + F64(step) * 0.7))
-}
-
-fn press_keys(tab: BrowserTab, keys: [Str]) {
-  for key in keys {
-    tab.press(key)
-    wait(3s)
-  }
 }
 
 test "a letter fold swings a flap up, and leaves three bands of butter" {
@@ -194,7 +132,7 @@ test "smeared butter stays on the scales, but isn't drawn as sheets and doesn't 
   for _ in 0..143 { tab.press("right") }
   for _ in 0..59 { tab.press("left") }
   expect tab.texts(css("#layers")) == ["17 layers here before baking, 0 good"]
-  expect tab.texts(css("#advice"))[0].starts_with("Bready, at 1.0× its height.")
+  expect advice_on(tab).starts_with("Bready, at 1.0× its height.")
   expect is_tile(color(tab, 50, 50)) and not is_tile(color(tab, 50, 70))
 }
 
@@ -210,7 +148,7 @@ test "a folded pastry rises in the oven, and comes out with a crust and pockets"
   expect is_tile(color(tab, 15, 40)) and tab.is_disabled("Roll")
   expect tab.texts(css("#layers")) == ["9 layers here before baking"]
 
-  expect tab.texts(css("#advice"))[0].starts_with("Coarse flakes, at 1.7× its height.")
+  expect advice_on(tab).starts_with("Coarse flakes, at 1.7× its height.")
 
   // The raw block reached no higher than 47% of the way down.
   crumb = List.filled_by(24, step => color(tab, 38 + F64(step), 42))
@@ -421,32 +359,15 @@ test "on a phone, a verdict of three lines isn't printed over the gauges" {
   wait(6s)
 
   // A line is 20 pixels high.
-  expect tab.texts(css("#advice"))[0].starts_with("Shattered")
+  expect advice_on(tab).starts_with("Shattered")
   expect tab.bounding_box(css(".gauges")).y - tab.bounding_box(css("#advice")).y >= 60
-}
-
-// Waits for each stroke or fold to end, and no longer, so that the butter has little time to warm.
-fn press_briskly(tab: BrowserTab, keys: [Str]) {
-  for key in keys {
-    tab.press(key)
-    while tab.is_disabled("Roll") { wait(200ms) }
-  }
-}
-
-fn chill_to(tab: BrowserTab, celsius: F64) {
-  tab.press("c")
-  while tab.texts(css("#butter .figure"))[0].cut(' ').0.to_float() is some(now) and now > celsius {
-    wait(200ms)
-  }
-
-  tab.press("c")
 }
 
 test "the chart speaks of red once a cold fold has cracked the sheets, and not before" {
   set_time_limit(10m)
   tab = open_kitchen()
   press_briskly(tab, ["r", "r"])
-  chill_to(tab, 3)
+  chill_by_key(tab, 3)
   expect tab.texts(css("#chart, #scale span")) == ["Layers along the pastry", "1", "0"]
   press_briskly(tab, ["3"])
   expect tab.texts(css("#chart, #scale span"))
@@ -454,26 +375,16 @@ test "the chart speaks of red once a cold fold has cracked the sheets, and not b
   expect tab.texts(css("#specks dd")) == ["7,776 butter, 23,328 dough", "0 of the butter mixed in"]
 }
 
-// How many of 40 places along a line through the crumb show a wall, and not a hole.
-fn walls_seen(tab: BrowserTab) -> Int {
-  List.filled_by(40, step => color(tab, 30 + F64(step), 73)).count(seen => seen.b > 140)
-}
-
 test "three chilled turns chart 0 to 27, keep all of their lift, and are mostly pockets" {
   set_time_limit(10m)
   tab = open_kitchen()
-  for _ in 0..2 {
-    press_briskly(tab, ["r", "r", "3"])
-    chill_to(tab, 12)
-  }
-
+  make_chilled_turns(tab, 2)
   press_briskly(tab, ["r", "r", "3", "r"])
   tab.press("b")
   wait(9s)
   look(tab)
   expect tab.texts(css("#chart, #scale span")) == ["Layers along the pastry", "27", "0"]
-  expect tab.texts(css("#advice"))[0]
-    .starts_with("Open honeycomb, at 2.6× its height. It kept 100% ")
+  expect advice_on(tab).starts_with("Open honeycomb, at 2.6× its height. It kept 100% ")
   expect walls_seen(tab) < 14
 
   // The scale stands against the bars, and is as high as they are.
@@ -484,29 +395,17 @@ test "three chilled turns chart 0 to 27, keep all of their lift, and are mostly 
     == [false, true, true, false]
 }
 
-// The words around the chart and under it are all on the screen, and none covers another.
-fn expect_readable(tab: BrowserTab, width: F64) {
-  boxes = tab.bounding_boxes(css("#loupe, #chart, #scale span, #layers, #advice, .gauges dt"))
-  expect boxes.size == 8
-  for at, box in boxes {
-    expect box.x > -0.5 and box.x + box.width < width + 0.5
-    expect not boxes[..at].any(other => other.overlaps(box))
-  }
-
-  expect not tab.overflows_horizontally(css("html"))
-}
-
 test "three turns with no chilling are mostly walls, and all that's said of them fits a phone" {
   set_time_limit(10m)
   tab = open_kitchen()
-  press_briskly(tab, ["r", "r", "3", "r", "r", "3", "r", "r", "3", "r"])
+  press_briskly(tab, unchilled_keys)
   tab.press("b")
   wait(9s)
   look(tab)
   expect walls_seen(tab) > 26
   expect tab.texts(css("#chart, #scale span"))
     == ["Layers along the pastry. Red is lost or broken.", "27", "0"]
-  expect tab.texts(css("#advice"))[0].starts_with("Bready, at 2.0× its height. It kept 58% ")
+  expect advice_on(tab).starts_with("Bready, at 2.0× its height. It kept 58% ")
 
   for (width, height) in [(360, 700), (360, 500), (640, 360)] {
     tab.resize(width, height)
@@ -554,12 +453,12 @@ test "the chart is half red before a bready loaf is baked, and gold again after 
   set_time_limit(10m)
   tab = open_kitchen()
   expect gold_seen(tab) == 1 and tab.texts(css("#chart")) == ["Layers along the pastry"]
-  press_briskly(tab, ["r", "r", "3", "r", "r", "3", "r", "r", "3", "r"])
+  press_briskly(tab, unchilled_keys)
   expect 0.25 < gold_seen(tab) < 0.6
   expect tab.texts(css("#chart, #scale span"))
     == ["Layers along the pastry. Red is lost or broken.", "27", "0"]
 
-  expect serve(tab).starts_with("Bready")
+  expect bake_by_key(tab).starts_with("Bready")
   expect 0.25 < gold_seen(tab) < 0.6
   tab.press("u")
   expect gold_seen(tab) > 0.95
@@ -568,11 +467,7 @@ test "the chart is half red before a bready loaf is baked, and gold again after 
 test "the chart turns red when a fourth letter fold ends, and gold when that turn is picked" {
   set_time_limit(10m)
   tab = open_kitchen()
-  for _ in 0..3 {
-    press_briskly(tab, ["r", "r", "3"])
-    chill_to(tab, 12)
-  }
-
+  make_chilled_turns(tab, 3)
   press_briskly(tab, ["r", "r"])
   tab.press("3")
   wait(1s)
@@ -588,11 +483,7 @@ test "the chart turns red when a fourth letter fold ends, and gold when that tur
 test "the advice stops calling a pastry ready once it's smeared, and starts again after U" {
   set_time_limit(10m)
   tab = open_kitchen()
-  for _ in 0..3 {
-    press_briskly(tab, ["r", "r", "3"])
-    chill_to(tab, 12)
-  }
-
+  make_chilled_turns(tab, 3)
   ready = "That's plenty of layers. It's ready to bake."
   expect tab.is_visible(ready)
   press_briskly(tab, ["r", "2"])
@@ -602,21 +493,13 @@ test "the advice stops calling a pastry ready once it's smeared, and starts agai
   while not tab.has_text(css("#butter"), "soft") { wait(1s) }
   wait(8s)
   press_briskly(tab, ["r"])
-  chill_to(tab, 12)
+  chill_by_key(tab, 12)
   expect tab.is_visible("That's enough folds, but it has lost layers on the way. Bake it and see.")
   tab.press("u")
   expect tab.is_visible(ready)
 }
 
 // ## The card of turns
-
-fn card_lines(tab: BrowserTab) -> List<Text> { tab.texts(css(".turn-card li")) }
-
-fn serve(tab: BrowserTab) -> Text {
-  tab.press("b")
-  wait(8500ms)
-  tab.texts(css("#advice"))[0]
-}
 
 test "the card shows which line spoiled a loaf, and after U a chill saves it" {
   set_time_limit(10m)
@@ -630,7 +513,7 @@ test "the card shows which line spoiled a loaf, and after U a chill saves it" {
   // In a low window the card has to scroll, to show the mark that its last line gains.
   page = tab.bounding_box(css("main"))
   tab.resize(800, 480)
-  expect serve(tab).ends_with("gives no lift. The last rolling did the most harm.")
+  expect bake_by_key(tab).ends_with("gives no lift. The last rolling did the most harm.")
   expect is_within(tab.bounding_box(css(".blamed")), tab.bounding_box(css(".turn-card ol")))
   tab.resize(page.width.to_int_clamped(0, 2000), page.height.to_int_clamped(0, 2000))
   expect card_lines(tab) == [
@@ -646,9 +529,9 @@ test "the card shows which line spoiled a loaf, and after U a chill saves it" {
   expect tab.has_text(css("#butter"), "soft")
   expect color(tab, 7, 29).r > color(tab, 7, 29).b + 40  // This is the loaf on the shelf.
 
-  chill_to(tab, 12)
+  chill_by_key(tab, 12)
   press_briskly(tab, ["r"])
-  said = serve(tab)
+  said = bake_by_key(tab)
   expect said.contains("It kept 97% ")
     and said.ends_with("Turn 3 did the most harm. Last try: Bready, 58%.")
   expect tab.texts(css(".blamed b")) == ["3. Letter fold"]
@@ -662,7 +545,7 @@ test "U abandons a fold, and Go back then gives the new block, with every speck 
     () => {
       press_briskly(tab, ["r", "r", "3"])
       first = card_lines(tab)
-      chill_to(tab, 12)
+      chill_by_key(tab, 12)
       press_briskly(tab, ["r", "r"])
       tab.press("3")
       wait(1s)
@@ -692,20 +575,11 @@ test "picking a line of a lesson sends the baker away, and gives back that lesso
   expect tab.texts(css("#specks dd")) == ["7,776 butter, 23,328 dough", "0 of the butter mixed in"]
 }
 
-fn is_within(inner: BoundingBox, outer: BoundingBox) -> Bool {
-  inner.x > outer.x - 1
-    and inner.y > outer.y - 1
-    and inner.x + inner.width < outer.x + outer.width + 1
-    and inner.y + inner.height < outer.y + outer.height + 1
-}
-
 fn after_twelve_turns() -> BrowserTab {
   tab = open_kitchen()
   for _ in 0..12 { press_briskly(tab, ["r", "2"]) }
   tab
 }
-
-fn line_button(number: Int) -> Text { css(".turn-card li:nth-child({number}) button") }
 
 test "a long card scrolls beside the picture, and no held key or double click picks twice" {
   set_time_limit(10m)
@@ -736,7 +610,7 @@ test "at 360 pixels, the verdict on twelve turns can be read, and keys reach and
   tab = after_twelve_turns()
   tab.resize(360, 700)
   window = BoundingBox { x: 0, y: 0, width: 360, height: 700 }
-  expect serve(tab).ends_with("and fell apart. Turn 6 did the most harm.")
+  expect bake_by_key(tab).ends_with("and fell apart. Turn 6 did the most harm.")
   expect is_within(tab.bounding_box(css("#advice")), window)
   expect_readable(tab, 360)
 
@@ -778,19 +652,12 @@ test "a browser that has no GPU is told so" {
 
 // ## Reading the chart
 
-// How many pixels the needle is from the picture's left edge.
-fn needle_x(tab: BrowserTab) -> F64 {
-  style = tab.attribute(css("#layers"), "style") else ""
-  percent = (style.cut(':').1 else "").cut('c').0.trim().to_float() else panic("it's placed")
-  tab.bounding_box(css("canvas")).width * percent / 100
-}
-
 test "a finger that reads the chart moves the needle, and leaves a cold pastry as it was" {
   set_time_limit(10m)
   tab = open_screen(360, 700, is_touched: true)
   tab.press("n")
   press_briskly(tab, ["r", "r"])
-  chill_to(tab, 3)
+  chill_by_key(tab, 3)
   press_briskly(tab, ["2"])
   wait(2s)
   (picture, scale) = (css("canvas"), tab.bounding_box(css("#scale")))
@@ -816,7 +683,8 @@ test "a finger that reads the chart moves the needle, and leaves a cold pastry a
   }
 
   expect (tab.bounding_box(css("#scale")).x - scale.x).abs() < 1
-  expect serve(tab).starts_with("Cracked in places") and tab.has_text(css("#advice"), "kept 96% ")
+  expect bake_by_key(tab).starts_with("Cracked in places")
+    and tab.has_text(css("#advice"), "kept 96% ")
   tab.tap("Card")
   expect card_lines(tab).size == 1 and card_lines(tab)[0].starts_with("1. Half fold")
 }
@@ -883,13 +751,13 @@ test "no button moves after Go back, Chill, Take out, or a verdict with a turn a
     expect button_boxes(tab) == noted
   }
 
-  chill_to(tab, 7)
+  chill_by_key(tab, 7)
   press_briskly(tab, ["r"])
   tab.press("b")
   tab.press("u")
-  chill_to(tab, 7)
+  chill_by_key(tab, 7)
   press_briskly(tab, ["r"])
-  expect serve(tab).contains("The last rolling did the most harm. Last try: ")
+  expect bake_by_key(tab).contains("The last rolling did the most harm. Last try: ")
   expect button_boxes(tab) == noted
 }
 
@@ -921,16 +789,17 @@ test "on any screen, the buttons are in one place through all that the page can 
   expect button_boxes_on_each_screen(tab) == noted
 
   tab.press("n")
-  chill_to(tab, 8.5)
+  chill_by_key(tab, 8.5)
   press_briskly(tab, ["r"])
   tab.press("b")
   expect tab.is_visible("Butter went in at") and button_boxes_on_each_screen(tab) == noted
 
   // No advice is much longer than this.
   tab.press("u")
-  chill_to(tab, 8.5)
+  chill_by_key(tab, 8.5)
   press_briskly(tab, ["r"])
-  expect serve(tab).contains("The last rolling did the most harm. Last try: Cracked in places, ")
+  expect bake_by_key(tab)
+    .contains("The last rolling did the most harm. Last try: Cracked in places, ")
   expect button_boxes_on_each_screen(tab) == noted
 
   press_briskly(tab, ["u", "r"])
