@@ -42,6 +42,26 @@ test "brittle butter gets a warning of folding, and a fold that begins so promis
   }
 }
 
+test "a fold promises more sheets up to 54 layers, and no further" {
+  var world = chilled_turns(2)
+  play(edit world, [:roll, :roll])
+  world.make(:fold(:letter))
+  expect for_world(world) == "Letter fold: every sheet of butter becomes 3."
+  while world.activity is :folding(_) { world.step(1.0 / 60.0) }
+  chill_to(edit world, 12)
+
+  play(edit world, [:roll, :roll])
+  world.make(:fold(:half))
+  pass_time(edit world, 1)
+  expect for_world(world) == "Half fold: every sheet of butter becomes 2."
+
+  play(edit world, [:go_back])
+  chill_to(edit world, 12)
+  play(edit world, [:roll, :roll])
+  world.make(:fold(:letter))
+  expect for_world(world) == "Letter fold: there isn't enough butter for so many sheets."
+}
+
 test "butter that's left on the counter gets a warning" {
   var world = World()
   pass_time(edit world, 100)

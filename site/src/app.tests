@@ -1,10 +1,46 @@
 // The page as a whole. The tests of each of its parts are in page/.
 import test_tabs { css, open_tab, wait }
 import ./page/helpers {
-  chill_by_key, color, is_butter, look, make_chilled_turns, open_kitchen, press_briskly, press_keys,
+  bake_by_key, card_lines, chill_by_key, color, is_butter, look, make_chilled_turns, open_kitchen,
+  open_lesson, press_briskly, press_keys,
 }
 
 with test_tabs
+
+test "Next lesson goes through the five lessons, and then starts again" {
+  set_time_limit(5m)
+  tab = open_lesson()
+  for plan in [
+    "three letter folds, with far too long in the fridge",
+    "three letter folds, with soft butter and no chilling",
+    "a book fold and a letter fold, and no more",
+    "four letter folds, which is one too many",
+    "three letter folds, with a short chill after each",
+  ] {
+    tab.click("Next lesson")
+    expect tab.texts(css("#lesson")) == ["The baker is trying {plan}. Grab the pin to take over."]
+  }
+
+  expect tab.texts(css("#butter .figure")) == ["12.0 °C, pliable"]
+}
+
+test "a pastry that's baked straight from the fridge is unharmed, and the gauge stops as it went in" {
+  set_time_limit(15m)
+  tab = open_kitchen()
+  make_chilled_turns(tab, 1)
+  press_briskly(tab, ["r", "r", "3"])
+  tab.press("c")
+  wait(20s)
+  said = bake_by_key(tab)
+  expect said.starts_with("Coarse flakes") and said.contains("It kept 100% ")
+  expect said.ends_with("Another fold would lift it more.") and tab.count(css(".blamed")) == 0
+  expect card_lines(tab).map(line => line.ends_with(", unharmed")) == [true, true]
+
+  reading = tab.texts(css("#butter .figure"))[0]
+  expect tab.is_visible("Butter went in at") and reading.ends_with("brittle")
+  wait(20s)
+  expect tab.texts(css("#butter .figure")) == [reading]
+}
 
 test "the advice stops calling a pastry ready once it's smeared, and starts again after U" {
   set_time_limit(10m)

@@ -1,11 +1,11 @@
 import ./folds { Fold }
-import ./helpers { pass_time, play }
+import ./helpers { chill_to, outcome, pass_time, play, serve, turn, world_after }
 import ./loaf { Loaf }
 import ./pastry {
   laminated, mixed_where, only_folded, recipes, roll_at, whole_lift, with_butter_mixed,
   with_sound_specks,
 }
-import ./world { World }
+import ./world { Move, World }
 
 test "sound sheets are judged by how many there are" {
   expect judge(laminated([:letter], 12)) == :heavy
@@ -14,6 +14,21 @@ test "sound sheets are judged by how many there are" {
   expect judge(laminated([:book, :book, :letter], 12)) == :honeycomb
   expect judge(laminated([:half, :letter, :letter, :letter], 12)) == :honeycomb
   expect judge(laminated([:letter, :letter, :letter, :letter], 12)) == :overfolded
+}
+
+test "16 layers are just enough for a honeycomb, and 6 for coarse flakes" {
+  book_turn: List<Move> = [:roll, :roll, :roll, :fold(:book)]
+  (first, second, layers, title) = each(
+    (book_turn, book_turn, 16, "Open honeycomb"),
+    (book_turn, List<Move>(), 4, "Heavy"),
+    ([Move.roll, :fold(:half)].list(), turn, 6, "Coarse flakes"),
+  )
+  var world = world_after(first)
+  chill_to(edit world, 12)
+  play(edit world, second)
+  serve(edit world)
+  expect world.layers_at_probe() == layers and outcome(world) == (title, "")
+  expect world.activity is :served(bake) and bake.percent_kept == 100
 }
 
 test "spoiled sheets are blamed on what spoiled them" {
@@ -147,8 +162,8 @@ test "a verdict agrees with the layers counted, the rise and the thermometer" (
   counts = pastry.block.layer_counts()
   expect counts.all(layers => layers <= pastry.hoped_layers())
   if verdict.reason.starts_with("The sheets held") { expect counts.min() == pastry.hoped_layers() }
-  if verdict.reason.starts_with("Cold") { expect turns.any(turn => turn.0.celsius < 10) }
-  if verdict.reason.starts_with("Warm") { expect turns.any(turn => turn.0.celsius > 12) }
+  if verdict.reason.starts_with("Cold") { expect turns.any(((warmth, _)) => warmth.celsius < 10) }
+  if verdict.reason.starts_with("Warm") { expect turns.any(((warmth, _)) => warmth.celsius > 12) }
 }
 
 // The share of the folded layers that can't be counted.

@@ -1,4 +1,6 @@
-import ./helpers { chill_to, chilled_turns, move_needle, pass_time, play, play_cold_turn }
+import ./helpers {
+  chill_to, chilled_turns, move_needle, pass_time, play, play_cold_turn, world_after,
+}
 
 test "the pin only rolls the pastry out while it's pressed" {
   var world = World()
@@ -199,6 +201,15 @@ test "the needle and the loupe stay where the 11th column's butter comes down" {
   expect sheet_in_loupe(world) == 0
   play(edit world, [:fold(fold)])
   expect first <= world.probe.column + 1 <= last and sheet_in_loupe(world) == sheet
+}
+
+test "going back from a finished fold leaves the needle in the column that the fold took it to" {
+  var world = world_after([:start_over, :roll, :roll])
+  move_needle(edit world, 10)
+  play(edit world, [:fold(:letter)])
+  expect world.probe.column + 1 == 113
+  play(edit world, [:go_back])
+  expect world.pastry.folds.is_empty() and world.probe.column + 1 == 113
 }
 
 test "a half fold takes the needle from the right end to the left, unless it's abandoned" {

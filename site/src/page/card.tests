@@ -2,7 +2,7 @@
 import test_tabs { BoundingBox, BrowserTab, css, role, wait }
 import ./helpers {
   bake_by_key, card_lines, chill_by_key, color, expect_readable, is_within, line_button, look,
-  open_kitchen, open_lesson, press_briskly,
+  open_kitchen, open_lesson, press_briskly, thermometer,
 }
 
 with test_tabs
@@ -47,6 +47,17 @@ test "the card shows which line spoiled a loaf, and after U a chill saves it" {
   expect said.contains("It kept 97% ")
     and said.ends_with("Turn 3 did the most harm. Last try: Bready, 58%.")
   expect tab.texts(css(".blamed b")) == ["3. Letter fold"]
+}
+
+test "a turn that's rolled cold and then warm has one line, which is cracked and smeared" {
+  set_time_limit(15m)
+  tab = open_kitchen()
+  chill_by_key(tab, 4)
+  press_briskly(tab, ["r"])
+  while thermometer(tab) < 21 { wait(1s) }
+  press_briskly(tab, ["r", "3"])
+  [line] = card_lines(tab) else panic("there's one line")
+  expect line.starts_with("1. Letter fold, 3 layers") and line.ends_with("cracked and smeared")
 }
 
 test "U abandons a fold, and Go back then gives the new block, with every speck on the scales" {

@@ -62,10 +62,7 @@ pub fn press_briskly(tab: BrowserTab, keys: [Str]) {
 
 pub fn chill_by_key(tab: BrowserTab, celsius: F64) {
   tab.press("c")
-  while tab.texts(css("#butter .figure"))[0].cut(' ').0.to_float() is some(now) and now > celsius {
-    wait(200ms)
-  }
-
+  while thermometer(tab) > celsius { wait(200ms) }
   tab.press("c")
 }
 
@@ -121,6 +118,10 @@ pub fn walls_seen(tab: BrowserTab) -> Int {
 // ## Reading the words
 
 pub fn advice_on(tab: BrowserTab) -> Text { tab.texts(css("#advice"))[0] }
+
+pub fn thermometer(tab: BrowserTab) -> F64 {
+  tab.texts(css("#butter .figure"))[0].cut(' ').0.to_float() else panic("it starts with a figure")
+}
 
 pub fn card_lines(tab: BrowserTab) -> List<Text> { tab.texts(css(".turn-card li")) }
 

@@ -115,6 +115,28 @@ test "a finger that reads the chart moves the needle, and leaves a cold pastry a
   expect card_lines(tab).size == 1 and card_lines(tab)[0].starts_with("1. Half fold")
 }
 
+test "while one finger is on the chart, a second rolls nothing" {
+  set_time_limit(10m)
+  tab = open_screen(360, 700, is_touched: true)
+  tab.press("n")
+  (picture, scale) = (css("canvas"), tab.bounding_box(css("#scale")))
+  (chart, pastry) = (scale.y + scale.height / 2, tab.bounding_box(picture).height * 0.7)
+  tab.finger_down(picture, 180, chart)
+  tab.finger_down(picture, 90, pastry, finger: 2)
+  for x in [180.0, 270.0] {
+    tab.finger_move(picture, x, pastry, finger: 2)
+    wait(1s)
+  }
+
+  expect tab.is_disabled("Go back")
+
+  tab.finger_up(finger: 2)
+  tab.finger_up()
+  tab.finger_down(picture, 180, pastry)
+  wait(1s)
+  expect not tab.is_disabled("Go back")
+}
+
 test "the baker rolls on while the chart is read, and a press from above rolls on over the chart" {
   set_time_limit(10m)
   tab = open_lesson()
