@@ -86,7 +86,7 @@ pub fn is_ready_to_bake(pastry: Pastry) -> Bool {
 
   // Nobody is told to bake a pastry that would then be a failure.
   claim if result {
-    verdict.judge(pastry) is not :shattered | :smeared | :overfolded
+    verdict.judge(pastry) is not :shattered | :bready | :overfolded
   }
 
   Chart.of(pastry).gold.all(layers => layers >= enough_layers)

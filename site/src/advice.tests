@@ -141,7 +141,7 @@ test "however its sheets are holed, a pastry is only ready if the oven agrees" (
 
   said = on_counter(pastry, is_ready_to_bake)
   expect said == if would_bake_well(pastry) { ready } else { not_ready }
-  if said == ready { expect verdict.judge(pastry) is not :shattered | :smeared }
+  if said == ready { expect verdict.judge(pastry) is not :shattered | :bready }
 }
 
 test "it takes 24 good layers and 67% of the lift, and neither will do alone" {

@@ -15,5 +15,5 @@ fn verdict_of(lesson: Lesson) -> Verdict? {
 test "within two minutes, each lesson ends as it's meant to" {
   set_time_limit(120s)
   expect Lesson.all.filter_map(verdict_of)
-    == [:honeycomb, :shattered, :smeared, :coarse, :overfolded]
+    == [:honeycomb, :shattered, :bready, :coarse, :overfolded]
 }

@@ -8,9 +8,8 @@ pub fn most_harmful(lines: [Line], verdict: Verdict, kept: Int?) -> Int? {
   claim if result is some(at) { 0 <= at < lines.size and lines[at].harm() != :unharmed }
 
   // A baker who's told that the warmth did it is never sent back to a turn that was only cold.
-  claim if verdict is :smeared | :worn and result is some(at) {
-    lines[at].is_smeared or lines[at].layers > 54
-  }
+  spec blames_warmth = verdict is :smeared_in_places | :bready
+  claim if blames_warmth and result is some(at) { lines[at].is_smeared or lines[at].layers > 54 }
 
   claim if verdict == :overfolded { result == lines.find_where(line => line.layers > 54) }
 
@@ -25,7 +24,7 @@ pub fn most_harmful(lines: [Line], verdict: Verdict, kept: Int?) -> Int? {
   }
 
   if verdict == :overfolded { return lines.find_where(line => line.harm() == :overfolded) }
-  if verdict is :honeycomb | :coarse | :heavy and kept == 100 { return none }
+  if verdict.says_sheets_held() and kept == 100 { return none }
 
   var worst: Int? = none, most = 0
   for at, line in lines {
@@ -47,14 +46,12 @@ pub fn most_harmful(lines: [Line], verdict: Verdict, kept: Int?) -> Int? {
 
 // Where the verdict blames the warmth, a line that's only cracked counts as unharmed.
 fn counts_as_harmed(line: Line, verdict: Verdict) -> Bool {
-  claim result
-    == (line.layers > 54
-      or line.is_smeared
-      or (line.is_cracked and verdict is not :smeared | :worn))
+  spec blames_warmth = verdict is :smeared_in_places | :bready
+  claim result == (line.layers > 54 or line.is_smeared or (line.is_cracked and not blames_warmth))
 
   match line.harm() {
     :unharmed => false
-    :cracked => verdict is not :smeared | :worn
+    :cracked => not verdict.blames_warmth()
     :smeared | :both | :overfolded => true
   }
 }

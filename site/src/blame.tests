@@ -15,7 +15,7 @@ fn lines_of(turns: [(Bool, Int)]) -> List<Line> {
   })
 }
 
-fn named(turns: [(Bool, Int)], verdict: Verdict = :worn) -> Int? {
+fn named(turns: [(Bool, Int)], verdict: Verdict = :smeared_in_places) -> Int? {
   most_harmful(lines_of(turns), verdict, turns.last()?.1)
 }
 

@@ -74,7 +74,7 @@ test "three turns with no chilling are about half red before the oven, and going
 
   world.make(:bake)
   pass_time(edit world, 9)
-  expect world.activity is :served(bake) and bake.verdict == :smeared and bake.percent_kept == 56
+  expect world.activity is :served(bake) and bake.verdict == :bready and bake.percent_kept == 56
   expect Chart.of(world.pastry) == raw
   world.make(:go_back)
   expect gold_share(Chart.of(world.pastry)) > 0.95

@@ -5,16 +5,21 @@ import ./pastry { Pastry }
 import ./specks
 import ./steam { Puff }
 
-pub table Verdict | title: Str          | reason: Str {
-  honeycomb       | "Open honeycomb"    | "The sheets held, and each one lifted the dough above it."
-  coarse          | "Coarse flakes"     | "The sheets held, but they're thick. Another fold would lift it more."
-  heavy           | "Heavy"             | "So few sheets can't lift so much dough. Fold it more often."
-  cracked         | "Cracked in places" | "Cold butter broke here and there, and let some of the steam out."
-  worn            | "Smeared in places" | "Warm butter wore through here and there, and let some of the steam out."
-  shattered       | "Shattered"         | "Cold butter snapped into plates, and the steam escaped between them."
-  smeared         | "Bready"            | "Warm butter smeared into the dough, where it gives no lift."
-  overfolded      | "Overfolded"        | "The sheets were folded thinner than a speck, and fell apart."
+pub table Verdict   | title: Str          | reason: Str {
+  honeycomb         | "Open honeycomb"    | "The sheets held, and each one lifted the dough above it."
+  coarse            | "Coarse flakes"     | "The sheets held, but they're thick. Another fold would lift it more."
+  heavy             | "Heavy"             | "So few sheets can't lift so much dough. Fold it more often."
+  cracked_in_places | "Cracked in places" | "Cold butter broke here and there, and let some of the steam out."
+  smeared_in_places | "Smeared in places" | "Warm butter wore through here and there, and let some of the steam out."
+  shattered         | "Shattered"         | "Cold butter snapped into plates, and the steam escaped between them."
+  bready            | "Bready"            | "Warm butter smeared into the dough, where it gives no lift."
+  overfolded        | "Overfolded"        | "The sheets were folded thinner than a speck, and fell apart."
 }
+
+// Claims list these verdicts for themselves, so that a slip in either function is caught.
+pub fn Verdict.says_sheets_held(self) -> Bool { self is :honeycomb | :coarse | :heavy }
+
+pub fn Verdict.blames_warmth(self) -> Bool { self is :smeared_in_places | :bready }
 
 pub fn judge(pastry: Pastry) -> Verdict {
   spec columns = pastry.block.columns
@@ -23,7 +28,7 @@ pub fn judge(pastry: Pastry) -> Verdict {
   spec has_risen = hoped <= 54 and lift * 3 >= sound_lift(hoped) * 2
 
   claim (result == :overfolded) == (hoped > 54)
-  claim (result is :shattered | :smeared) == (hoped <= 54 and not has_risen)
+  claim (result is :shattered | :bready) == (hoped <= 54 and not has_risen)
 
   // The sheets are said to have held exactly when they did, and the loaf rose.
   spec is_praised = result is :honeycomb | :coarse | :heavy
@@ -34,17 +39,18 @@ pub fn judge(pastry: Pastry) -> Verdict {
 
   // Otherwise the blame goes to whichever lost more layers, the cold or the warmth.
   spec lost = hoped * 144 - columns.sum(column => specks.crossings(column, column.size))
-  claim if result is :cracked | :shattered {
+  claim if result is :cracked_in_places | :shattered {
     pastry.lost_to_cold * 2 > lost or tally(columns, :mixed) == 0
   }
 
-  claim if result is :worn | :smeared { pastry.lost_to_cold * 2 <= lost }
+  spec blames_warmth = result is :smeared_in_places | :bready
+  claim if blames_warmth { pastry.lost_to_cold * 2 <= lost }
 
   // The warmth is never blamed unless some butter has mixed in.
-  claim if result is :worn | :smeared { tally(columns, :mixed) > 0 }
+  claim if blames_warmth { tally(columns, :mixed) > 0 }
 
   // A loaf that didn't rise at all is never told that it did.
-  claim if lift == 0 { result is :shattered | :smeared | :overfolded }
+  claim if lift == 0 { result is :shattered | :bready | :overfolded }
 
   layers = pastry.hoped_layers()
   if layers > most_layers { return :overfolded }
@@ -53,11 +59,11 @@ pub fn judge(pastry: Pastry) -> Verdict {
   missing = layers * column_count - puffs.sum(column => column.size)
   was_cold = pastry.lost_to_cold * 2 > missing or pastry.block.count(:mixed) == 0
   if steam.whole_lift(puffs) * 3 < sound_lift(layers) * 2 {
-    return if was_cold { :shattered } else { :smeared }
+    return if was_cold { :shattered } else { :bready }
   }
 
   if not are_unbroken(puffs, layers) {
-    return if was_cold { :cracked } else { :worn }
+    return if was_cold { :cracked_in_places } else { :smeared_in_places }
   }
 
   if layers >= 16 { :honeycomb } else if layers >= 6 { :coarse } else { :heavy }
@@ -94,7 +100,7 @@ pub spec fn agrees(kept: Int?, verdict: Verdict) -> Bool {
   percent = kept else return verdict == :overfolded
   match verdict {
     :overfolded => false
-    :shattered | :smeared => 0 <= percent <= 66
+    :shattered | :bready => 0 <= percent <= 66
     else => 67 <= percent <= 100
   }
 }

@@ -33,7 +33,7 @@ test "16 layers are just enough for a honeycomb, and 6 for coarse flakes" {
 
 test "spoiled sheets are blamed on what spoiled them" {
   expect judge(laminated([:letter, :letter, :letter], 3)) == :shattered
-  expect judge(laminated([:letter, :letter, :letter], 24)) == :smeared
+  expect judge(laminated([:letter, :letter, :letter], 24)) == :bready
 }
 
 test "warmth that tore no sheet isn't blamed for the cold's cracks" {
@@ -55,13 +55,13 @@ test "a pastry that lost layers in every column isn't told that its sheets held"
 
   counts = world.pastry.block.layer_counts()
   expect (counts.min(), counts.max(), world.pastry.hoped_layers()) == (some(17), some(29), 32)
-  expect judge(world.pastry) == :cracked
+  expect judge(world.pastry) == :cracked_in_places
 }
 
 test "one hole in one sheet is noticed, even at an end" {
   column = each(0, 70, 143)
   holed = mixed_where(only_folded([:letter]), place => place.column == column and place.row < 72)
-  expect judge(holed) == :worn
+  expect judge(holed) == :smeared_in_places
 }
 
 test "a sheet that has sheared apart hasn't held, though every column still counts it" {
@@ -71,7 +71,8 @@ test "a sheet that has sheared apart hasn't held, though every column still coun
     place.row > 105
   })
 
-  expect sheared.block.layer_counts().all(layers => layers == 1) and judge(sheared) == :worn
+  expect sheared.block.layer_counts().all(layers => layers == 1)
+    and judge(sheared) == :smeared_in_places
 }
 
 test "a warm pastry that kept its sheets and its rise isn't called bready" {
@@ -83,11 +84,11 @@ test "a warm pastry that kept its sheets and its rise isn't called bready" {
 
 test "a loaf is called spoiled once it has lost a third of its rise" {
   sound = only_folded(List.filled(each(0..=3), Fold.letter))
-  (columns, expected) = each((45, Verdict.worn), (46, Verdict.smeared))
+  (columns, expected) = each((45, Verdict.smeared_in_places), (46, Verdict.bready))
   spoiled = with_butter_mixed(sound, columns)
   share = (Loaf.of(spoiled).growth - 1) / (Loaf.of(sound).growth - 1)
-  expect judge(spoiled) == expected and (share < 2.0 / 3.0) == (expected == :smeared)
-  expect percent_kept(spoiled) == (if expected == :smeared { 66 } else { 67 })
+  expect judge(spoiled) == expected and (share < 2.0 / 3.0) == (expected == :bready)
+  expect percent_kept(spoiled) == (if expected == :bready { 66 } else { 67 })
 }
 
 test percent_of {
@@ -156,7 +157,7 @@ test "a verdict agrees with the layers counted, the rise and the thermometer" (
 
   // A sound pastry of the same shape shows how far this one could have risen.
   share = (loaf.growth - 1) / (Loaf.of(with_sound_specks(pastry)).growth - 1)
-  expect if verdict is :shattered | :smeared { share < 0.675 } else { share > 0.66 }
+  expect if verdict is :shattered | :bready { share < 0.675 } else { share > 0.66 }
   expect percent_kept(pastry) is some(percent) and (F32(percent) - share * 100).abs() < 1
 
   counts = pastry.block.layer_counts()
@@ -189,8 +190,8 @@ test "the mistake that's blamed is the one that lost more layers" (turns: [(Warm
 
   by_warmth = share_lost(pastry) - by_cold
   match judge(pastry) {
-    :cracked | :shattered => expect by_cold > by_warmth
-    :worn | :smeared => expect by_warmth > by_cold - 1e-9
+    :cracked_in_places | :shattered => expect by_cold > by_warmth
+    :smeared_in_places | :bready => expect by_warmth > by_cold - 1e-9
     else => {}
   }
 }
@@ -199,7 +200,7 @@ test "a cold fold's cracks are put down to the cold, though some butter had mixe
   var pastry = Pastry(1)
   roll_at(edit pastry, 25)
   pastry.fold(each(Fold.all), 3)
-  expect pastry.block.count(:mixed) > 1000 and judge(pastry) == :cracked
+  expect pastry.block.count(:mixed) > 1000 and judge(pastry) == :cracked_in_places
 }
 
 test "sheets that were worn too thin for a fold are put down to the warmth" {
@@ -213,5 +214,5 @@ test "sheets that were worn too thin for a fold are put down to the warmth" {
     pastry.fold(fold, pastry.celsius)
   }
 
-  expect pastry.lost_to_cold > 0 and judge(pastry) == :worn
+  expect pastry.lost_to_cold > 0 and judge(pastry) == :smeared_in_places
 }

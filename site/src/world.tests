@@ -151,7 +151,7 @@ test "a letter fold at 3 °C cracks both ends, and mixes nothing in" {
   expect counts[24..120].all(layers => layers == 3)
   expect counts[..24].min() == 2 and counts[120..].min() == 2
   expect specks.Speck.all.map(kind => world.pastry.block.count(kind)) == [23_328, 7776, 0]
-  expect verdict.judge(world.pastry) == :cracked
+  expect verdict.judge(world.pastry) == :cracked_in_places
 }
 
 test "a half fold at 3 °C only cracks the right end" {
@@ -179,7 +179,7 @@ test "a last fold that begins cold cracks a honeycomb, even if it ends pliable" 
   play_cold_turn(edit world, :letter, celsius)
   expect butter.temper(world.pastry.celsius) == temper
   expect world.pastry.block.layer_counts()[24..120].all(layers => layers == 27)
-  expect verdict.judge(world.pastry) == :cracked
+  expect verdict.judge(world.pastry) == :cracked_in_places
 }
 
 // ## The needle in a fold
