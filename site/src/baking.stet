@@ -29,6 +29,13 @@ pub fn Baking.step(edit self, seconds: F32) { @age += seconds }
 
 pub fn Baking.is_done(self) -> Bool { @age >= baking_seconds }
 
+// How a bake came out, which is all that's remembered of a block's last try.
+pub data Outcome { verdict: Verdict, percent_kept: Int? }
+
+pub fn Baking.outcome(self) -> Outcome {
+  Outcome { verdict: @verdict, percent_kept: @percent_kept }
+}
+
 // Each of these goes from 0 to 1, and they overlap.
 pub data Doneness { melted: F32 = 1, risen: F32 = 1, browned: F32 = 1 }
 

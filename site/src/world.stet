@@ -1,6 +1,7 @@
 // The kitchen, and what's going on in it. It's all plain values, which the files in draw/ show.
 import shading { Vec2, vec2 }
-import ./baking { Baking }
+import ./activity { Activity }
+import ./baking { Baking, Outcome }
 import ./blame
 import ./block { column_count }
 import ./butter
@@ -17,28 +18,16 @@ import ./pin { Hand, Pin }
 import ./probe { Nudge, Probe }
 import ./specks
 import ./sweep { Sweep }
-import ./verdict { Verdict }
+import ./verdict
 
 pub const shelf_places = 3
 
 // `pick` has the position of a line on the card, and `go_back` picks the last.
 pub type Move = roll | fold(Fold) | chill | take_out | bake | start_over | pick(Int) | go_back
 
-// While the pastry is `resting` on the counter, the pin follows the pointer.
-pub type Activity =
-  | resting
-  | rolling(Sweep)
-  | folding(Folding)
-  | chilling
-  | baking(Baking)
-  | served(Baking)
-
 // Whether the pointer is down. A `light` grip began below the counter's top, where the chart is,
 // and only points. A `spent` one began before going back, and does nothing.
 pub type Grip = open | light | firm | spent
-
-// How a bake came out.
-pub data Outcome { verdict: Verdict, percent_kept: Int? }
 
 // `last_try` is the latest bake of this block that the baker went back from.
 pub type World {
@@ -79,7 +68,7 @@ pub type World {
   }
   // A loaf only ever leaves for the front of the shelf.
   claim every method {
-    if old @activity is :baking(bake) | :served(bake) and not @is_baked() {
+    if old @activity.bake() is some(bake) and not @is_baked() {
       @shelf.size > 0 and identical(@shelf[0], bake.loaf)
     }
   }
@@ -118,10 +107,10 @@ pub fn World.nudge_probe(edit self, nudge: Nudge) { @probe = @probe.nudged(nudge
 pub fn World.allows(self, move: Move) -> Bool {
   match move {
     :roll => @activity is :resting
-    :fold(fold) => @is_under_pin() and @pastry.can_fold(fold)
-    :chill => @is_under_pin()
+    :fold(fold) => @activity.is_under_pin() and @pastry.can_fold(fold)
+    :chill => @activity.is_under_pin()
     :take_out => @activity is :chilling
-    :bake => @is_under_pin() or @activity is :chilling
+    :bake => @activity.is_under_pin() or @activity is :chilling
     :start_over => true
     :pick(at) => 0 <= at <= @last_line()
     :go_back => @last_line() >= 0
@@ -133,8 +122,6 @@ fn World.last_line(self) -> Int {
   is_under_way = @card.rolling is not none or @activity is :folding(_)
   if is_under_way { @card.turns.size } else { @card.turns.size - 1 }
 }
-
-fn World.is_under_pin(self) -> Bool { @activity is :resting | :rolling(_) }
 
 // A move that isn't allowed does nothing.
 pub fn World.make(edit self, move: Move) {
@@ -200,10 +187,7 @@ pub fn World.bring_new_block(edit self, celsius: F32) {
 }
 
 fn World.go_back_to(edit self, at: Int) {
-  if @activity is :baking(bake) | :served(bake) {
-    @last_try = Outcome { verdict: bake.verdict, percent_kept: bake.percent_kept }
-  }
-
+  if @activity.bake() is some(bake) { @last_try = bake.outcome() }
   @clear_counter()
   start = @card.go_back_to(at)
   @pastry = start.pastry
@@ -212,7 +196,7 @@ fn World.go_back_to(edit self, at: Int) {
 }
 
 fn World.clear_counter(edit self) {
-  if @activity is :baking(bake) | :served(bake) { @shelf.insert(0, bake.loaf) }
+  if @activity.bake() is some(bake) { @shelf.insert(0, bake.loaf) }
   @shelf.truncate(shelf_places)
   @activity = :resting
   @hand = none
@@ -224,9 +208,9 @@ fn World.clear_counter(edit self) {
 pub fn World.step(edit self, seconds: F32) {
   // Once it's in the oven, the loaf, its verdict and the specks that they came from stay as they
   // are.
-  claim if old @activity is :baking(before) | :served(before) {
+  claim if old @activity.bake() is some(before) {
     identical(@pastry.block, old @pastry.block)
-      and @activity is :baking(after) | :served(after)
+      and @activity.bake() is some(after)
       and identical(after.loaf, before.loaf)
       and after.verdict == before.verdict
       and after.percent_kept == before.percent_kept
@@ -263,14 +247,14 @@ pub fn World.step(edit self, seconds: F32) {
   }
 
   @carry_on(seconds)
-  if not @is_under_pin() {
+  if not @activity.is_under_pin() {
     @pin.set_aside(@pastry.slab, -@upright_ribs()[0].foot.x, seconds)
   }
 
   @pastry.recenter(seconds * 1.5)
   @give_off_steam(seconds)
   @dust.step(seconds)
-  @camera.slide_to(room_of(@activity), seconds)
+  @camera.slide_to(@activity.room(), seconds)
   @camera.follow(@ribs(), seconds)
 }
 
@@ -299,13 +283,6 @@ fn World.carry_on(edit self, seconds: F32) {
     }
     :chilling | :served(_) => {}
   }
-}
-
-// The fridge is to the left of the counter, and the oven is to the right.
-table room_of(activity: Activity) -> F32 {
-  :chilling  => -1
-  :baking(_) => 1
-  else       => 0
 }
 
 fn World.use_pin(edit self, hand: Hand, seconds: F32) {
@@ -346,10 +323,7 @@ pub fn World.ribs(self) -> List<Rib> {
 
 // The same, except that during a fold they stay where they were before it.
 pub fn World.upright_ribs(self) -> List<Rib> {
-  match @activity {
-    :baking(bake) | :served(bake) => bake.ribs()
-    else => outline.of_slab(@pastry.slab)
-  }
+  if @activity.bake() is some(bake) { bake.ribs() } else { outline.of_slab(@pastry.slab) }
 }
 
 // The same as `ribs`, except that they don't rise in the oven.
@@ -357,14 +331,14 @@ pub fn World.raw_ribs(self) -> List<Rib> {
   if @is_baked() { outline.of_slab(@pastry.slab) } else { @ribs() }
 }
 
-pub fn World.is_baked(self) -> Bool { @activity is :baking(_) | :served(_) }
+pub fn World.is_baked(self) -> Bool { @activity.bake() is not none }
 
 pub fn World.lines(self) -> List<Line> {
   claim result.size == @card.turns.size + Int(@card.rolling is not none)
   claim every at, line in @card.turns { identical(result[at], line) }
   claim if @card.rolling is some(line) { result[@card.turns.size].harm() == line.harm() }
 
-  @card.lines(if @activity is :baking(bake) | :served(bake) { bake.percent_kept } else { none })
+  @card.lines(@activity.bake()?.percent_kept)
 }
 
 // The position of the line that the verdict names, once there's a verdict to read.

@@ -25,9 +25,10 @@ pub fn draw(world: World, chart: Chart, canvas: HTMLCanvasElement) {
   raw = Section(edit frame, world.pastry, world.ribs())
   close_up = magnify(edit frame, world, raw)
   shelved = shelf.prepare(edit frame, world.shelf)
-  loaf = match world.activity {
-    :baking(bake) | :served(bake) => some(Baked(edit frame, bake.loaf, bake.doneness(), 1024))
-    else => none
+  loaf = if world.activity.bake() is some(bake) {
+    some(Baked(edit frame, bake.loaf, bake.doneness(), 1024))
+  } else {
+    none
   }
 
   frame.render_to_screen(black, (edit pass) => {
