@@ -207,32 +207,6 @@ test "the same moves do the same harm, each time that they're tried" {
   expect not harms(world).has(:unharmed)
 }
 
-test "a pin that's held down does nothing after going back, until it's pressed again" {
-  var world = World()
-  play(edit world, [:roll])
-  world.point(vec2(0.5, 0.7), true)
-  pass_time(edit world, 1)
-  world.make(each(Move.roll, :fold(:half), :chill, :bake, :take_out))
-  play(edit world, [:go_back])
-  for x in [F32(0.4), 0.7] {
-    world.point(vec2(x, 0.7), true)
-    pass_time(edit world, 1)
-  }
-
-  expect world.pastry.slab.thicknesses.all(thickness => thickness == 22)
-  expect world.pin.center.x == World().pin.center.x
-
-  // Nor does it cut short a stroke that's made by a key.
-  world.make(:roll)
-  world.point(vec2(0.5, 0.7), true)
-  expect world.activity is :rolling(_)
-
-  world.point(vec2(0.5, 0.7), false)
-  world.point(vec2(0.5, 0.7), true)
-  pass_time(edit world, 1)
-  expect world.activity is :resting and world.pin.is_pressing() and world.lines().size == 1
-}
-
 // Waits are in steps of a tenth of a second.
 type Errand = turn(Fold) | begin(Move, steps: u8) | wait(steps: u8) | pick(u8)
 

@@ -36,7 +36,7 @@ pub fn resize(aspect: F32) { @now.resize(aspect) }
 
 pub fn point(uv: Vec2, is_down: Bool) {
   @now.point(uv, is_down)
-  if @now.grip == :firm { @teacher = none }
+  if @now.pointer.grip == :firm { @teacher = none }
 }
 
 pub fn nudge_probe(nudge: Nudge) { @now.nudge_probe(nudge) }

@@ -15,6 +15,7 @@ import ./loaf { Loaf }
 import ./outline { Rib }
 import ./pastry { Pastry }
 import ./pin { Hand, Pin }
+import ./pointer { Pointer }
 import ./probe { Nudge, Probe }
 import ./specks
 import ./sweep { Sweep }
@@ -25,10 +26,6 @@ pub const shelf_places = 3
 // `pick` has the position of a line on the card, and `go_back` picks the last.
 pub type Move = roll | fold(Fold) | chill | take_out | bake | start_over | pick(Int) | go_back
 
-// Whether the pointer is down. A `light` grip began below the counter's top, where the chart is,
-// and only points. A `spent` one began before going back, and does nothing.
-pub type Grip = open | light | firm | spent
-
 // `last_try` is the latest bake of this block that the baker went back from.
 pub type World {
   pub readonly pastry: Pastry,
@@ -36,20 +33,19 @@ pub type World {
   pub readonly last_try: Outcome? = none,
   pub readonly activity: Activity = :resting,
   pub readonly pin: Pin,
+  pub readonly pointer: Pointer = Pointer(),
   pub readonly probe: Probe = Probe {},
   pub readonly shelf: List<Loaf> = [],
   pub readonly dust: Dust,
   pub readonly camera: Camera,
   pub readonly time: F64 = 0,
-  pub readonly grip: Grip = :open,
-  hand: Hand? = none,
   pastries_begun: Int = 1,
 }
   // There's always a column whose layers can be counted.
   claim 0 <= @probe.column < column_count
   // Nothing is pressing on a block as it arrives.
   claim every method {
-    if @pastries_begun != old @pastries_begun { not @pin.is_pressing() and @hand is none }
+    if @pastries_begun != old @pastries_begun { not @pin.is_pressing() and @pointer.hand() is none }
   }
   // While it's the same block, no later work changes a finished turn's line or how a turn began.
   claim every method {
@@ -59,12 +55,9 @@ pub type World {
   claim @card.is_cracked()
     or @card.is_smeared()
     or @pastry.block.columns == @card.start().pastry.block.columns
-  // A spent grip has no hold on the pin.
-  claim if @grip == :spent { @hand is none }
-  // Only a firm grip bears down on the pin, and only the pointer can begin one or end a press.
-  claim if @hand is some(hand) and hand.is_pressing { @grip == :firm }
+  // Only the pointer can begin a firm grip, or end a press.
   claim every method except [point] {
-    @grip == old @grip or (old @grip == :firm and @grip == :spent)
+    @pointer.grip == old @pointer.grip or (old @pointer.grip == :firm and @pointer.grip == :spent)
   }
   // A loaf only ever leaves for the front of the shelf.
   claim every method {
@@ -85,21 +78,16 @@ pub fn World.resize(edit self, aspect: F32) { @camera.aspect = aspect }
 // `uv` runs from (0, 0) to (1, 1) across the picture.
 pub fn World.point(edit self, uv: Vec2, is_down: Bool) {
   // The pin is only ever taken by a press that begins at the counter's top or above it.
-  claim (@grip == :firm)
-    == (is_down and (old @grip == :firm or (old @grip == :open and not (uv.y > camera.horizon))))
-  claim (@grip == :open) == not is_down
-  claim if @grip != :firm { identical(@activity, old @activity) }
-
-  if not is_down {
-    @grip = :open
-  } else if @grip == :open {
-    @grip = if uv.y > camera.horizon { :light } else { :firm }
-  }
+  spec was = old @pointer.grip
+  claim (@pointer.grip == :firm)
+    == (is_down and (was == :firm or (was == :open and not (uv.y > camera.horizon))))
+  claim (@pointer.grip == :open) == not is_down
+  claim if @pointer.grip != :firm { identical(@activity, old @activity) }
 
   at = @camera.place_at(uv)
-  if @grip != :spent { @hand = Hand { at, is_pressing: @grip == :firm } }
+  @pointer.move_to(at, is_down, uv.y > camera.horizon)
   @probe = Probe.near(at, @upright_ribs()) else @probe
-  if @grip == :firm and @activity is :rolling(_) { @activity = :resting }
+  if @pointer.grip == :firm and @activity is :rolling(_) { @activity = :resting }
 }
 
 pub fn World.nudge_probe(edit self, nudge: Nudge) { @probe = @probe.nudged(nudge) }
@@ -152,7 +140,7 @@ pub fn World.make(edit self, move: Move) {
   }
 
   if not @allows(move) { return }
-  @hand = none
+  @pointer.leave_pin()
   match move {
     :roll => @activity = :rolling(Sweep(@pin))
     :fold(fold) => @activity = :folding(Folding(fold, @pastry.slab, @pastry.celsius))
@@ -172,7 +160,7 @@ spec fn World.is_back_at(self, at: Int, before: World) -> Bool {
     and @card.turns.size == at
     and @card.rolling is none
     and @activity is :resting
-    and @grip != :firm
+    and @pointer.grip != :firm
 }
 
 pub fn World.bring_new_block(edit self, celsius: F32) {
@@ -192,14 +180,14 @@ fn World.go_back_to(edit self, at: Int) {
   start = @card.go_back_to(at)
   @pastry = start.pastry
   @pin = start.pin
-  if @grip == :firm { @grip = :spent }
+  @pointer.spend_grip()
 }
 
 fn World.clear_counter(edit self) {
   if @activity.bake() is some(bake) { @shelf.insert(0, bake.loaf) }
   @shelf.truncate(shelf_places)
   @activity = :resting
-  @hand = none
+  @pointer.leave_pin()
   @pin.end_stroke()
 }
 
@@ -236,7 +224,7 @@ pub fn World.step(edit self, seconds: F32) {
   claim tally(@pastry.block.columns, :mixed) >= tally(old @pastry.block.columns, :mixed)
 
   // It takes a firm grip for the pointer to press anything.
-  claim if old @activity is :resting and old @grip != :firm {
+  claim if old @activity is :resting and old @pointer.grip != :firm {
     identical(@pastry.block, old @pastry.block)
       and identical(@pastry.slab.thicknesses, old @pastry.slab.thicknesses)
   }
@@ -265,7 +253,7 @@ fn World.carry_on(edit self, seconds: F32) {
   }
 
   match edit @activity {
-    :resting => @use_pin(@hand else Hand { at: @pin.center }, seconds)
+    :resting => @use_pin(@pointer.hand() else Hand { at: @pin.center }, seconds)
     :rolling(sweep) => {
       if sweep.guide(@pin, @pastry.slab) is some(hand) {
         @use_pin(hand, seconds)

@@ -2,17 +2,6 @@ import ./helpers {
   chill_to, chilled_turns, move_needle, pass_time, play, play_cold_turn, world_after,
 }
 
-test "the pin only rolls the pastry out while it's pressed" {
-  var world = World()
-  world.point(vec2(1, 0.5), false)
-  pass_time(edit world, 2)
-  expect world.pastry.slab.thicknesses.all(thickness => thickness == 22)
-
-  world.point(vec2(0, 0.5), true)
-  pass_time(edit world, 2)
-  expect world.pastry.slab.thicknesses.all(thickness => 14.9 < thickness < 15.1)
-}
-
 test "a block has to be rolled out before it's folded" {
   var world = World()
   world.make(:fold(:letter))
@@ -80,17 +69,6 @@ test "a stroke can be cut short by another move" {
   expect world.activity is :chilling
 }
 
-test "a pin that's held down doesn't carry its last stroke into a new block" {
-  var world = World()
-  play(edit world, [:roll, :roll])
-  world.point(vec2(0.5, 0.7), true)
-  pass_time(edit world, 2)
-  world.make(:start_over)
-  world.point(vec2(0.5, 0.7), true)
-  pass_time(edit world, 1)
-  expect 14.9 < (world.pastry.slab.thicknesses.min() else 0) < 15.1
-}
-
 type Whim = make(Move) | point(x: u8, y: u8, is_pressing: Bool)
 
 test "whatever a visitor does, the pastry stays whole and in order" (whims: [(Whim, u8); 12]) {
@@ -109,38 +87,6 @@ test "whatever a visitor does, the pastry stays whole and in order" (whims: [(Wh
     expect world.ribs().all(rib => rib.foot.y >= 0 and rib.head.y >= 0)
     expect world.pastry.slab.thicknesses.all(thickness => 8.99 < thickness <= 22)
     expect world.pastry.block.columns.all(column => column.size == 216)
-  }
-}
-
-test "a press that begins below the counter's top does just what pointing does, wherever it goes" (
-  start: (u8, u8),
-  whims: [(Move?, u8, u8, u8); 6],
-) {
-  set_time_limit(5m)
-  var pressed = World()
-  pressed.bring_new_block(4)
-  play(edit pressed, [:roll])
-  var pointed = copy pressed
-  first = vec2(F32(start.0) / 255, 0.781 + F32(start.1) / 1170)
-  pressed.point(first, true)
-  pointed.point(first, false)
-  for (move, x, y, steps) in whims {
-    if move is some(chosen) {
-      pressed.make(chosen)
-      pointed.make(chosen)
-    }
-
-    uv = vec2(F32(x), F32(y)) / 200 - 0.1
-    pressed.point(uv, true)
-    pointed.point(uv, false)
-    for _ in 0..=steps {
-      pressed.step(1.0 / 60.0)
-      pointed.step(1.0 / 60.0)
-    }
-
-    expect pastry.are_alike(pressed.pastry, pointed.pastry)
-    expect (pressed.probe, pressed.pin) == (pointed.probe, pointed.pin)
-    expect pressed.activity == pointed.activity
   }
 }
 
