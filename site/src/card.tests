@@ -115,7 +115,7 @@ test "going back from a bready loaf shelves it, and a chill then saves the third
   play(edit world, [:roll])
   serve(edit world)
   play(edit world, [:go_back])
-  expect world.shelf.size == 1 and world.lines() == third.lines()
+  expect world.shelf.loaves.size == 1 and world.lines() == third.lines()
   expect are_alike(world.pastry, third.pastry) and world.pastry.block.count(:mixed) > 0
   expect butter.temper(world.pastry.celsius) == :soft
 
@@ -168,7 +168,8 @@ test "the last try is the latest bake, even one that was cut short, until there'
   share = shares(world)[0] else panic("it's in the oven")
   play(edit world, [:go_back])
   serve(edit world)
-  expect outcome(world) == ("Heavy", "Last try: Shattered, {share}%.") and world.shelf.size == 3
+  expect outcome(world) == ("Heavy", "Last try: Shattered, {share}%.")
+    and world.shelf.loaves.size == 3
 
   if each(true, false) { world.make(:start_over) } else { _ = Baker.begin(:classic, edit world) }
   serve(edit world)

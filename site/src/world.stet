@@ -17,16 +17,16 @@ import ./pastry { Pastry }
 import ./pin { Hand, Pin }
 import ./pointer { Pointer }
 import ./probe { Nudge, Probe }
+import ./shelf { Shelf }
 import ./specks
 import ./sweep { Sweep }
 import ./verdict
 
-pub const shelf_places = 3
-
 // `pick` has the position of a line on the card, and `go_back` picks the last.
 pub type Move = roll | fold(Fold) | chill | take_out | bake | start_over | pick(Int) | go_back
 
-// `last_try` is the latest bake of this block that the baker went back from.
+// `last_try` is the latest bake of this block that the baker went back from. `block_number` counts
+// the blocks so far. It's also the seed of each one's luck, so no two crack or smear alike.
 pub type World {
   pub readonly pastry: Pastry,
   pub readonly card: Card,
@@ -35,21 +35,21 @@ pub type World {
   pub readonly pin: Pin,
   pub readonly pointer: Pointer = Pointer(),
   pub readonly probe: Probe = Probe {},
-  pub readonly shelf: List<Loaf> = [],
+  pub readonly shelf: Shelf = Shelf(),
   pub readonly dust: Dust,
   pub readonly camera: Camera,
   pub readonly time: F64 = 0,
-  pastries_begun: Int = 1,
+  block_number: Int,
 }
   // There's always a column whose layers can be counted.
   claim 0 <= @probe.column < column_count
   // Nothing is pressing on a block as it arrives.
   claim every method {
-    if @pastries_begun != old @pastries_begun { not @pin.is_pressing() and @pointer.hand() is none }
+    if @block_number != old @block_number { not @pin.is_pressing() and @pointer.hand() is none }
   }
   // While it's the same block, no later work changes a finished turn's line or how a turn began.
   claim every method {
-    if @pastries_begun == old @pastries_begun { @card.agrees_with(old @card) }
+    if @block_number == old @block_number { @card.agrees_with(old @card) }
   }
   // No speck has moved since this turn began, unless the card says so.
   claim @card.is_cracked()
@@ -62,13 +62,14 @@ pub type World {
   // A loaf only ever leaves for the front of the shelf.
   claim every method {
     if old @activity.bake() is some(bake) and not @is_baked() {
-      @shelf.size > 0 and identical(@shelf[0], bake.loaf)
+      @shelf.loaves.size > 0 and identical(@shelf.loaves[0], bake.loaf)
     }
   }
 
 pub fn World.new() -> World {
-  (pastry, pin) = (Pastry(1), Pin(-40))
-  World { pastry, card: Card(pastry, pin), pin, dust: Dust(), camera: Camera() }
+  block_number = 1
+  (pastry, pin) = (Pastry(block_number), Pin(-40))
+  World { pastry, card: Card(pastry, pin), pin, dust: Dust(), camera: Camera(), block_number }
 }
 
 // ## Input
@@ -168,8 +169,8 @@ pub fn World.bring_new_block(edit self, celsius: F32) {
   claim identical(@card.start().pastry, @pastry)
 
   @clear_counter()
-  @pastries_begun += 1
-  @pastry = Pastry(@pastries_begun, celsius)
+  @block_number += 1
+  @pastry = Pastry(@block_number, celsius)
   @card = Card(@pastry, @pin)
   @last_try = none
 }
@@ -184,8 +185,7 @@ fn World.go_back_to(edit self, at: Int) {
 }
 
 fn World.clear_counter(edit self) {
-  if @activity.bake() is some(bake) { @shelf.insert(0, bake.loaf) }
-  @shelf.truncate(shelf_places)
+  if @activity.bake() is some(bake) { @shelf.put(bake.loaf) }
   @activity = :resting
   @pointer.leave_pin()
   @pin.end_stroke()

@@ -24,7 +24,7 @@ pub fn draw(world: World, chart: Chart, canvas: HTMLCanvasElement) {
 
   raw = Section(edit frame, world.pastry, world.ribs())
   close_up = magnify(edit frame, world, raw)
-  shelved = shelf.prepare(edit frame, world.shelf)
+  shelved = shelf.prepare(edit frame, world.shelf.loaves)
   loaf = if world.activity.bake() is some(bake) {
     some(Baked(edit frame, bake.loaf, bake.doneness(), 1024))
   } else {
@@ -79,7 +79,7 @@ fn draw_rooms(edit pass: RenderPass, world: World, shelved: [Baked]) {
   time = F32(world.time)
   pass.camera = slid(view, world.camera.slide)
   pass.fill(pixel => rooms.color_at(pixel.position_2d(), view.size.x, time))
-  shelf.draw(edit pass, world.shelf, shelved, view.top_left.x)
+  shelf.draw(edit pass, world.shelf.loaves, shelved, view.top_left.x)
 }
 
 fn slid(view: Camera2d, widths: F32) -> Camera2d {

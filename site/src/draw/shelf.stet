@@ -4,7 +4,7 @@ import graphics { Frame, RenderPass }
 import shading { Camera2d, Quad, noise, rgb, smoothstep, vec2 }
 import ../baking { Doneness }
 import ../loaf { Loaf }
-import ../world { shelf_places }
+import ../shelf { shelf_places }
 import ./baked { Baked }
 
 // These are in the units of rooms.stet.
