@@ -34,3 +34,6 @@ pub fn view_of(height: F32, aspect: F32) -> Camera2d {
 
 // The place that's seen at `uv`, which runs from (0, 0) to (1, 1) across the picture.
 pub fn Camera.place_at(self, uv: Vec2) -> Vec2 { @view().top_left + uv * @view().size }
+
+// How far across the picture a place is seen, from 0 to 1.
+pub fn Camera.across(self, place: Vec2) -> F32 { 0.5 + place.x / @view().size.x }
