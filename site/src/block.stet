@@ -19,7 +19,7 @@ pub const most_layers = butter_rows
 
 pub data Place { column: Int, row: Int }
 
-spec fn Place.is_inside(self) -> Bool { 0 <= @column < column_count and 0 <= @row < row_count }
+pub spec fn Place.is_inside(self) -> Bool { 0 <= @column < column_count and 0 <= @row < row_count }
 
 // No speck of butter or of dough is ever made or lost.
 pub type Block { pub readonly columns: List<List<Speck>> }
@@ -72,24 +72,6 @@ pub fn Block.fold(edit self, fold: Fold) {
   prove every at in 0..column_count { folds.stack_at(@columns, fold, at).size == row_count }
 
   @columns = folds.folded(@columns, fold)
-}
-
-// Where a fold lays the speck that's in this place.
-pub fn Place.after(self, fold: Fold) -> Place {
-  require 0 <= @column < column_count and 0 <= @row < row_count
-  claim result.is_inside()
-  claim every block: Block {
-    folds.stack_at(block.columns, fold, result.column).get(result.row) == some(block.at(self))
-  }
-
-  strip = @column * fold.panels + @row % fold.panels
-  (level, is_overturned) = folds.berth_of(fold, strip / column_count)
-  (along, up, rows) = (strip % column_count, @row / fold.panels, row_count / fold.panels)
-  if is_overturned {
-    Place { column: column_count - 1 - along, row: level * rows + rows - 1 - up }
-  } else {
-    Place { column: along, row: level * rows + up }
-  }
 }
 
 // Two specks trade places.

@@ -4,6 +4,7 @@ import random { Rng }
 import ./block { Block, Place, column_count, row_count }
 import ./butter
 import ./folds { Fold, Side, tally }
+import ./landing
 import ./specks { Band, all_crossings, reach }
 
 // A crack widens far more readily than a new one starts.
@@ -69,7 +70,7 @@ pub fn crack_creases(edit block: Block, fold: Fold, celsius: F32, edit rng: Rng)
   too_cold_by = butter.coldest_pliable - celsius
   width = (too_cold_by / degrees_per_column).ceil().to_int_clamped(1, plate_reach)
   rows = row_count / fold.panels
-  for crease, end in fold.creased_ends() {
+  for crease, end in landing.of(fold).creased_ends {
     for band in block.bands(tip_of(end)) {
       is_bent = band.to > (crease + 1) * rows and band.from < (crease + 2) * rows
       if is_bent and rng.float() < F64(butter.brittleness(celsius)) {

@@ -4,6 +4,7 @@ import math { pi }
 import shading { Vec2, direction, saturate, sin, smoothstep, vec2 }
 import ./block { column_count }
 import ./folds { Fold }
+import ./landing { Hinge, Landing }
 import ./outline { Rib }
 import ./slab { Slab }
 
@@ -12,10 +13,6 @@ const patting_seconds: F32 = 0.7
 
 // A flap bends over this many columns on each side of its crease.
 const bend_reach: F32 = 7
-
-// `edge` is the rib that a flap turns about, and `level` is the height of its pivot, counted in
-// panels. `outward` is 1 if the flap is on the right, and -1 if it's on the left.
-data Hinge { edge: Int, outward: Int, level: F32 }
 
 // `began_at` is the butter's temperature as the first flap was lifted.
 pub type Folding {
@@ -47,27 +44,10 @@ fn Folding.patting(self) -> F32 {
 }
 
 pub fn Folding.ribs(self) -> List<Rib> {
-  hinges = hinges_of(@fold)
+  plan = landing.of(@fold)
   List.filled_by(@rolled.size, edge => {
-    @swung(edge, hinges).mix(@landed(edge, hinges), smoothstep(0, 1, @patting()))
+    @swung(edge, plan.hinges).mix(@landed(edge, plan), smoothstep(0, 1, @patting()))
   })
-}
-
-fn hinges_of(fold: Fold) -> List<Hinge> {
-  var hinges = List<Hinge>(), left = 0, right = column_count
-  for side in fold.creases() {
-    // The last crease closes the whole stack, and any before it only double one panel.
-    level = if hinges.size == fold.panels - 2 { F32(fold.panels) / 2 } else { 1 }
-    if side == :left {
-      left += column_count / fold.panels
-      hinges.push(Hinge { edge: left, outward: -1, level })
-    } else {
-      right -= column_count / fold.panels
-      hinges.push(Hinge { edge: right, outward: 1, level })
-    }
-  }
-
-  hinges
 }
 
 // Any lumps are smoothed out as the first flap rises, or they'd sink through what they landed on.
@@ -97,17 +77,16 @@ fn turned(point: Vec2, pivot: Vec2, angle: F32) -> Vec2 {
 }
 
 // Where a rib's specks will be in the finished block.
-fn Folding.landed(self, edge: Int, hinges: [Hinge]) -> Rib {
-  var place = edge, left = 0
-  var foot: F32 = 0, head: F32 = 1
-  for hinge in hinges {
-    if hinge.outward < 0 { left = hinge.edge }
-    if (edge - hinge.edge) * hinge.outward > 0 {
-      place = 2 * hinge.edge - place
-      (foot, head) = (2 * hinge.level - foot, 2 * hinge.level - head)
-    }
+fn Folding.landed(self, edge: Int, plan: Landing) -> Rib {
+  // Each hinge to its left makes it one panel further on. A rib on a hinge isn't part of the flap.
+  panel =
+    plan.hinges.count(hinge => hinge.edge < edge or (hinge.edge == edge and hinge.outward < 0))
+  (berth, along) = (plan.berths[panel], edge * @fold.panels - panel * column_count)
+  (bottom, top) = (F32(berth.level) / F32(@fold.panels), F32(berth.level + 1) / F32(@fold.panels))
+  if berth.is_overturned {
+    stack = @stacked[column_count - along]
+    Rib { foot: stack.at(top), head: stack.at(bottom) }
+  } else {
+    Rib { foot: @stacked[along].at(bottom), head: @stacked[along].at(top) }
   }
-
-  stack = @stacked[(place - left) * @fold.panels]
-  Rib { foot: stack.at(foot / F32(@fold.panels)), head: stack.at(head / F32(@fold.panels)) }
 }

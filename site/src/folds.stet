@@ -13,37 +13,14 @@ pub table Fold | panels: Int | label: Str {
   book         | 4           | "Book fold"
 }
 
-// The end from which a panel is turned over, at each of a fold's creases.
+// The end that's turned over at each of a fold's creases, in order. The code has no other account
+// of a fold's shape: `folded` moves the specks by it, and landing.stet works out the rest from it.
 pub fn Fold.creases(self) -> List<Side> {
   match self {
     :half => [:right]
     :letter => [:left, :right]
     :book => [:left, :right, :right]
   }
-}
-
-// The end of the stack at which each of those creases comes to lie. The first bends the stack's
-// second panel from the counter, the next its third, and so on.
-pub fn Fold.creased_ends(self) -> List<Side> {
-  match self {
-    :half => [:right]
-    :letter => [:left, :right]
-    :book => [:left, :left, :right]
-  }
-}
-
-// Where a panel comes to lie, if they're numbered from the left: how many panels are under it, and
-// whether it's turned over.
-pub table berth_of(fold: Fold, panel: Int) -> (Int, Bool) {
-  :half   | 0 => (0, false)
-  :half   | _ => (1, true)
-  :letter | 0 => (1, true)
-  :letter | 1 => (0, false)
-  :letter | _ => (2, true)
-  :book   | 0 => (1, true)
-  :book   | 1 => (0, false)
-  :book   | 2 => (3, true)
-  :book   | _ => (2, false)
 }
 
 pub spec fn tally(columns: [List<Speck>], kind: Speck) -> Int {
@@ -117,6 +94,8 @@ fn turn_over_end(edit strips: List<List<Speck>>, width: Size) {
 }
 
 // ## Where each speck belongs
+
+// These say again what each fold does, and don't use `creases`, so that they can check it.
 
 // The specks that a column gives to one of its strips: every `strip_count`th one, from row `first`.
 spec fn strip_of(column: [Speck], first: Int, strip_count: Int) -> [Speck] {

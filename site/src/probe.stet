@@ -2,6 +2,7 @@
 import shading { Vec2, clamp }
 import ./block { Block, Place, column_count, row_count }
 import ./folds { Fold }
+import ./landing
 import ./outline { Rib }
 
 // `height` runs from 0 at the column's first speck to 1 at its last.
@@ -44,7 +45,7 @@ pub fn Probe.after(self, fold: Fold) -> Probe {
   claim 0 <= result.column < column_count
   claim every block: Block { result.follows(self, block, fold) }
 
-  place = Place { column: @column, row: @row() }.after(fold)
+  place = landing.of_speck(Place { column: @column, row: @row() }, fold)
   landed = Probe { column: place.column, height: (F32(place.row) + 0.5) / F32(row_count) }
 
   // Rounding takes no row's middle out of that row.
