@@ -3,14 +3,13 @@ import ./baking { Baking }
 import ./block { most_layers }
 import ./butter
 import ./chart { Chart }
-import ./good
 import ./pastry { Pastry }
-import ./specks
-import ./verdict
+import ./readiness { enough_layers }
 import ./world { World }
 
-const enough_layers = 24
-const enough_percent = 67
+// Below this, the advice is to take the pastry out of the fridge. It's a little above the ideal
+// temperature, since the butter goes on cooling while that's read.
+const cool_enough: F32 = 13.5
 
 // The count is of the pastry as it last lay flat, so the label says if it has changed since. It
 // always counts every band that the needle crosses, and adds the height of the gold if that's less.
@@ -22,12 +21,21 @@ pub fn layers_here(world: World, chart: Chart) -> Text {
   }
 
   (layers, gold) = (world.layers_at_probe(), chart.gold[world.probe.column])
-  good = if gold == layers { "" } else { ", {gold} good" }
-  "{layers.with_noun("layer", "layers")} here{moment}{good}"
+  of_them_good = if gold == layers { "" } else { ", {gold} good" }
+  "{layers.with_noun("layer", "layers")} here{moment}{of_them_good}"
 }
 
-// The page passes an `is_ready` that remembers its answer, which is too slow to find on each frame.
-pub fn for_world(world: World, is_ready: fn(Pastry) -> Bool = is_ready_to_bake) -> Text {
+// Whether the advice depends on the pastry's readiness just now. That's slow to judge, and this is
+// false whenever the pin could be moving specks, so the page needn't judge it again and again.
+pub fn needs_readiness(world: World) -> Bool {
+  claim if not result { for_world(world, true) == for_world(world, false) }
+
+  world.activity.is_under_pin()
+    and butter.temper(world.pastry.celsius) == :pliable
+    and world.pastry.hoped_layers() <= most_layers
+}
+
+pub fn for_world(world: World, is_ready: Bool) -> Text {
   match world.activity {
     :resting | :rolling(_) => on_counter(world.pastry, is_ready)
     :folding(folding) if world.pastry.hoped_layers() > most_layers / folding.fold.panels =>
@@ -36,7 +44,7 @@ pub fn for_world(world: World, is_ready: fn(Pastry) -> Bool = is_ready_to_bake) 
       "{folding.fold.label}: the cold butter may crack where it bends."
     :folding(folding) =>
       "{folding.fold.label}: every sheet of butter becomes {folding.fold.panels}."
-    :chilling => in_fridge(butter.temper(world.pastry.celsius), world.pastry.celsius < 13.5)
+    :chilling => in_fridge(butter.temper(world.pastry.celsius), world.pastry.celsius < cool_enough)
     :baking(_) => "The butter melts, and its steam lifts the dough wherever a sheet holds it in."
     :served(bake) => when_served(bake) + blame_in(world) + last_try_in(world)
   }
@@ -63,35 +71,18 @@ fn last_try_in(world: World) -> Text {
   " Last try: {last.verdict.title}{share}."
 }
 
-fn on_counter(pastry: Pastry, is_ready: fn(Pastry) -> Bool) -> Text {
+fn on_counter(pastry: Pastry, is_ready: Bool) -> Text {
   match butter.temper(pastry.celsius) {
     :brittle => "The butter is too cold, and will snap under the pin or in a fold. Let it warm up."
     :soft => "The butter is too warm, and will smear under the pin. Chill it."
     :pliable if pastry.hoped_layers() > most_layers =>
       "That's too many folds, and the sheets have fallen apart. Bake it and see."
-    :pliable if is_ready(pastry) => "That's plenty of layers. It's ready to bake."
+    :pliable if is_ready => "That's plenty of layers. It's ready to bake."
     :pliable if pastry.hoped_layers() >= enough_layers =>
       "That's enough folds, but it has lost layers on the way. Bake it and see."
     :pliable if pastry.can_fold(:letter) => "It's thin enough now. Fold it, and then chill it."
     :pliable => "Drag the pin from end to end and back, to roll the block thin."
   }
-}
-
-pub fn is_ready_to_bake(pastry: Pastry) -> Bool {
-  spec bands = pastry.block.columns.map(column => specks.bands_in(column))
-  claim result
-    == ((every at in 0..144 { good.layers_at(bands, at) >= 24 })
-      and verdict.percent_kept(pastry) is some(percent)
-      and percent >= 67)
-
-  // Nobody is told to bake a pastry that would then be a failure.
-  claim if result {
-    verdict.judge(pastry) is not :shattered | :bready | :overfolded
-  }
-
-  Chart.of(pastry).gold.all(layers => layers >= enough_layers)
-    and verdict.percent_kept(pastry) is some(kept)
-    and kept >= enough_percent
 }
 
 table in_fridge(temper: butter.Temper, is_cool: Bool) -> Str {

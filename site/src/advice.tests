@@ -2,42 +2,44 @@ import shading { vec2 }
 import ./folds { Fold }
 import ./good { good_by_oven }
 import ./helpers {
-  chill_to, chilled_turns, cracked_at_first, move_needle, pass_time, play, play_cold_turn, serve,
-  turn, unchilled_recipe, warm_to, world_after,
+  advice_for, chill_to, chilled_turns, cracked_at_first, move_needle, pass_time, play,
+  play_cold_turn, serve, turn, unchilled_recipe, warm_to, world_after,
 }
 import ./pastry { mixed_where, only_folded }
+import ./readiness { is_ready_to_bake }
+import ./verdict
 import ./world { Move }
 
-fn figure(world: World) -> Text { layers_here(world, Chart.of(world.pastry)) }
+// ## What to do next
 
 test "the advice follows a turn, and warns of a long chill" {
   var world = World()
-  expect for_world(world).starts_with("Drag the pin")
+  expect advice_for(world).starts_with("Drag the pin")
   play(edit world, [:roll, :roll])
-  expect for_world(world).starts_with("It's thin enough")
+  expect advice_for(world).starts_with("It's thin enough")
   world.make(:chill)
-  expect for_world(world).starts_with("Let it cool")
+  expect advice_for(world).starts_with("Let it cool")
   pass_time(edit world, 2)
-  expect for_world(world).ends_with("Take it out.")
+  expect advice_for(world).ends_with("Take it out.")
   pass_time(edit world, 5)
-  expect for_world(world).starts_with("It's too cold")
+  expect advice_for(world).starts_with("It's too cold")
   world.make(:take_out)
-  expect for_world(world).contains("will snap")
+  expect advice_for(world).contains("will snap")
 }
 
 test "brittle butter gets a warning of folding, and a fold that begins so promises nothing" {
   var world = World()
   play(edit world, [:roll, :roll, :roll])
   chill_to(edit world, each(3, 9.9))
-  expect for_world(world).contains("will snap under the pin or in a fold")
+  expect advice_for(world).contains("will snap under the pin or in a fold")
   world.make(:chill)
-  expect for_world(world).contains("too hard to roll or fold")
+  expect advice_for(world).contains("too hard to roll or fold")
   world.make(:take_out)
 
   fold = each(Fold.all)
   world.make(:fold(fold))
   while world.pastry.folds.is_empty() {
-    expect for_world(world) == "{fold.label}: the cold butter may crack where it bends."
+    expect advice_for(world) == "{fold.label}: the cold butter may crack where it bends."
     world.step(0.1)
   }
 }
@@ -46,26 +48,26 @@ test "a fold promises more sheets up to 54 layers, and no further" {
   var world = chilled_turns(2)
   play(edit world, [:roll, :roll])
   world.make(:fold(:letter))
-  expect for_world(world) == "Letter fold: every sheet of butter becomes 3."
+  expect advice_for(world) == "Letter fold: every sheet of butter becomes 3."
   while world.activity is :folding(_) { world.step(1.0 / 60.0) }
   chill_to(edit world, 12)
 
   play(edit world, [:roll, :roll])
   world.make(:fold(:half))
   pass_time(edit world, 1)
-  expect for_world(world) == "Half fold: every sheet of butter becomes 2."
+  expect advice_for(world) == "Half fold: every sheet of butter becomes 2."
 
   play(edit world, [:go_back])
   chill_to(edit world, 12)
   play(edit world, [:roll, :roll])
   world.make(:fold(:letter))
-  expect for_world(world) == "Letter fold: there isn't enough butter for so many sheets."
+  expect advice_for(world) == "Letter fold: there isn't enough butter for so many sheets."
 }
 
 test "butter that's left on the counter gets a warning" {
   var world = World()
   pass_time(edit world, 100)
-  expect for_world(world).contains("will smear")
+  expect advice_for(world).contains("will smear")
 }
 
 test "a pastry that's folded until no layer is left isn't told that it has plenty" {
@@ -77,7 +79,17 @@ test "a pastry that's folded until no layer is left isn't told that it has plent
   }
 
   expect figure(world) == "0 layers here"
-  expect for_world(world).starts_with("That's too many folds")
+  expect advice_for(world).starts_with("That's too many folds")
+}
+
+// ## Whether it's ready
+
+const ready = "That's plenty of layers. It's ready to bake."
+const not_ready = "That's enough folds, but it has lost layers on the way. Bake it and see."
+
+fn would_bake_well(pastry: Pastry) -> Bool {
+  good_by_oven(pastry.block.columns).all(layers => layers >= 24)
+    and (Baking(pastry).percent_kept else 0) >= 67
 }
 
 test "the advice promises only the layers that can then be counted" {
@@ -89,7 +101,7 @@ test "the advice promises only the layers that can then be counted" {
     play(edit world, [:roll, :roll, :roll])
     before = world.pastry.block.layer_counts().sum()
     world.make(:fold(fold))
-    promise = for_world(world)
+    promise = advice_for(world)
     while world.activity is :folding(_) { world.step(0.1) }
     counts = world.pastry.block.layer_counts()
     if celsius == 12 {
@@ -99,33 +111,25 @@ test "the advice promises only the layers that can then be counted" {
     chill_to(edit world, 12)
     warm_to(edit world, 10)
     is_plenty = would_bake_well(world.pastry)
-    expect for_world(world).contains("plenty") == is_plenty
+    expect advice_for(world).contains("plenty") == is_plenty
   }
 }
-
-const ready = "That's plenty of layers. It's ready to bake."
-const not_ready = "That's enough folds, but it has lost layers on the way. Bake it and see."
 
 test "a pastry that has 24 bands in every column, but hardly any good ones, isn't called ready" {
   var world = World()
   play(edit world, turn + turn + turn + [:roll, :fold(:half)])
   chill_to(edit world, 12)
   expect world.pastry.block.layer_counts().all(layers => layers >= 24)
-  expect for_world(world) == not_ready
+  expect advice_for(world) == not_ready
   serve(edit world)
-  expect for_world(world).cut_text(" of the lift").0.ends_with("It kept 21%")
+  expect advice_for(world).cut_text(" of the lift").0.ends_with("It kept 21%")
 }
 
 test "three chilled turns are ready, even if the first fold was cold" {
-  expect for_world(chilled_turns(3)) == ready
+  expect advice_for(chilled_turns(3)) == ready
   var world = cracked_at_first()
   chill_to(edit world, 12)
-  expect Chart.of(world.pastry).has_red() and for_world(world) == ready
-}
-
-fn would_bake_well(pastry: Pastry) -> Bool {
-  good_by_oven(pastry.block.columns).all(layers => layers >= 24)
-    and (Baking(pastry).percent_kept else 0) >= 67
+  expect Chart.of(world.pastry).has_red() and advice_for(world) == ready
 }
 
 test "however its sheets are holed, a pastry is only ready if the oven agrees" (
@@ -139,7 +143,7 @@ test "however its sheets are holed, a pastry is only ready if the oven agrees" (
     place.row < rows / 2 and (place.column + place.row / 8 * 5) % (Int(spacing % 40) + 1) == 0
   })
 
-  said = on_counter(pastry, is_ready_to_bake)
+  said = on_counter(pastry, is_ready_to_bake(pastry))
   expect said == if would_bake_well(pastry) { ready } else { not_ready }
   if said == ready { expect verdict.judge(pastry) is not :shattered | :bready }
 }
@@ -154,7 +158,16 @@ test "it takes 24 good layers and 67% of the lift, and neither will do alone" {
   sound = only_folded([Fold.letter, :letter, :letter, :half][..folds])
   pastry = mixed_where(sound, place => place.column < columns and place.row < rows)
   (least, kept) = (Chart.of(pastry).gold.min() else 0, Baking(pastry).percent_kept else 0)
-  expect (least, kept, on_counter(pastry, is_ready_to_bake)) == expected
+  expect (least, kept, on_counter(pastry, is_ready_to_bake(pastry))) == expected
+}
+
+// ## The figure under the needle
+
+fn figure(world: World) -> Text { layers_here(world, Chart.of(world.pastry)) }
+
+fn figure_at(take world: World, column: Int) -> Text {
+  move_needle(edit world, column)
+  figure(world)
 }
 
 // The bands that an upright line passes through at x, wherever the columns are drawn just now.
@@ -196,11 +209,6 @@ test "the label counts the bands that are drawn above it, or says when it counte
   }
 }
 
-fn figure_at(take world: World, column: Int) -> Text {
-  move_needle(edit world, column)
-  figure(world)
-}
-
 test "an unspoiled pastry's figure is just its layers, in the middle and at both ends" {
   var world = chilled_turns(3)
   play(edit world, [:roll])
@@ -234,6 +242,8 @@ test "a smeared pastry's figure gives its good layers, flat, folding and baked" 
   expect figure(world) == "27 layers here before {moment}, 11 good"
 }
 
+// ## What's said of a loaf
+
 test "one fold keeps all of its lift if the butter has warmed first, and less if it hasn't" {
   var cold = World()
   play(edit cold, [:roll, :roll])
@@ -244,16 +254,16 @@ test "one fold keeps all of its lift if the butter has warmed first, and less if
   play(edit warmed, [:fold(:letter)])
   serve(edit cold)
   serve(edit warmed)
-  expect for_world(cold).cut_text(" of the lift").0
+  expect advice_for(cold).cut_text(" of the lift").0
     == "Cracked in places, at 1.4× its height. It kept 95%"
-  expect for_world(warmed).cut_text(" of the lift").0 == "Heavy, at 1.4× its height. It kept 100%"
+  expect advice_for(warmed).cut_text(" of the lift").0 == "Heavy, at 1.4× its height. It kept 100%"
 }
 
 test "a cold last fold costs a honeycomb a little of its lift" {
   var world = chilled_turns(2)
   play_cold_turn(edit world, :letter, 3)
   serve(edit world)
-  expect for_world(world).cut_text(" of the lift").0
+  expect advice_for(world).cut_text(" of the lift").0
     == "Cracked in places, at 2.1× its height. It kept 95%"
 }
 
@@ -261,14 +271,14 @@ test "three chilled turns keep all of their lift" {
   var world = chilled_turns(2)
   play(edit world, turn + [:roll])
   serve(edit world)
-  expect for_world(world).cut_text(" of the lift").0
+  expect advice_for(world).cut_text(" of the lift").0
     == "Open honeycomb, at 2.6× its height. It kept 100%"
 }
 
 test "three turns with no chilling are told their height, their share and the reason" {
   var world = world_after(unchilled_recipe)
   serve(edit world)
-  expect for_world(world)
+  expect advice_for(world)
     == "Bready, at 1.9× its height. It kept 56% of the lift that these folds can give. "
       + "Warm butter smeared into the dough, where it gives no lift. The last rolling did the most harm."
 }
@@ -281,7 +291,7 @@ test "an overfolded loaf is told its height, and no share" {
   }
 
   serve(edit world)
-  expect for_world(world)
+  expect advice_for(world)
     == "Overfolded, at 1.2× its height. The sheets were folded thinner than a speck, and fell apart. "
       + "Turn 3 did the most harm."
 }

@@ -5,7 +5,6 @@ import graphics
 import shading { vec2 }
 import widgets/shortcuts
 import widgets/tooltips
-import ./advice
 import ./card_view { TurnCard }
 import ./controls { Controls }
 import ./draw/scene
@@ -65,9 +64,7 @@ view Page() {
   >
     <Stage/>
     <footer>
-      <p id="advice" role="status">
-        {advice.for_world(kitchen.now, is_ready: _ => kitchen.is_ready)}
-      </p>
+      <p id="advice" role="status">{kitchen.advice_now}</p>
       <Gauges/>
       <Controls/>
     </footer>

@@ -4,6 +4,7 @@ import ./advice
 import ./baker { Baker }
 import ./folds { Fold }
 import ./line { Harm }
+import ./readiness
 import ./world { Move, World }
 
 // ## Playing
@@ -111,9 +112,14 @@ pub fn harms(world: World) -> List<Harm> { world.lines().map(line => line.harm()
 
 pub fn shares(world: World) -> List<Int?> { world.lines().map(line => line.share) }
 
+// This judges readiness every time, where the page only does when the advice needs it.
+pub fn advice_for(world: World) -> Text {
+  advice.for_world(world, readiness.is_ready_to_bake(world.pastry))
+}
+
 // The verdict's title, and all that the page says after its reason.
 pub fn outcome(world: World) -> (Text, Text) {
   :served(bake) = world.activity else panic("it has been served")
-  said = advice.for_world(world)
+  said = advice_for(world)
   (said.cut(',').0, (said.cut_text(bake.verdict.reason).1 else "").trim())
 }

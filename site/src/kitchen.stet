@@ -4,6 +4,7 @@ import ./advice
 import ./baker { Baker, Lesson }
 import ./chart { Chart }
 import ./probe { Nudge }
+import ./readiness
 import ./world { Move, World }
 
 // The world holds nothing on the GPU, so a pastry outlasts the loss of one.
@@ -12,8 +13,11 @@ pub var now = World()
 // The picture and the words around it share this, so that it's only worked out once for a frame.
 pub live chart = Chart.of(@now.pastry)
 
-// This is only worked out when the advice asks for it, and then only if a speck has moved since.
-pub live is_ready = advice.is_ready_to_bake(@now.pastry)
+// This is too slow for every frame. It's only worked out when it's read, and then only if a speck
+// has moved since.
+live is_ready = readiness.is_ready_to_bake(@now.pastry)
+
+pub live advice_now = advice.for_world(@now, advice.needs_readiness(@now) and @is_ready)
 
 // The baker steps aside as soon as a visitor does anything to the pastry.
 var teacher: Baker? = none
