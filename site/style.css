@@ -11,7 +11,8 @@ main {
   background: #1c120d;
 }
 
-.stage { position: relative; container-type: size; user-select: none; }
+/* --chart-base and --chart-height come from camera.stet, and say where the chart's bars are drawn. */
+.stage { --chart-top: calc(var(--chart-base) - var(--chart-height)); position: relative; container-type: size; user-select: none; }
 .stage > * { position: absolute; margin: 0; pointer-events: none; }
 .stage canvas { width: 100%; height: 100%; pointer-events: auto; touch-action: none; cursor: grab; }
 .stage canvas:active { cursor: grabbing; }
@@ -19,7 +20,7 @@ main {
 
 /* It's centered on the needle, unless that would take it past an edge of the picture. */
 #layers {
-  top: 93.6%;
+  top: calc(var(--chart-base) + 0.6%);
   left: 0;
   translate: clamp(0cqw, var(--across) - 50%, 100cqw - 100%);
   white-space: nowrap;
@@ -27,12 +28,12 @@ main {
   color: #fbeccb;
 }
 
-/* draw/marks.stet puts the chart from 84% to 93% of the way down. Its title, its scale and the count
-   each have their own strip of the picture, so that they can't meet. */
+/* The chart's title, its scale and the count each have their own strip of the picture, so that they
+   can't meet. */
 #chart, #scale { white-space: nowrap; font-size: clamp(0.75rem, 2.4cqh, 1rem); color: #fbeccb; }
 
 #chart {
-  bottom: 16.6%;
+  bottom: calc(100% - var(--chart-top) + 0.6%);
   left: 50%;
   translate: -50%;
   padding: 0 0.6em;
@@ -45,8 +46,8 @@ main {
 
 /* It stands just left of the chart, unless that would take it past the edge of the picture. */
 #scale {
-  top: 84%;
-  height: 9%;
+  top: var(--chart-top);
+  height: var(--chart-height);
   left: 0;
   translate: max(0cqw, var(--across) - 100%);
   display: grid;

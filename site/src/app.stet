@@ -5,6 +5,7 @@ import graphics
 import shading { vec2 }
 import widgets/shortcuts
 import widgets/tooltips
+import ./camera
 import ./card_view { TurnCard }
 import ./controls { Controls }
 import ./draw/scene
@@ -84,7 +85,11 @@ view Stage() {
     kitchen.point(uv, is_down)
   }
 
-  <div class="stage">
+  <div
+    class="stage"
+    style.--chart-height="{(camera.chart_height * 100).round_to(1)}%"
+    style.--chart-base="{((camera.horizon + camera.chart_drop) * 100).round_to(1)}%"
+  >
     <canvas
       role="img"
       aria-label="A block of pastry and a rolling pin, seen from the side. Drag across it to roll it out."

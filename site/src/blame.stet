@@ -85,14 +85,14 @@ spec fn owed(lines: [Line], verdict: Verdict, harmed: Int, count: Int) -> Int {
   owed(lines, verdict, harmed, at) + (if is_latest { drop } else { 0 })
 }
 
-// A harmed line bears its own fall, and those of the unharmed lines up to the next harmed one.
+// A harmed line bears its own fall, and each later one until another line counts as harmed.
 fn charge(lines: [Line], verdict: Verdict, harmed: Int) -> Int {
   require 0 <= harmed < lines.size
   claim result == owed(lines, verdict, harmed, lines.size)
 
   var total = fall(lines, harmed)
   for later in harmed + 1..lines.size {
-    // Every line so far has been unharmed, so each fall has been this one's to bear.
+    // No line since this one counts as harmed, so each fall has been this one's to bear.
     invariant total == owed(lines, verdict, harmed, later)
     invariant every between in harmed + 1..later { not counts_as_harmed(lines[between], verdict) }
 

@@ -58,6 +58,7 @@ pub fn Block.layers(self, column: Int) -> Int {
   @bands(column).size
 }
 
+// The bands in each column, whether or not they make good layers.
 pub fn Block.layer_counts(self) -> List<Int> {
   claim result == @columns.map(column => specks.crossings(column, column.size))
 

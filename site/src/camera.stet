@@ -5,6 +5,11 @@ import ./outline { Rib }
 // The counter's top is always this far down the picture.
 pub const horizon: F32 = 0.78
 
+// The chart is this high, and its base is this far below the counter's top. Both are shares of the
+// picture's height. draw/marks.stet draws the bars by them, and app.stet passes them to style.css.
+pub const chart_height: F32 = 0.09
+pub const chart_drop: F32 = 0.15
+
 // `size` is the width, and the height above the counter, that have to fit in the picture. `aspect`
 // is the picture's width over its height. `slide` is how many rooms to the right the pastry has
 // been carried.

@@ -25,7 +25,7 @@ pub fn Chart.of(pastry: Pastry) -> Chart {
   bands = pastry.block.columns.map(column => specks.bands_in(column))
   Chart {
     counts: bands.map(found => found.size),
-    gold: good.layer_counts(bands),
+    gold: good.count_good_layers(bands),
     hoped: pastry.hoped_layers(),
   }
 }

@@ -156,8 +156,8 @@ fn draw_back(edit block: Block, column: Int, band: Band, take plates: List<Piece
 // The place just above a plate or just below it, unless the plate reaches the pastry's skin there.
 fn face_of(block: Block, piece: Piece, step: Int) -> Place? {
   var place = Place { column: piece.column, row: piece.band.from }
-  while is_inside(place) and block.at(place) == :butter { place.row += step }
-  if is_inside(place) { place } else { none }
+  while is_in_column(place.row) and block.at(place) == :butter { place.row += step }
+  if is_in_column(place.row) { place } else { none }
 }
 
 // Warm butter rubs off both faces of each band, and is carried into the dough.
@@ -179,7 +179,7 @@ fn drift(band: Band, edit rng: Rng) -> Int { rng.below(3 + band.thickness() / 2)
 fn rub_off(edit block: Block, place: Place, rows: Int) {
   block.mix_in(place)
   away = Place { column: place.column, row: place.row + rows }
-  if is_inside(away) and block.at(away) == :dough { block.trade(place, away) }
+  if is_in_column(away.row) and block.at(away) == :dough { block.trade(place, away) }
 }
 
 // Sheets that are folded thinner than a speck fall apart, and this share of the butter mixes in.
@@ -197,4 +197,4 @@ fn round_by_chance(amount: F32, edit rng: Rng) -> Int {
   (amount + F32(rng.float())).floor().to_int_clamped(0, row_count)
 }
 
-fn is_inside(place: Place) -> Bool { 0 <= place.row < row_count }
+fn is_in_column(row: Int) -> Bool { 0 <= row < row_count }

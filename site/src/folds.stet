@@ -2,7 +2,7 @@
 // deals each column into thin strips that lie side by side, and then stacks the strips up again.
 import ./specks { Speck }
 
-part proofs/folds
+part folds/lemmas
 
 pub type Side = left | right
 

@@ -20,7 +20,7 @@ spec fn lasts(bands: [List<Band>], column: Int, band: Band, step: Int, distance:
 }
 
 // The good layers in each column. `bands` has the bands of each column, from the lowest up.
-pub fn layer_counts(bands: [List<Band>]) -> List<Int> {
+pub fn count_good_layers(bands: [List<Band>]) -> List<Int> {
   proved require every found in bands { are_stacked(found) }
   claim result.size == bands.size
   claim every column, layers in result { layers == layers_at(bands, column) }

@@ -3,7 +3,7 @@ import ./pastry { laminated }
 import ./specks { Speck, bands_in, column_of }
 
 fn good_in(columns: [List<Speck>]) -> List<Int> {
-  layer_counts(columns.map(column => bands_in(column)))
+  count_good_layers(columns.map(column => bands_in(column)))
 }
 
 // A slow model, which asks the oven about a pastry that has six columns of solid butter at each

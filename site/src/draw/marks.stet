@@ -4,6 +4,7 @@ import gpu
 import graphics { RenderPass }
 import shading { Quad, Rgb, Rgba, Vec2, rgb, rgba, saturate, vec2 }
 import ../block { row_count }
+import ../camera { chart_drop, chart_height }
 import ../chart { Chart }
 import ../outline { Rib }
 import ../pastry { Pastry }
@@ -58,8 +59,8 @@ data Bar { left: F32, right: F32, height: F32, color: Rgb }
 // The chart stands on the front of the cupboard. Layers that are lost or broken show in red.
 pub fn draw_chart(edit pass: RenderPass, probe: Probe, chart: Chart, ribs: [Rib]) {
   picture_height = pass.camera.size.y.abs()
-  layer_height = picture_height * 0.09 / F32(chart.top())
-  base = picture_height * -0.15
+  layer_height = picture_height * chart_height / F32(chart.top())
+  base = picture_height * -chart_drop
 
   var bars = List<Bar>()
   for column, good in chart.gold {
