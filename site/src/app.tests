@@ -1,11 +1,41 @@
 // The page as a whole. The tests of each of its parts are in page/.
 import test_tabs { css, open_tab, wait }
 import ./page/helpers {
-  bake_by_key, card_lines, chill_by_key, color, is_butter, look, make_chilled_turns, open_kitchen,
-  open_lesson, press_briskly, press_keys,
+  advice_on, bake_by_key, card_lines, chill_by_key, color, is_butter, look, make_chilled_turns,
+  open_kitchen, open_lesson, press_briskly, press_keys,
 }
 
 with test_tabs
+
+// This follows "Bake a good loaf" in README.md step by step, so keep the two alike.
+test "the README's example bakes an open honeycomb, briskly or with a pause before each key" {
+  set_time_limit(20m)
+  pause = each(0s, 2s)
+  tab = open_lesson()
+  wait(pause)
+  tab.press("n")
+  for _ in 0..3 {
+    for key in ["r", "r", "3"] {
+      wait(pause)
+      press_briskly(tab, [key])
+    }
+
+    wait(pause)
+    tab.press("c")
+    while advice_on(tab) != "It's cool, and still bends. Take it out." { wait(200ms) }
+    wait(pause)
+    tab.press("c")
+  }
+
+  expect tab.texts(css("#layers")) == ["27 layers here"]
+  expect advice_on(tab) == "That's plenty of layers. It's ready to bake."
+  wait(pause)
+  press_briskly(tab, ["r"])
+  wait(pause)
+  expect bake_by_key(tab)
+    == "Open honeycomb, at 2.6× its height. It kept 100% of the lift that these folds can give. "
+      + "The sheets held, and each one lifted the dough above it."
+}
 
 test "Next lesson goes through the five lessons, and then starts again" {
   set_time_limit(5m)
