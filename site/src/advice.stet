@@ -25,8 +25,8 @@ pub fn layers_here(world: World, chart: Chart) -> Text {
   "{layers.with_noun("layer", "layers")} here{moment}{of_them_good}"
 }
 
-// Whether the advice depends on the pastry's readiness just now. That's slow to judge, and this is
-// false whenever the pin could be moving specks, so the page needn't judge it again and again.
+// Whether the advice depends on the pastry's readiness just now. Judging that is slow, so the page
+// asks this first. The pin moves no speck of pliable butter, so one judgment lasts a whole rolling.
 pub fn needs_readiness(world: World) -> Bool {
   claim if not result { for_world(world, true) == for_world(world, false) }
 

@@ -197,9 +197,13 @@ test "the label counts the bands that are drawn above it, or says when it counte
     for _ in 0..steps { world.step(1.0 / 60.0) }
 
     said = figure(world)
-    (label, good) = said.cut_text(", ")
+    (label, of_them_good) = said.cut_text(", ")
     gold = good_by_oven(world.pastry.block.columns)[world.probe.column]
-    if gold == world.layers_at_probe() { expect good is none } else { expect good == "{gold} good" }
+    if gold == world.layers_at_probe() {
+      expect of_them_good is none
+    } else {
+      expect of_them_good == "{gold} good"
+    }
 
     expect label.ends_with("before baking") == world.is_baked()
     if world.is_baked() { continue }

@@ -78,7 +78,7 @@ fn turned(point: Vec2, pivot: Vec2, angle: F32) -> Vec2 {
 
 // Where a rib's specks will be in the finished block.
 fn Folding.landed(self, edge: Int, plan: Landing) -> Rib {
-  // Each hinge to its left makes it one panel further on. A rib on a hinge isn't part of the flap.
+  // The hinges to its left say which panel it's in. A rib that's on a hinge isn't part of its flap.
   panel =
     plan.hinges.count(hinge => hinge.edge < edge or (hinge.edge == edge and hinge.outward < 0))
   (berth, along) = (plan.berths[panel], edge * @fold.panels - panel * column_count)
