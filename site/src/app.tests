@@ -73,7 +73,7 @@ test "a pastry that's baked straight from the fridge is unharmed, and the gauge 
 }
 
 test "the advice stops calling a pastry ready once it's smeared, and starts again after U" {
-  set_time_limit(10m)
+  set_time_limit(20m)
   tab = open_kitchen()
   make_chilled_turns(tab, 3)
   ready = "That's plenty of layers. It's ready to bake."

@@ -26,7 +26,8 @@ import ./verdict
 part world/moves, world/time, world/places
 
 // `last_try` is the latest bake of this block that the baker went back from. `block_number` counts
-// the blocks so far. It's also the seed of each one's luck, which decides where it cracks or smears.
+// the blocks so far. It's also the seed of each one's luck, which decides where it cracks or
+// smears.
 pub type World {
   pub readonly pastry: Pastry,
   pub readonly card: Card,

@@ -60,6 +60,13 @@ fn World.carry_on(edit self, seconds: F32) {
     after.fold == before.fold and identical(after.began_at, before.began_at)
   }
 
+  // Without this, `step`'s claim about the needle takes a long search to prove.
+  claim if old @activity is :folding(folding) and @activity is not :folding(_) {
+    @probe.follows(old @probe, old @pastry.block, folding.fold)
+  } else {
+    identical(@probe, old @probe)
+  }
+
   match edit @activity {
     :resting => @use_pin(@pointer.hand() else Hand { at: @pin.center }, seconds)
     :rolling(sweep) => {
